@@ -1,0 +1,35 @@
+fn bitten(energy: Energy, bites: u8) -> Body {
+  var body = Body.new(energy)
+  for _ in 0..bites { body.suffer_bite(0) }
+  body.decide()
+  body
+}
+
+test "the same bites drive off a fed deer, and not a hungry one" {
+  expect bitten(9_000, 6).urge == :shelter
+  expect bitten(5_000, 6).urge == :graze
+}
+
+test "a full deer puts up with one bite, and not with two" {
+  expect bitten(full, 1).urge == :graze
+  expect bitten(full, 2).urge == :shelter
+}
+
+test "a starving deer grazes through any number of bites" {
+  var body = bitten(9_000, 200)
+  expect body.urge == :shelter
+  body.live(0, 8_000)
+  body.decide()
+  expect body.urge == :graze
+}
+
+test "a sheltering deer stays a while, and goes back as the sting fades" {
+  var body = bitten(8_000, 8), moments = 0
+  while body.urge == :shelter {
+    body.live(0, 30)
+    body.decide()
+    moments += 1
+  }
+
+  expect 30 < moments < 50
+}

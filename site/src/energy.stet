@@ -1,0 +1,123 @@
+// All of the energy in the deer, the flies and the flies' eggs, in whole units. Other modules can
+// only move it through these methods, so the rules here hold whatever the animals do.
+import ./body { Body, Energy }
+
+pub const bite_size = 20
+pub const egg_size = 60
+pub const fly_capacity = 140
+
+pub type FlyEnergy = Int where 0 <= it <= fly_capacity
+
+// One place in the swarm, which is empty while its energy is 0. `blood_drunk` counts for every fly
+// that has had the place.
+pub data Belly { energy: FlyEnergy = 0, blood_drunk: Int = 0 }
+
+// `supplied` is all that has come from plants and from the marsh, and `burned` is all that's spent.
+pub type Ledger {
+  pub readonly deer: List<Body>,
+  pub readonly flies: List<Belly>,
+  pub readonly eggs: Int = 0,
+  supplied: Int = 0,
+  burned: Int = 0,
+}
+  // The flies have drunk exactly what the deer have lost to them.
+  claim @flies.sum(fly => fly.blood_drunk) == @deer.sum(deer => deer.blood_lost)
+  // No energy appears or vanishes.
+  claim @supplied - @burned
+    == @deer.sum(deer => deer.energy) + @flies.sum(fly => fly.energy) + @eggs
+  claim @eggs >= 0
+
+pub fn Ledger.new(fly_places: Size) -> Ledger {
+  Ledger { deer: [], flies: List.filled(fly_places, Belly {}) }
+}
+
+pub fn Ledger.add_deer(edit self, energy: Energy) {
+  @deer.push(Body.new(energy))
+  @supplied += energy
+}
+
+// Returns how much the fly drank, which is less than a whole bite if it's nearly full or the deer
+// is nearly empty. If that's nothing, there was no bite.
+pub fn Ledger.bite(edit self, fly: Size, deer: Size) -> Int {
+  require fly < @flies.size, deer < @deer.size
+  spec biter = old @flies[fly]
+  spec victim = old @deer[deer]
+
+  claim if biter.energy == 0 {
+    result == 0
+  } else {
+    result == min(bite_size, min(fly_capacity - biter.energy, victim.energy))
+  }
+
+  // What the fly gains, this deer loses, and no other animal is touched.
+  claim @flies[fly].energy == biter.energy + result and @deer[deer].energy == victim.energy - result
+  claim @flies[fly].blood_drunk == biter.blood_drunk + result
+  claim @deer[deer].bites == victim.bites + (if result > 0 { 1 } else { 0 })
+  claim every k, other in old @deer { k == deer or identical(@deer[k], other) }
+  claim every k, other in old @flies { k == fly or @flies[k] == other }
+
+  blood = min(bite_size, min(fly_capacity - @flies[fly].energy, @deer[deer].energy))
+  if blood == 0 or @flies[fly].energy == 0 { return 0 }
+  @deer[deer].suffer_bite(blood)
+  @flies[fly].energy += blood
+  @flies[fly].blood_drunk += blood
+  blood
+}
+
+// A moment of one deer's life, after which it decides what to do. Returns how much of the food it
+// had room for.
+pub fn Ledger.nourish(edit self, deer: Size, food: Energy, effort: Energy) -> Energy {
+  require deer < @deer.size
+  claim result == min(food, body.full - old @deer[deer].energy)
+  claim @deer[deer].energy == max(old @deer[deer].energy + result - effort, 0)
+  claim @deer[deer].bites == old @deer[deer].bites and @deer[deer].sting <= old @deer[deer].sting
+  claim every k, other in old @deer { k == deer or identical(@deer[k], other) }
+
+  eaten = min(food, @deer[deer].hunger())
+  spent = min(effort, @deer[deer].energy + eaten)
+  @deer[deer].live(eaten, spent)
+  @deer[deer].decide()
+  @supplied += eaten
+  @burned += spent
+  eaten
+}
+
+// A fly that spends all that it has dies, and leaves its place empty.
+pub fn Ledger.tire(edit self, fly: Size, effort: FlyEnergy) {
+  require fly < @flies.size
+  claim @flies[fly].energy == max(old @flies[fly].energy - effort, 0)
+
+  spent = min(effort, @flies[fly].energy)
+  @flies[fly].energy -= spent
+  @burned += spent
+}
+
+// A fly only lays if it will have something left to live on.
+pub fn Ledger.lay(edit self, fly: Size) {
+  require fly < @flies.size
+  claim @eggs == old @eggs + (if old @flies[fly].energy > egg_size { egg_size } else { 0 })
+
+  if @flies[fly].energy <= egg_size { return }
+  @flies[fly].energy -= egg_size
+  @eggs += egg_size
+}
+
+// The marsh feeds some larvae by itself, so the flies can come back from any loss.
+pub fn Ledger.breed_in_marsh(edit self, count: u16) {
+  claim @eggs == old @eggs + Int(count) * egg_size
+
+  @eggs += Int(count) * egg_size
+  @supplied += Int(count) * egg_size
+}
+
+// Returns false if the place is taken, or there's no egg.
+pub fn Ledger.hatch(edit self, fly: Size) -> Bool {
+  require fly < @flies.size
+  claim result == (old @flies[fly].energy == 0 and old @eggs >= egg_size)
+  claim if result { @flies[fly].energy == egg_size } else { identical(self, old self) }
+
+  if @flies[fly].energy > 0 or @eggs < egg_size { return false }
+  @flies[fly].energy = egg_size
+  @eggs -= egg_size
+  true
+}
