@@ -1,5 +1,5 @@
 // A value for each square of the map. Places are in meters, with x to the east and y to the south.
-import shading { Vec2, smoothstep, vec2 }
+import shading { Vec2, fract, smoothstep, vec2 }
 
 pub const width = 160
 pub const height = 100
@@ -36,16 +36,14 @@ fn Field.row_at<T>(self, y: F32) -> Int { (y / @spacing).to_int_clamped(0, @rows
 
 pub fn Field.at<T>(self, at: Vec2) -> edit T { @cells[@index_at(at)] }
 
-// Blends one measure of the four cells that are nearest to a place.
-pub fn Field.sample<T>(self, at: Vec2, measure: fn(T) -> F32) -> F32 {
+// Blends the four cells that are nearest to a place.
+pub fn Field.sample<T: Owned>(self, at: Vec2, blend: fn(T, T, F32) -> T) -> T {
   x = (at.x / @spacing - 0.5).clamp(0, F32(@columns) - 1.001)
   y = (at.y / @spacing - 0.5).clamp(0, F32(@rows) - 1.001)
   first = y.to_int_clamped() * @columns + x.to_int_clamped()
-  (across, down) = (x - x.floor(), y - y.floor())
-  north = shading.mix(measure(@cells[first]), measure(@cells[first + 1]), across)
-  south =
-    shading.mix(measure(@cells[first + @columns]), measure(@cells[first + @columns + 1]), across)
-  shading.mix(north, south, down)
+  north = blend(@cells[first], @cells[first + 1], fract(x))
+  south = blend(@cells[first + @columns], @cells[first + @columns + 1], fract(x))
+  blend(north, south, fract(y))
 }
 
 // How much a measure rises with each meter to the east and to the south.
@@ -69,7 +67,7 @@ pub fn Field.brush<T>(edit self, at: Vec2, radius: F32, change: fn(edit T, F32))
 test "a field gives back what was put at each place, and blends between them" {
   ramp = Field.filled_by(2, at => at.x + at.y * 10)
   expect ramp.at(vec2(4.5, 6.5)) == 75 and ramp.at(vec2(-9, 900)) == 991
-  expect ramp.sample(vec2(4, 6), value => value) == 64
+  expect ramp.sample(vec2(4, 6), shading.mix) == 64
   expect ramp.slope(vec2(21, 21), 2, value => value) == vec2(1, 10)
 }
 

@@ -1,11 +1,14 @@
 // What lies on the land and grows from it.
 import shading { Vec2, noise, saturate, smoothstep }
+import ./air { Air, Weather }
 import ./field { Field }
 import ./land
+import ./season { Season }
 import ./snow { Column, Depth }
 
 // `forage` is the food that's standing, which grows up to `fertility`. `stain` is dirt that has
-// washed out of the snow. Those three run from 0 to 1.
+// washed out of the snow. Those three run from 0 to 1. `drift` is how many layers the coming winter
+// will heap here.
 pub data Square {
   elevation: F32,
   shore: F32,
@@ -13,9 +16,11 @@ pub data Square {
   snow: Column,
   forage: F32,
   stain: F32 = 0,
+  drift: F32 = 0,
 }
 
-pub type Ground { pub readonly squares: Field<Square> }
+// `drift_year` is the year that the squares' drifts were worked out for.
+pub type Ground { pub readonly squares: Field<Square>, drift_year: Int = 0 }
 
 // These many layers have already melted when the world opens.
 const spring_melt: F32 = 1.1
@@ -54,3 +59,54 @@ pub fn Square.layers(self) -> F32 { F32(@snow.depth) / snow.layer_depth }
 
 // How much of the square is white, from 0 to 1.
 pub fn Square.whiteness(self) -> F32 { saturate(@layers() * 4) }
+
+// The share of the valley that's under snow.
+pub fn Ground.snow_cover(self) -> F32 {
+  F32(@squares.cells.count(square => square.whiteness() > 0.5)) / F32(@squares.cells.size)
+}
+
+pub fn Ground.heap_snow(edit self, at: Vec2, radius: F32, layers: F32) {
+  @squares.brush(
+    at,
+    radius,
+    (edit square, strength) => square.snow.cover(depth_of(layers * strength)),
+  )
+}
+
+pub fn Ground.step(edit self, air: Air, season: Season, seconds: F32) {
+  if season.snowfall > 0 and @drift_year != season.year { @plan_drifts(season) }
+  for index in 0..@squares.cells.size {
+    weather = air.weather.at(@squares.center(index))
+    edit square = @squares.cells[index]
+    if season.snowfall > 0 { square.gather_snow(season.snowfall * seconds) }
+    if square.snow.depth > 0 { square.melt(weather, season, seconds) } else { square.grow(seconds) }
+  }
+}
+
+fn Ground.plan_drifts(edit self, season: Season) {
+  @drift_year = season.year
+  for index in 0..@squares.cells.size {
+    at = @squares.center(index)
+    blanket = 0.25 + noise(at * shading.vec2(0.07, 0.13) + F32(season.year) * 5.1).powi(2) * 0.7
+    @squares.cells[index].drift = land.drift(at, season.lee()) + blanket
+  }
+}
+
+// Even a drift that's already deep gets a little, so that each winter seals the summer before it.
+fn Square.gather_snow(edit self, amount: F32) {
+  @snow.cover(depth_of((max(@drift - @layers(), 0) * 0.1 + min(@layers(), 3) * 0.01) * amount))
+}
+
+// Snow goes faster where it's thin, dirty or afloat, and much faster in a sunbeam.
+fn Square.melt(edit self, weather: Weather, season: Season, seconds: F32) {
+  heat = max(season.celsius + weather.sunshine * 4, 0) * 0.001 + weather.sunbeam * 0.35
+  dirt = F32(@snow.top().map(top => @snow.dirt[top]) else 0) / snow.black
+  haste = (1 + dirt * 0.3 + smoothstep(0.7, 0.2, @layers())) * (if @shore < 0 { 3 } else { 1 })
+  washed_out = @snow.melt(min(depth_of(heat * haste * seconds), snow.layer_depth))
+  @stain = saturate(@stain + F32(washed_out) / snow.black * 0.6)
+}
+
+fn Square.grow(edit self, seconds: F32) {
+  @forage += (@fertility - @forage) * 0.011 * seconds
+  @stain *= 1 - 0.012 * seconds
+}

@@ -1,16 +1,44 @@
 // The whole valley, which moves on in steps of equal length.
+import ./air { Air }
 import ./ground { Ground }
 import ./season { Season }
+import ./touch { Touch }
 
 pub const step_seconds = 1.0 / 30.0
 
-pub type World { pub readonly time: F64, pub readonly season: Season, pub readonly ground: Ground }
+// The air and the ground change slowly, so they take turns, and each moves once in this many steps.
+const slow_steps = 3
 
-pub fn World.new() -> World {
-  World { time: season.opening_time, season: Season.at(season.opening_time), ground: Ground.new() }
+pub type World {
+  pub readonly time: F64,
+  pub readonly season: Season,
+  pub readonly ground: Ground,
+  pub readonly air: Air,
+  steps: Int = 0,
+}
+
+pub fn World.new(time: F64 = season.opening_time) -> World {
+  (now, ground) = (Season.at(time), Ground.new())
+  World { time, season: now, air: Air.new(ground, now), ground }
 }
 
 pub fn World.step(edit self) {
+  @steps += 1
   @time += step_seconds
   @season = Season.at(@time)
+  slow_seconds = F32(step_seconds) * slow_steps
+  if @steps % slow_steps == 0 { @air.step(@ground, @season, slow_seconds) }
+  if @steps % slow_steps == 1 { @ground.step(@air, @season, slow_seconds) }
+}
+
+// Applies a tool for the length of one step.
+pub fn World.touch(edit self, touch: Touch) {
+  radius = touch.tool.radius
+  for at in touch.dabs() {
+    match touch.tool {
+      :snow => @ground.heap_snow(at, radius, 0.2)
+      :breeze => @air.blow(at, radius, touch.heading, 0.3)
+      :sun => @air.part_clouds(at, radius, 0.12)
+    }
+  }
 }
