@@ -5,6 +5,8 @@ import graphics
 import shading { Camera2d, Vec2 }
 import ./field
 import ./look/scene
+import ./toolbar { Toolbar }
+import ./viewer
 import ./world { World, step_seconds }
 
 var screen: HTMLCanvasElement? = none
@@ -35,6 +37,7 @@ task play {
     unspent += min((now - last_frame) / 1000.0, 0.1)
     last_frame = now
     while unspent >= step_seconds {
+      if viewer.take_touch() is some(touch) { world.touch(touch) }
       world.step()
       unspent -= step_seconds
     }
@@ -45,8 +48,20 @@ task play {
 }
 
 view Page() {
-  <main>
-    <canvas role="img" aria-label="A tundra valley" on.mount={@screen = element}></canvas>
-    if @has_gpu == false { <p>"This page needs WebGPU."</p> }
+  <main class="dark">
+    <canvas
+      role="img"
+      aria-label="A tundra valley, where reindeer graze and flee from flies onto patches of snow."
+      on.mount={@screen = element}
+      on.pointerdown={viewer.press(event)}
+      on.pointermove={viewer.move(event)}
+      on.pointerup={viewer.lift()}
+      on.pointercancel={viewer.lift()}
+    ></canvas>
+    if @has_gpu == false {
+      <p class="panel notice">"This page needs WebGPU."</p>
+    } else {
+      <Toolbar/>
+    }
   </main>
 }

@@ -1,11 +1,21 @@
 // The light that everything is seen by, which makes the parts look like one place.
+import graphics { Texture }
 import shading { Rgb, Vec2, Vec3, mix, rgb, smoothstep }
 import ../season { Season }
+import ./maps { look_up }
 
-// `time` is for ripples and the like. `pixel_size` is in meters.
-pub data Light { sun: Rgb, sky: Rgb, toward_sun: Vec3, autumn: F32, time: F32, pixel_size: F32 }
+// `time` is for ripples and the like. `pixel_size` is in meters. `clouds` is a map from sky.stet.
+pub data Light {
+  sun: Rgb,
+  sky: Rgb,
+  toward_sun: Vec3,
+  autumn: F32,
+  time: F32,
+  pixel_size: F32,
+  clouds: Texture,
+}
 
-pub fn Light.new(season: Season, time: F32, pixel_size: F32) -> Light {
+pub fn Light.new(season: Season, time: F32, pixel_size: F32, clouds: Texture) -> Light {
   day = smoothstep(0, 0.6, season.noon)
   Light {
     sun: rgb(0.98, 0.5, 0.2).mix(rgb(0.72, 0.6, 0.4), day),
@@ -14,8 +24,12 @@ pub fn Light.new(season: Season, time: F32, pixel_size: F32) -> Light {
     autumn: season.autumn,
     time,
     pixel_size,
+    clouds,
   }
 }
+
+// How much of the sun reaches a place through the clouds.
+pub fn Light.sunshine(self, at: Vec2) -> F32 { look_up(@clouds, at).r }
 
 // The light on ground with this slope, where `sunshine` of the sun gets through.
 pub fn Light.on_slope(self, slope: Vec2, sunshine: F32) -> Rgb {

@@ -1,7 +1,8 @@
-// The ground's squares as small textures, which shaders can blend between.
+// The ground and the air as small textures, which shaders can blend between.
 import gpu
 import graphics { Frame, Output, Texture }
 import shading { Rgba, Vec2, floor, rgba, vec2 }
+import ../air { Air }
 import ../field
 import ../ground { Ground, Square }
 import ../snow
@@ -30,24 +31,35 @@ fn pack(dirt: [u16]) -> u32 {
 pub fn Maps.new(edit frame: Frame, ground: Ground) -> Maps {
   texels = gpu.Buffer.of(ground.squares.cells.map(texel))
   Maps {
-    land: render(edit frame, texels, texel => texel.land),
-    cover: render(edit frame, texels, texel => texel.cover),
-    low_dirt: render(edit frame, texels, texel => Rgba.from_bytes(texel.low_dirt)),
-    high_dirt: render(edit frame, texels, texel => Rgba.from_bytes(texel.high_dirt)),
+    land: render(edit frame, texels, field.width, texel => texel.land),
+    cover: render(edit frame, texels, field.width, texel => texel.cover),
+    low_dirt: render(edit frame, texels, field.width, texel => Rgba.from_bytes(texel.low_dirt)),
+    high_dirt: render(edit frame, texels, field.width, texel => Rgba.from_bytes(texel.high_dirt)),
   }
 }
 
-fn render(
+fn render<T: Plain>(
   edit frame: Frame,
-  texels: gpu.Buffer<Texel>,
-  channels: pure fn(Texel) -> Rgba,
+  texels: gpu.Buffer<T>,
+  columns: Int,
+  channels: pure fn(T) -> Rgba,
 ) -> Texture {
-  frame.render_to_texture(field.width, field.height, shading.transparent, (edit pass) => {
+  frame.render_to_texture(columns, texels.size / columns, shading.transparent, (edit pass) => {
     pass.fill_with_alpha(
       :replace,
-      pixel => channels(texels.items()[pixel.row() * field.width + pixel.column()]),
+      pixel => channels(texels.items()[pixel.row() * columns + pixel.column()]),
     )
   })
+}
+
+// The channels are the wind, the breath in the air, and how far the clouds are parted.
+pub fn of_air(edit frame: Frame, air: Air) -> Texture {
+  texels = gpu.Buffer.of(List.filled_by(air.parcels.cells.size, index => {
+    (wind, parcel) = (air.weather.cells[index].wind, air.parcels.cells[index])
+    rgba(wind.x, wind.y, parcel.breath, parcel.parting)
+  }))
+
+  render(edit frame, texels, air.parcels.columns, texel => texel)
 }
 
 pub fn look_up(map: Texture, at: Vec2) -> Rgba { map.sample(at / field.size) }
