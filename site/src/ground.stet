@@ -1,5 +1,5 @@
 // What lies on the land and grows from it.
-import shading { Vec2, noise, saturate, smoothstep }
+import shading { Vec2, direction, noise, saturate, smoothstep, vec2 }
 import ./air { Air, Weather }
 import ./field { Field }
 import ./land
@@ -60,6 +60,39 @@ pub fn Square.layers(self) -> F32 { F32(@snow.depth) / snow.layer_depth }
 // How much of the square is white, from 0 to 1.
 pub fn Square.whiteness(self) -> F32 { saturate(@layers() * 4) }
 
+// The forage that a deer can get at. It can dig through a little snow, but not through a drift.
+pub fn Square.food(self) -> F32 { @forage * saturate(1 - @layers() * 1.1) }
+
+// Eats a share of the food around a place, and returns how much that was.
+pub fn Ground.crop(edit self, at: Vec2, share: F32) -> F32 {
+  var eaten: F32 = 0
+  @squares.brush(at, 2, (edit square, strength) => {
+    mouthful = square.food() * share * strength
+    square.forage -= mouthful
+    eaten += mouthful
+  })
+
+  eaten
+}
+
+pub fn Ground.soil(edit self, at: Vec2) {
+  @squares.brush(at, 3, (edit square, strength) => {
+    square.snow.soil(u16((strength * 14).to_int_clamped(0, snow.black)))
+  })
+}
+
+// Places all over the map, close enough together that a deer needn't consider any others.
+pub fn Ground.landmarks(self) -> List<Vec2> { Field.filled_by(4, at => at).cells }
+
+pub fn Ground.refuges(self) -> List<Vec2> { @landmarks().filter(at => @is_refuge(at)) }
+
+// Whether there's snow at a place, and all around it.
+pub fn Ground.is_refuge(self, at: Vec2) -> Bool {
+  @squares.at(at).whiteness() == 1 and every k in 0..4 {
+    @squares.at(at + direction(F32(k) * 1.57) * 2.5).whiteness() > 0.5
+  }
+}
+
 // The share of the valley that's under snow.
 pub fn Ground.snow_cover(self) -> F32 {
   F32(@squares.cells.count(square => square.whiteness() > 0.5)) / F32(@squares.cells.size)
@@ -87,7 +120,7 @@ fn Ground.plan_drifts(edit self, season: Season) {
   @drift_year = season.year
   for index in 0..@squares.cells.size {
     at = @squares.center(index)
-    blanket = 0.25 + noise(at * shading.vec2(0.07, 0.13) + F32(season.year) * 5.1).powi(2) * 0.7
+    blanket = 0.25 + noise(at * vec2(0.07, 0.13) + F32(season.year) * 5.1).powi(2) * 0.7
     @squares.cells[index].drift = land.drift(at, season.lee()) + blanket
   }
 }

@@ -1,6 +1,9 @@
 // The whole valley, which moves on in steps of equal length.
+import shading { vec2 }
 import ./air { Air }
+import ./energy { Ledger }
 import ./ground { Ground }
+import ./herd { Herd }
 import ./season { Season }
 import ./touch { Touch }
 
@@ -14,12 +17,17 @@ pub type World {
   pub readonly season: Season,
   pub readonly ground: Ground,
   pub readonly air: Air,
+  pub readonly ledger: Ledger,
+  pub readonly herd: Herd,
   steps: Int = 0,
 }
 
-pub fn World.new(time: F64 = season.opening_time) -> World {
+pub fn World.new(seed: Int) -> World {
+  time = season.opening_time
   (now, ground) = (Season.at(time), Ground.new())
-  World { time, season: now, air: Air.new(ground, now), ground }
+  var ledger = Ledger.new(0)
+  herd = Herd.new(edit ledger, vec2(84, 50), seed)
+  World { time, season: now, air: Air.new(ground, now), ground, ledger, herd }
 }
 
 pub fn World.step(edit self) {
@@ -29,6 +37,7 @@ pub fn World.step(edit self) {
   slow_seconds = F32(step_seconds) * slow_steps
   if @steps % slow_steps == 0 { @air.step(@ground, @season, slow_seconds) }
   if @steps % slow_steps == 1 { @ground.step(@air, @season, slow_seconds) }
+  @herd.step(edit @ledger, edit @ground, edit @air, @steps, F32(step_seconds))
 }
 
 // Applies a tool for the length of one step.

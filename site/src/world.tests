@@ -18,7 +18,7 @@ fn hold(edit world: World, tool: Tool, at: Vec2, seconds: u8) {
 fn warmth(world: World, at: Vec2) -> Int { world.air.weather.at(at).warmth }
 
 test "painted snow chills the air over it, and nowhere else" {
-  var painted = World.new(), plain = World.new()
+  var painted = World.new(1), plain = World.new(1)
   hold(edit painted, :snow, pasture, 1)
   run_for(edit plain, 1)
   expect warmth(painted, pasture) <= 20 and warmth(plain, pasture) > 80
@@ -26,14 +26,14 @@ test "painted snow chills the air over it, and nowhere else" {
 }
 
 test "a quick stroke leaves snow all along it" {
-  var world = World.new(), stroke = Touch.new(:snow, vec2(60, 55))
+  var world = World.new(1), stroke = Touch.new(:snow, vec2(60, 55))
   stroke.drag_to(vec2(110, 55))
   world.touch(stroke)
   expect every x in 60..110 { world.ground.squares.at(vec2(F32(x), 55)).whiteness() == 1 }
 }
 
 test "a breeze blows the way that it was dragged, cools the air, and dies down" {
-  var world = World.new(), stroke = Touch.new(:breeze, pasture + vec2(0, 10))
+  var world = World.new(1), stroke = Touch.new(:breeze, pasture + vec2(0, 10))
   before = warmth(world, pasture)
   stroke.drag_to(pasture - vec2(0, 10))
   world.touch(stroke)
@@ -45,7 +45,7 @@ test "a breeze blows the way that it was dragged, cools the air, and dies down" 
 }
 
 test "parting the clouds warms the ground, and melts snow faster" {
-  var sunny = World.new(), plain = World.new()
+  var sunny = World.new(1), plain = World.new(1)
   hold(edit sunny, :sun, pasture, 1)
   hold(edit sunny, :sun, great_drift, 3)
   run_for(edit plain, 4)
@@ -56,7 +56,7 @@ test "parting the clouds warms the ground, and melts snow faster" {
 
 test "summer shrinks the snow, and winter brings it back" {
   set_time_limit(120s)
-  var world = World.new()
+  var world = World.new(1)
   early = world.ground.snow_cover()
   run_for(edit world, 200)
   expect early * 0.2 < world.ground.snow_cover() < early * 0.6

@@ -1,0 +1,105 @@
+// One reindeer: where it is, and how it moves. What it feels is in its Body, in the ledger.
+import math
+import shading { Vec2, direction, mix, saturate, smoothstep }
+import ./field
+
+pub table Kind | title: Str | size: F32 {
+  bull         | "Bull"     | 1.14
+  cow          | "Cow"      | 0.96
+  calf         | "Calf"     | 0.64
+}
+
+// A deer that's `fleeing` is on its way to snow, and one that's `cooling` has got there.
+pub type Activity = grazing | huddling | fleeing | cooling
+
+// `crowd` counts the neighbors that are pressed close. `stride` is the angle that the legs have
+// reached in their cycle. `head_down`, `lying` and `flinch` run from 0 to 1, and so does `quirk`,
+// which is fixed at birth and keeps the deer from all looking and acting alike.
+pub data Deer {
+  kind: Kind,
+  quirk: F32,
+  at: Vec2,
+  goal: Vec2,
+  facing: Vec2,
+  velocity: Vec2 = Vec2.zero(),
+  activity: Activity = :grazing,
+  crowd: F32 = 0,
+  stride: F32 = 0,
+  head_down: F32 = 0,
+  lying: F32 = 0,
+  flinch: F32 = 0,
+  seconds_still: F32 = 0,
+}
+
+// What a deer senses of those around it. `flow` is their average velocity.
+pub data Neighbors { push: Vec2, flow: Vec2, crowd: F32 }
+
+const sight: F32 = 7
+
+pub fn Deer.new(kind: Kind, quirk: F32, at: Vec2) -> Deer {
+  Deer { kind, quirk, at, goal: at, facing: direction(quirk * 40) }
+}
+
+table personal_space(activity: Activity) -> F32 {
+  :grazing  => 3.9
+  :huddling => 2.3
+  :fleeing  => 2.8
+  :cooling  => 3
+}
+
+pub fn Deer.sense(self, herd: [Deer]) -> Neighbors {
+  var push = Vec2.zero(), flow = @velocity, seen: F32 = 1, crowd: F32 = 0
+  for other in herd {
+    away = @at - other.at
+    if away.length_squared() > sight * sight or away.length_squared() == 0 { continue }
+    distance = away.length()
+    space = personal_space(@activity) * (@kind.size + other.kind.size) / 2
+    push += away * (saturate(1 - distance / space) / distance)
+    crowd += smoothstep(3.4, 2.2, distance)
+    if other.activity == @activity {
+      flow += other.velocity
+      seen += 1
+    }
+  }
+
+  Neighbors { push, flow: flow / seen, crowd }
+}
+
+// The share of its hide that flies can get at. In the middle of a press, that's very little.
+pub fn Deer.exposure(self) -> F32 { mix(1, 0.06, smoothstep(0.5, 4.5, @crowd)) }
+
+pub fn Deer.speed(self) -> F32 { @velocity.length() }
+
+// A deer ambles to a goal that's near, and runs to one that's far.
+fn Deer.pace(self, distance: F32) -> F32 {
+  match @activity {
+    :grazing => min(distance * 0.5, 0.7) + smoothstep(5, 14, distance) * 4
+    :huddling => min(distance * 0.7, 4.5)
+    :fleeing => min(distance * 2, 7.2)
+    :cooling => smoothstep(1.5, 6, distance) * 3
+  }
+}
+
+pub fn Deer.walk(edit self, neighbors: Neighbors, seconds: F32) {
+  to_goal = @goal - @at
+  intent = to_goal.normalize_or_zero() * (@pace(to_goal.length()) * (0.9 + @quirk * 0.2))
+  wanted = intent.mix(neighbors.flow, 0.25) + neighbors.push * 5
+  @velocity = @velocity.mix(wanted * (1 - @lying), 2.5 * seconds)
+  @at = field.inside(@at + @velocity * seconds, 3)
+  @crowd = neighbors.crowd
+  @pose(wanted.length(), seconds)
+}
+
+fn Deer.pose(edit self, urgency: F32, seconds: F32) {
+  speed = @speed()
+  turn = @facing.cross(@velocity).atan2(@facing.dot(@velocity))
+  @facing = @facing.rotate(direction(turn * min(speed * 1.4, 6) * seconds)).normalize_or_zero()
+  @stride = shading.modulo(@stride + speed.sqrt() * 4.2 / @kind.size * seconds, math.tau)
+  @seconds_still = if urgency < 0.9 { @seconds_still + seconds } else { 0 }
+  @flinch = max(@flinch - seconds * 1.6, 0)
+
+  is_eating = @activity == :grazing and speed < 1.6 and @flinch == 0
+  is_resting = @activity == :cooling and @seconds_still > 1.5 + @quirk * 14
+  @head_down = mix(@head_down, if is_eating { 1 } else { 0 }, 3.5 * seconds)
+  @lying = saturate(@lying + (if is_resting { 0.9 } else { -2.2 }) * seconds)
+}

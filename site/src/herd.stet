@@ -1,0 +1,158 @@
+// The herd. Each deer's Body decides whether it wants food or shelter, and this finds it some.
+import random { Rng }
+import shading { Vec2, direction, vec2 }
+import ./air { Air }
+import ./body { Body }
+import ./deer { Deer, Kind }
+import ./energy { Ledger }
+import ./field
+import ./ground { Ground }
+
+pub const head_count = 84
+
+// Each deer eats, breathes and thinks once in this many steps, which is twice a second.
+const steps_per_thought = 15
+const pasture_radius: F32 = 15
+const energy_per_forage: F32 = 620
+
+// A deer's place in `members` is also its place in the ledger. `center` is the middle of those that
+// aren't on snow or making for it, and `refuges` are places that are well inside the snow.
+pub type Herd {
+  pub readonly members: List<Deer>,
+  pub readonly center: Vec2,
+  pasture: Vec2,
+  refuges: List<Vec2> = [],
+  rng: Rng,
+}
+
+pub fn Herd.new(edit ledger: Ledger, pasture: Vec2, seed: Int) -> Herd {
+  var rng = random.new(seed), members = List<Deer>()
+  for id in 0..head_count {
+    // This is the spiral of a sunflower's seeds, which spreads them evenly.
+    offset = direction(F32(id) * 2.4) * (F32(id) / head_count).sqrt() * vec2(19, 13)
+    members.push(Deer.new(kind_of(id), F32(rng.float()), pasture + offset))
+    ledger.add_deer(rng.between(6_800, 8_000))
+  }
+
+  Herd { members, center: pasture, pasture, rng }
+}
+
+fn kind_of(id: Int) -> Kind {
+  match id % 7 {
+    0 => :bull
+    2 | 5 => :calf
+    else => :cow
+  }
+}
+
+pub fn Herd.flinch(edit self, id: Int) { @members[id].flinch = 1 }
+
+pub fn Herd.step(
+  edit self,
+  edit ledger: Ledger,
+  edit ground: Ground,
+  edit air: Air,
+  step: Int,
+  seconds: F32,
+) {
+  if step % 30 == 1 { @survey(ground) }
+  for id in 0..@members.size {
+    if (step + id) % steps_per_thought == 0 {
+      live(@members[id], id, edit ledger, edit ground, edit air)
+      @plan(id, ledger.deer[id], ground)
+    }
+
+    neighbors = @members[id].sense(@members)
+    @members[id].walk(neighbors, seconds)
+  }
+}
+
+// A deer can't eat on the run, and gets little when it's hemmed in or has its mind on flies.
+fn live(deer: Deer, id: Int, edit ledger: Ledger, edit ground: Ground, edit air: Air) {
+  attention: F32 = if deer.speed() > 2 { 0 } else if deer.activity == :grazing { 1 } else { 0.25 }
+  appetite = min(F32(ledger.deer[id].hunger()) / 500, 1)
+  muzzle = deer.at + deer.facing * deer.kind.size
+  forage = ground.crop(muzzle, 0.055 * attention * appetite / (1 + deer.crowd * 0.4))
+  food = (forage * energy_per_forage).to_int_clamped(0, body.full)
+  _ = ledger.nourish(id, food, (24 + deer.speed() * 2.5).to_int_clamped(0, body.full))
+  ground.soil(deer.at)
+  air.breathe(muzzle, 0.5 + deer.speed() * 0.06)
+}
+
+fn Herd.survey(edit self, ground: Ground) {
+  @refuges = ground.refuges()
+  abroad = @members.filter(deer => deer.activity is :grazing | :huddling)
+  if not abroad.is_empty() { @center = middle_of(abroad) }
+
+  // The herd keeps to its pasture until another is clearly better.
+  from = @middle()
+  best = ground.landmarks().max_by(at => pasture_worth(at, from, ground)) else return
+  if pasture_worth(best, from, ground) > pasture_worth(@pasture, from, ground) + 0.12 {
+    @pasture = best
+  }
+}
+
+pub fn Herd.middle(self) -> Vec2 { middle_of(@members) }
+
+fn middle_of(group: [Deer]) -> Vec2 {
+  var sum = Vec2.zero()
+  for deer in group { sum += deer.at }
+  sum / F32(group.size)
+}
+
+fn pasture_worth(at: Vec2, from: Vec2, ground: Ground) -> F32 {
+  var food = ground.squares.at(at).food()
+  for k in 0..6 { food += ground.squares.at(at + direction(F32(k)) * 9).food() }
+  food / 7 - (at - from).length() * 0.003 - (at - field.size / 2).length() * 0.002
+}
+
+fn Herd.plan(edit self, id: Int, body: Body, ground: Ground) {
+  if body.urge == :shelter { return @plan_shelter(id, body, ground) }
+  goal = @next_mouthful(id, ground)
+  (@members[id].activity, @members[id].goal) = (:grazing, goal)
+}
+
+// A deer that's far from the pasture heads for it. Once there it tries a few places ahead of it,
+// and a calf tries those beside its mother, who comes just before it in the herd.
+fn Herd.next_mouthful(edit self, id: Int, ground: Ground) -> Vec2 {
+  deer = @members[id]
+  if (deer.at - @pasture).length() > pasture_radius + 5 {
+    return @pasture + direction(deer.quirk * 90) * (pasture_radius * 0.6)
+  }
+
+  is_with_mother = deer.kind == :calf and @members[id - 1].activity == :grazing
+  near = if is_with_mother { @members[id - 1].at } else { deer.at + deer.facing * 2 }
+  places = List.filled_by(4, _ => near + direction(F32(@rng.float()) * 7) * 2.5)
+  places.max_by(at => {
+    ground.squares.at(at).food() - max((at - @pasture).length() - pasture_radius, 0) * 0.2
+  }) else near
+}
+
+// The worse the sting, the farther a deer will run for snow. With none in reach, it presses into
+// the middle of the herd.
+fn Herd.plan_shelter(edit self, id: Int, body: Body, ground: Ground) {
+  deer = @members[id]
+  is_on_snow = ground.squares.at(deer.at).whiteness() == 1
+  if is_on_snow and deer.activity is :fleeing | :cooling and ground.is_refuge(deer.goal) {
+    @members[id].activity = :cooling
+    return
+  }
+
+  resolve: F32 = if deer.activity is :fleeing | :cooling { 35 } else { 4 }
+  reach = resolve + F32(body.sting) / 150
+  if @refuge_for(deer) is some(refuge) and (refuge - deer.at).length() < reach {
+    (@members[id].activity, @members[id].goal) = (:fleeing, refuge)
+  } else {
+    (@members[id].activity, @members[id].goal) = (:huddling, @center)
+  }
+}
+
+// Deer like snow that's near both them and the others. Each has its own tastes too, which spreads
+// them over a patch.
+fn Herd.refuge_for(self, deer: Deer) -> Vec2? {
+  middle = @middle()
+  @refuges.min_by(at => {
+    taste = shading.random((at.x * 131 + at.y * 17 + deer.quirk * 90_000).to_int_clamped())
+    (at - deer.at).length() * 0.6 + (at - middle).length() * 0.4 + taste * 26
+  })
+}
