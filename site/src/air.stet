@@ -92,7 +92,7 @@ fn forecast(parcels: Field<Parcel>, clouds: Clouds, season: Season) -> Field<Wea
     parcel = parcels.at(at)
     wind = season.wind + parcel.gust
     sunshine = 1 - shade(clouds.thickness(at, parcel.parting)) + parcel.parting * 0.8
-    in_the_open = season.celsius + sunshine * mix(3, 7, season.noon) - wind.length() * 0.6
+    in_the_open = season.celsius + sunshine * mix(5, 8, season.noon) - wind.length() * 0.6
     celsius = mix(in_the_open, min(in_the_open, celsius_over_snow), parcel.chill)
     Weather {
       wind,

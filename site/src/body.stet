@@ -3,7 +3,7 @@
 
 pub const full = 10_000
 pub const starving = 1_000
-pub const sting_per_bite = 420
+pub const sting_per_bite = 500
 
 // A deer that's grazing puts up with this much more sting than it has hunger.
 pub const patience = 600
@@ -69,5 +69,5 @@ pub fn Body.live(edit self, food: Energy, effort: Energy) {
   claim @sting < old @sting or @sting == 0
 
   @energy += food - effort
-  @sting = max(@sting - @sting / 50 - 1, 0)
+  @sting = max(@sting - @sting / 30 - 1, 0)
 }

@@ -12,7 +12,7 @@ test "a bite moves energy from one deer to one fly" {
   var ledger = small_world(5_000)
   expect ledger.bite(0, 1) == 20
   expect ledger.deer.map(deer => deer.energy) == [5_000, 4_980]
-  expect ledger.deer.map(deer => deer.sting) == [0, 420]
+  expect ledger.deer.map(deer => deer.sting) == [0, 500]
   expect ledger.flies.map(fly => fly.energy) == [80, 0]
 }
 

@@ -61,7 +61,7 @@ pub fn Square.layers(self) -> F32 { F32(@snow.depth) / snow.layer_depth }
 pub fn Square.whiteness(self) -> F32 { saturate(@layers() * 4) }
 
 // The forage that a deer can get at. It can dig through a little snow, but not through a drift.
-pub fn Square.food(self) -> F32 { @forage * saturate(1 - @layers() * 1.1) }
+pub fn Square.food(self) -> F32 { @forage * saturate(1 - @layers() * 1.7) }
 
 // Eats a share of the food around a place, and returns how much that was.
 pub fn Ground.crop(edit self, at: Vec2, share: F32) -> F32 {
@@ -140,6 +140,6 @@ fn Square.melt(edit self, weather: Weather, season: Season, seconds: F32) {
 }
 
 fn Square.grow(edit self, seconds: F32) {
-  @forage += (@fertility - @forage) * 0.011 * seconds
+  @forage += (@fertility - @forage) * 0.007 * seconds
   @stain *= 1 - 0.012 * seconds
 }

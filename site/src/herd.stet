@@ -13,7 +13,7 @@ pub const head_count = 84
 // Each deer eats, breathes and thinks once in this many steps, which is twice a second.
 const steps_per_thought = 15
 const pasture_radius: F32 = 15
-const energy_per_forage: F32 = 620
+const energy_per_forage: F32 = 720
 
 // A deer's place in `members` is also its place in the ledger. `center` is the middle of those that
 // aren't on snow or making for it, and `refuges` are places that are well inside the snow.
@@ -72,7 +72,7 @@ fn live(deer: Deer, id: Int, edit ledger: Ledger, edit ground: Ground, edit air:
   attention: F32 = if deer.speed() > 2 { 0 } else if deer.activity == :grazing { 1 } else { 0.25 }
   appetite = min(F32(ledger.deer[id].hunger()) / 500, 1)
   muzzle = deer.at + deer.facing * deer.kind.size
-  forage = ground.crop(muzzle, 0.055 * attention * appetite / (1 + deer.crowd * 0.4))
+  forage = ground.crop(muzzle, 0.11 * attention * appetite / (1 + deer.crowd * 0.4))
   food = (forage * energy_per_forage).to_int_clamped(0, body.full)
   _ = ledger.nourish(id, food, (24 + deer.speed() * 2.5).to_int_clamped(0, body.full))
   ground.soil(deer.at)
@@ -103,7 +103,7 @@ fn middle_of(group: [Deer]) -> Vec2 {
 fn pasture_worth(at: Vec2, from: Vec2, ground: Ground) -> F32 {
   var food = ground.squares.at(at).food()
   for k in 0..6 { food += ground.squares.at(at + direction(F32(k)) * 9).food() }
-  food / 7 - (at - from).length() * 0.003 - (at - field.size / 2).length() * 0.002
+  food / 7 - (at - from).length() * 0.002 - (at - field.size / 2).length() * 0.004
 }
 
 fn Herd.plan(edit self, id: Int, body: Body, ground: Ground) {
@@ -128,8 +128,8 @@ fn Herd.next_mouthful(edit self, id: Int, ground: Ground) -> Vec2 {
   }) else near
 }
 
-// The worse the sting, the farther a deer will run for snow. With none in reach, it presses into
-// the middle of the herd.
+// The worse the sting, and the more of the others that have gone, the farther a deer will run for
+// snow. With none in reach, it presses into the middle of the herd.
 fn Herd.plan_shelter(edit self, id: Int, body: Body, ground: Ground) {
   deer = @members[id]
   is_on_snow = ground.squares.at(deer.at).whiteness() == 1
@@ -138,8 +138,9 @@ fn Herd.plan_shelter(edit self, id: Int, body: Body, ground: Ground) {
     return
   }
 
-  resolve: F32 = if deer.activity is :fleeing | :cooling { 35 } else { 4 }
-  reach = resolve + F32(body.sting) / 150
+  gone = F32(@members.count(other => other.activity is :fleeing | :cooling)) / head_count
+  resolve: F32 = if deer.activity is :fleeing | :cooling { 35 } else { 2 }
+  reach = resolve + F32(body.sting) / 150 + gone * 38
   if @refuge_for(deer) is some(refuge) and (refuge - deer.at).length() < reach {
     (@members[id].activity, @members[id].goal) = (:fleeing, refuge)
   } else {

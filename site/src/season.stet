@@ -36,26 +36,32 @@ pub fn Season.at(time: F64) -> Season {
   progress = F32((time / year_seconds).floor_mod(1.0))
   hour_angle = F32((time / day_seconds).floor_mod(1.0) * tau)
   snowfall = smoothstep(0.87, 0.91, progress) * smoothstep(0.99, 0.96, progress)
-  spell = noise(vec2(F32(time * 0.02), 7.5))
-  breeze = noise(vec2(F32(time * 0.035), 21.5))
+  unsettled = unsettledness(time)
   Season {
     year: (time / year_seconds).to_int_clamped() + 1,
     progress,
     noon: 0.5 + cos(hour_angle - 1.2) * 0.5,
     toward_sun: direction(hour_angle + 2.7),
-    celsius: shade_temperature(progress),
-    overcast: max(0.22 + spell * 0.4, snowfall * 0.8),
+    celsius: shade_temperature(progress) - unsettled * 3,
+    overcast: max(0.3 + unsettled * 0.55, snowfall * 0.8),
     wind: direction(noise(vec2(F32(time * 0.012), 3.5)) * 2.4 - 1.2)
-      * (0.7 + breeze.powi(3) * 2.6 + snowfall * 4),
+      * (0.7 + unsettled * 2.2 + snowfall * 4),
     snowfall,
     autumn: smoothstep(0.62, 0.85, progress) + smoothstep(0.16, 0, progress),
   }
 }
 
+// Warm, still spells take turns with gray and breezy ones, about once a minute. This is 0 in the
+// first kind, and up to 1 in the second.
+fn unsettledness(time: F64) -> F32 {
+  cycle = F32((time / 64.0).floor_mod(1.0) * tau) + noise(vec2(F32(time * 0.01), 7.5)) * 1.5
+  smoothstep(-0.45, 0.45, sin(cycle - 1.4)) * (0.75 + noise(vec2(F32(time * 0.02), 21.5)) * 0.25)
+}
+
 fn shade_temperature(progress: F32) -> F32 {
-  summer = 10 + sin(progress * 3.4) * 2.5
+  summer = 9 + sin(progress * 3.4) * 2.5
   shading.mix(-7, summer, smoothstep(-0.05, 0.1, progress) * smoothstep(0.93, 0.8, progress))
-    + smoothstep(0.96, 1, progress) * 4.4
+    + smoothstep(0.96, 1, progress) * 4
 }
 
 pub fn Season.stage(self) -> Stage {

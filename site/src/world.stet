@@ -5,6 +5,7 @@ import ./energy { Ledger }
 import ./ground { Ground }
 import ./herd { Herd }
 import ./season { Season }
+import ./swarm { Swarm }
 import ./touch { Touch }
 
 pub const step_seconds = 1.0 / 30.0
@@ -19,15 +20,17 @@ pub type World {
   pub readonly air: Air,
   pub readonly ledger: Ledger,
   pub readonly herd: Herd,
+  pub readonly swarm: Swarm,
   steps: Int = 0,
 }
 
 pub fn World.new(seed: Int) -> World {
   time = season.opening_time
   (now, ground) = (Season.at(time), Ground.new())
-  var ledger = Ledger.new(0)
+  var ledger = Ledger.new(swarm.places)
   herd = Herd.new(edit ledger, vec2(84, 50), seed)
-  World { time, season: now, air: Air.new(ground, now), ground, ledger, herd }
+  flies = Swarm.new(edit ledger, ground, seed)
+  World { time, season: now, air: Air.new(ground, now), ground, ledger, herd, swarm: flies }
 }
 
 pub fn World.step(edit self) {
@@ -38,6 +41,7 @@ pub fn World.step(edit self) {
   if @steps % slow_steps == 0 { @air.step(@ground, @season, slow_seconds) }
   if @steps % slow_steps == 1 { @ground.step(@air, @season, slow_seconds) }
   @herd.step(edit @ledger, edit @ground, edit @air, @steps, F32(step_seconds))
+  @swarm.step(edit @ledger, edit @herd, @air, @steps, F32(step_seconds))
 }
 
 // Applies a tool for the length of one step.

@@ -1,4 +1,7 @@
 import shading { Vec2, vec2 }
+import ./body
+import ./deer { Activity }
+import ./fly { Fly }
 import ./touch { Tool }
 
 const pasture = vec2(90, 58)
@@ -66,4 +69,128 @@ test "summer shrinks the snow, and winter brings it back" {
 
   run_for(edit world, 105)
   expect early * 0.8 < world.ground.snow_cover() < early * 1.4
+}
+
+// ## The flies and the herd together
+
+fn count(world: World, activity: Activity) -> Int {
+  world.herd.members.count(deer => deer.activity == activity)
+}
+
+fn bites(world: World) -> Int { world.ledger.deer.sum(deer => deer.bites) }
+fn aloft(world: World) -> List<Fly> { world.swarm.flies.filter(fly => fly.wings.is_aloft) }
+
+test "flies find the herd by its breath" {
+  var world = World.new(1)
+  run_for(edit world, 8)
+  near = aloft(world).count(fly => world.herd.members.any(deer => (deer.at - fly.at).length() < 6))
+  expect near > aloft(world).size / 2 > 800
+}
+
+// With seed 228, a gap in the clouds passes over the herd in the first cool spell and wakes the
+// flies, so it stays by the snow until the second.
+test "warm spells drive the herd onto the snow, and cool ones let it back to graze" {
+  set_time_limit(120s)
+  (seed, expected_trips) = each((1, 2), (2, 2), (228, 1))
+  var world = World.new(seed), trips = 0, is_away = false, most_huddled = 0
+  for _ in 0..130 {
+    run_for(edit world, 1)
+    most_huddled = max(most_huddled, count(world, :huddling))
+    if count(world, :cooling) > 42 { is_away = true }
+    if is_away and count(world, :grazing) > 55 { (trips, is_away) = (trips + 1, false) }
+  }
+
+  expect trips == expected_trips and most_huddled > 8
+}
+
+test "flies wait along the edge of the snow, and leave the deer on it alone" {
+  var world = World.new(1)
+  run_for(edit world, 22)
+  waiting = world.swarm.flies.filter(fly => fly.errand == :waiting)
+  at_edge = waiting.count(fly => world.ground.refuges().any(at => (at - fly.at).length() < 12))
+  expect waiting.size > 100 and at_edge > waiting.size * 9 / 10
+
+  for _ in 0..150 {
+    before = world.ledger.deer
+    world.step()
+    for id, deer in world.herd.members {
+      if world.air.parcels.at(deer.at).chill == 1 {
+        expect world.ledger.deer[id].bites == before[id].bites
+      }
+    }
+  }
+}
+
+test "a gale keeps the flies off the herd" {
+  var windy = World.new(1), still = World.new(1)
+  for _ in 0..300 {
+    for x in [70, 90] {
+      for y in [40, 58] { windy.touch(Touch.new(:breeze, vec2(F32(x), F32(y)))) }
+    }
+
+    windy.step()
+    still.step()
+  }
+
+  expect bites(windy) < bites(still) / 4
+}
+
+test "gray weather grounds the flies, and a sunbeam wakes those that it falls on" {
+  var world = World.new(1)
+  run_for(edit world, 48)
+  sleeper = world.swarm.flies.first_where(
+    fly => fly.is_chilled() and world.air.parcels.at(fly.at).chill < 0.01
+  ) else panic("none is chilled")
+  expect aloft(world).size < 600
+
+  before = aloft(world).count(fly => (fly.at - sleeper.at).length() < 10)
+  hold(edit world, :sun, sleeper.at, 1)
+  expect aloft(world).count(fly => (fly.at - sleeper.at).length() < 10) > before + 10
+}
+
+// The proofs cover the ledger and the wings. This checks that the swarm gives them the right facts.
+test "under any handling, flies rise only in warm air, and bite only the deer beside them" (
+  seed: u8,
+  strokes: [(Tool, u8, u8); 4],
+) {
+  set_time_limit(120s)
+  var world = World.new(seed)
+  for (tool, x, y) in strokes {
+    for _ in 0..90 {
+      (flies, ledger) = (world.swarm.flies, world.ledger)
+      world.touch(Touch.new(tool, vec2(F32(x) * 0.8 - 20, F32(y) * 0.5 - 14)))
+      world.step()
+      expect_lawful_step(flies, ledger, world)
+    }
+  }
+}
+
+fn expect_lawful_step(flies: [Fly], ledger: Ledger, world: World) {
+  bitten = List
+    .filled_by(herd.head_count, id => id)
+    .filter(id => world.ledger.deer[id].bites > ledger.deer[id].bites)
+  for id, before in flies {
+    fly = world.swarm.flies[id]
+    expect (fly.errand == :unhatched) == (world.ledger.flies[id].energy == 0)
+    if fly.wings.is_aloft and not before.wings.is_aloft {
+      expect warmth(world, fly.at - fly.velocity * F32(step_seconds)) >= fly.wings.limit
+    }
+
+    if not fly.wings.is_aloft and before.errand != :unhatched { expect fly.at == before.at }
+    if world.ledger.flies[id].blood_drunk > ledger.flies[id].blood_drunk {
+      expect before.wings.is_aloft
+      expect bitten.any(deer => (world.herd.members[deer].at - before.at).length() < 2)
+    }
+  }
+}
+
+test "the flies die in winter and are back by summer, and the herd comes through fed" {
+  set_time_limit(120s)
+  var world = World.new(1)
+  run_for(edit world, 240)
+  expect aloft(world).is_empty()
+
+  run_for(edit world, 160)
+  expect aloft(world).size > 1_000
+  expect world.ledger.deer.all(deer => deer.energy > body.starving)
 }

@@ -1,0 +1,87 @@
+// One fly: how it hunts, waits and rests. Its energy is in the ledger.
+import random { Rng }
+import shading { Vec2, direction, noise, saturate }
+import ./air { Air }
+import ./field
+import ./wings { Warmth, Wings }
+
+// A fly that's `waiting` has perched where the cold begins. One that's `sated` has just bitten, and
+// one that's `laying` is on its way to the water.
+pub type Errand = unhatched | hunting | waiting | sated | laying
+
+// `aim` is the velocity that it wants, through the air. `patience` is the seconds that are left of
+// a wait or a meal. `quirk` runs from 0 to 1, and is fixed.
+pub data Fly {
+  wings: Wings,
+  quirk: F32,
+  errand: Errand = :unhatched,
+  at: Vec2 = Vec2.zero(),
+  velocity: Vec2 = Vec2.zero(),
+  aim: Vec2 = Vec2.zero(),
+  patience: F32 = 0,
+}
+
+pub const lowest_limit = 80
+pub const highest_limit = 130
+const speed: F32 = 6
+const faintest_scent: F32 = 0.002
+
+// Whether it's on the ground although it wants to fly.
+pub fn Fly.is_chilled(self) -> Bool {
+  @errand is :hunting | :sated | :laying and not @wings.is_aloft
+}
+
+pub fn Fly.feel_air(edit self, air: Air) {
+  @wings.update(air.weather.at(@at).warmth, @errand is :hunting | :sated | :laying)
+}
+
+pub fn Fly.can_bear(self, warmth: Warmth) -> Bool { warmth >= @wings.limit }
+
+pub fn Fly.head_for(edit self, goal: Vec2, time: F32) {
+  @aim = ((goal - @at).normalize_or_zero() + @eddy(time) * 0.7).normalize_or_zero() * speed
+}
+
+// A fly that smells breath flies toward where it's thicker, and into the wind. One that smells
+// nothing roams the valley.
+pub fn Fly.follow_breath(edit self, air: Air, time: F32) {
+  scent = air.parcels.at(@at).breath
+  lure = if scent > faintest_scent {
+    air.parcels.slope(@at, 2, parcel => parcel.breath).normalize_or_zero()
+      - air.weather.at(@at).wind.normalize_or_zero() * (0.4 * saturate(1 - scent))
+  } else {
+    (field.size / 2 - @at) / field.size * 2
+  }
+
+  @aim = (lure + @eddy(time) * 0.85).normalize_or_zero() * speed
+}
+
+// Flies that are close together feel much the same eddy, so the swarm moves in ribbons.
+fn Fly.eddy(self, time: F32) -> Vec2 {
+  direction(noise(@at * 0.07 + shading.vec2(time * 0.11, @quirk * 0.35)) * 14 + time * 0.4)
+}
+
+// A fly turns aside from the cold of snow. If it can smell deer there, it may perch to wait for
+// them.
+pub fn Fly.skirt_cold(edit self, air: Air, edit rng: Rng) {
+  ahead = @at + @aim * 0.4 + @velocity * 0.2
+  if air.parcels.at(ahead).chill < 0.15 or @can_bear(air.weather.at(ahead).warmth) { return }
+
+  colder = air.parcels.slope(ahead, 2, parcel => parcel.chill).normalize() else @aim / speed
+  along = colder.perpendicular() * (if @quirk < 0.5 { 1 } else { -1 })
+  @aim = (along - colder * 0.8) * (speed * 0.7)
+  if @errand == :hunting and air.parcels.at(@at).breath > faintest_scent and rng.chance(0.12) {
+    (@errand, @patience) = (:waiting, 2 + F32(rng.float()) * 7)
+  }
+}
+
+// A gale carries a fly off, but it can hold its own in light air.
+pub fn Fly.drift(edit self, air: Air, seconds: F32) {
+  if not @wings.is_aloft {
+    @velocity = Vec2.zero()
+    return
+  }
+
+  wind = air.weather.at(@at).wind
+  @velocity = @velocity.mix(@aim + wind * saturate(0.3 + wind.length() * 0.13), 5 * seconds)
+  @at = field.inside(@at + @velocity * seconds, 0.5)
+}

@@ -1,0 +1,159 @@
+// All of the flies: how they hatch, find a deer, bite, lay and die.
+import random { Rng }
+import shading { Vec2, direction }
+import ./air { Air }
+import ./energy { Ledger }
+import ./field { Field }
+import ./fly { Fly }
+import ./ground { Ground }
+import ./herd { Herd }
+import ./wings { Wings }
+
+pub const places = 4200
+const opening_count = 2400
+
+// Each fly thinks once in this many steps, which is five times a second.
+const steps_per_thought = 6
+const sight: F32 = 4
+const bite_reach: F32 = 1.6
+const laying_energy = 100
+
+// Each second the marsh adds this many eggs, unless it already holds plenty.
+const marsh_eggs = 14
+const plenty_of_eggs = 1_500
+
+// A fly's place in `flies` is also its place in the ledger. `hosts` has the nearest deer to each
+// place, if one is in sight. `banks` are where eggs are laid and hatch.
+pub type Swarm { pub readonly flies: List<Fly>, hosts: Field<Host?>, banks: List<Vec2>, rng: Rng }
+
+data Host { id: Int, nearness: F32 }
+
+pub fn Swarm.new(edit ledger: Ledger, ground: Ground, seed: Int) -> Swarm {
+  var rng = random.stream(seed, 1)
+  flies = List.filled_by(places, _ => {
+    Fly {
+      wings: Wings.new(rng.between(fly.lowest_limit, fly.highest_limit)),
+      quirk: F32(rng.float()),
+    }
+  })
+
+  banks = ground.landmarks().filter(at => ground.squares.at(at).shore < 3)
+  var swarm = Swarm { flies, hosts: Field.filled_by(1, _ => none), banks, rng }
+
+  // These have been out for a while, so they won't all tire together.
+  ledger.breed_in_marsh(opening_count)
+  for id in 0..opening_count {
+    swarm.hatch(id, edit ledger)
+    ledger.tire(id, swarm.rng.between(0, 40))
+  }
+
+  swarm
+}
+
+fn Swarm.hatch(edit self, id: Int, edit ledger: Ledger) {
+  bank = @rng.choice(@banks) else return
+  if not ledger.hatch(id) { return }
+  @flies[id].at = bank + direction(F32(@rng.float()) * 7) * (F32(@rng.float()) * 3)
+  @flies[id].errand = :hunting
+}
+
+pub fn Swarm.step(
+  edit self,
+  edit ledger: Ledger,
+  edit herd: Herd,
+  air: Air,
+  step: Int,
+  seconds: F32,
+) {
+  if step % 30 == 0 and ledger.eggs < plenty_of_eggs * energy.egg_size {
+    ledger.breed_in_marsh(marsh_eggs)
+  }
+
+  if step % steps_per_thought == 0 { @spot_hosts(herd) }
+  time = F32(step % 100_000) * seconds
+  for id in 0..places {
+    if (step + id) % steps_per_thought == 0 {
+      @flies[id].patience -= seconds * steps_per_thought
+      @think(id, edit ledger, edit herd, air, time)
+    }
+
+    @flies[id].feel_air(air)
+    @flies[id].drift(air, seconds)
+  }
+}
+
+fn Swarm.spot_hosts(edit self, herd: Herd) {
+  @hosts.cells.fill(none)
+  for id, deer in herd.members {
+    @hosts.brush(deer.at, sight, (edit host, nearness) => {
+      if nearness > (host?.nearness else 0) { host = Host { id, nearness } }
+    })
+  }
+}
+
+fn Swarm.think(edit self, id: Int, edit ledger: Ledger, edit herd: Herd, air: Air, time: F32) {
+  if @flies[id].errand == :unhatched {
+    if @rng.chance(0.004) and @is_hatching_weather(air) { @hatch(id, edit ledger) }
+    return
+  }
+
+  @age(id, edit ledger, air)
+  match @flies[id].errand {
+    :unhatched => return
+    :hunting => @hunt(id, edit ledger, edit herd, air, time)
+    :waiting => if @flies[id].patience <= 0 or @prey_of(id, herd, air) is not none {
+      @flies[id].errand = :hunting
+    }
+    :sated => if @flies[id].patience <= 0 {
+      @flies[id].errand = if ledger.flies[id].energy >= laying_energy { :laying } else { :hunting }
+    }
+    :laying => @return_to_water(id, edit ledger, time)
+  }
+
+  if @flies[id].wings.is_aloft { @flies[id].skirt_cold(air, edit @rng) }
+}
+
+fn Swarm.is_hatching_weather(edit self, air: Air) -> Bool {
+  bank = @rng.choice(@banks) else return false
+  air.weather.at(bank).warmth >= fly.lowest_limit
+}
+
+// Flying costs more than resting, and snow or frost costs most.
+fn Swarm.age(edit self, id: Int, edit ledger: Ledger, air: Air) {
+  is_freezing = air.weather.at(@flies[id].at).warmth < 30
+  strain = if is_freezing { 0.7 } else if @flies[id].wings.is_aloft { 0.1 } else { 0.04 }
+  if @rng.chance(strain) { ledger.tire(id, 1) }
+  if ledger.flies[id].energy == 0 { @flies[id].errand = :unhatched }
+}
+
+// The nearest deer in sight, unless it stands in air that's too cold for this fly.
+fn Swarm.prey_of(self, id: Int, herd: Herd, air: Air) -> Int? {
+  host = try @hosts.at(@flies[id].at)
+  if @flies[id].can_bear(air.weather.at(herd.members[host.id].at).warmth) { host.id } else { none }
+}
+
+fn Swarm.hunt(edit self, id: Int, edit ledger: Ledger, edit herd: Herd, air: Air, time: F32) {
+  if not @flies[id].wings.is_aloft { return }
+  prey = @prey_of(id, herd, air) else return @flies[id].follow_breath(air, time)
+  (place, exposure) = (herd.members[prey].at, herd.members[prey].exposure())
+  edit biter = @flies[id]
+  biter.head_for(place, time)
+
+  // Most passes are shaken off.
+  is_landing = (place - biter.at).length() < bite_reach and @rng.chance(F64(exposure) * 0.055)
+  if is_landing and ledger.bite(id, prey) > 0 {
+    herd.flinch(prey)
+    (biter.errand, biter.patience) = (:sated, 4)
+    biter.aim = direction(biter.quirk * 70) * 4
+  }
+}
+
+fn Swarm.return_to_water(edit self, id: Int, edit ledger: Ledger, time: F32) {
+  edit mother = @flies[id]
+  bank = @banks[id % @banks.size]
+  mother.head_for(bank, time)
+  if (bank - mother.at).length() < 3 {
+    ledger.lay(id)
+    mother.errand = :hunting
+  }
+}
