@@ -43,7 +43,7 @@ task play {
     }
 
     graphics.resize_to_display(canvas)
-    scene.draw(canvas, world, Camera2d { top_left: Vec2.zero(), size: field.size })
+    scene.draw(canvas, world, Camera2d { top_left: Vec2.zero(), size: field.size }, F32(unspent))
   }
 }
 

@@ -19,6 +19,11 @@ fn color(tab: BrowserTab, x: F64, y: F64) -> TestColor {
   tab.color_at(css("canvas"), x * scale, y * scale)
 }
 
+// The brightest of a few pixels near a place, so that the flies over it don't count.
+fn ground(tab: BrowserTab, x: F64, y: F64) -> TestColor {
+  List.filled_by(5, k => color(tab, x + F64(k - 2) * 0.6, y)).sorted_by(brightness)[4]
+}
+
 fn is_snow(seen: TestColor) -> Bool { seen.r > 140 and seen.b > 185 and seen.b > seen.r - 15 }
 fn is_grass(seen: TestColor) -> Bool { seen.g > seen.r + 5 and seen.g > seen.b + 15 }
 fn is_water(seen: TestColor) -> Bool { seen.b > seen.r + 40 and seen.r < 110 }
@@ -26,9 +31,9 @@ fn is_water(seen: TestColor) -> Bool { seen.b > seen.r + 40 and seen.r < 110 }
 test "the first picture has snow in the hollows, pasture in the valley, and tarns" {
   set_time_limit(120s)
   tab = open_valley()
-  expect is_snow(color(tab, 46, 25)) and is_snow(color(tab, 104, 18))
-  expect is_grass(color(tab, 100, 58)) and is_grass(color(tab, 20, 68))
-  expect is_water(color(tab, 43, 63)) and is_water(color(tab, 119, 42))
+  expect is_snow(ground(tab, 46, 25)) and is_snow(ground(tab, 104, 18))
+  expect is_grass(ground(tab, 148, 56)) and is_grass(ground(tab, 20, 68))
+  expect is_water(ground(tab, 43, 63)) and is_water(ground(tab, 119, 42))
 }
 
 fn brightness(seen: TestColor) -> Int { seen.r + seen.g + seen.b }
@@ -51,19 +56,48 @@ fn hold(tab: BrowserTab, x: F64, y: F64, time: Duration) {
 test "snow is painted under the pointer, and not across the valley" {
   set_time_limit(120s)
   tab = open_valley()
-  hold(tab, 100, 58, 500ms)
-  expect is_snow(color(tab, 100, 58)) and is_grass(color(tab, 20, 68))
+  hold(tab, 148, 56, 500ms)
+  expect is_snow(ground(tab, 148, 56)) and is_grass(ground(tab, 20, 68))
 }
 
 test "the sun tool lights the ground under the pointer" {
   set_time_limit(120s)
   tab = open_valley()
-  before = color(tab, 100, 58)
+  before = ground(tab, 148, 56)
   tab.click("Sun")
   expect tab.texts(css(".hint"))
     == ["Hold to part the clouds. Sunlight wakes flies and melts snow."]
-  hold(tab, 100, 58, 1s)
-  expect brightness(color(tab, 100, 58)) > brightness(before) + 60
+  hold(tab, 148, 56, 1s)
+  expect brightness(ground(tab, 148, 56)) > brightness(before) + 60
+}
+
+fn is_coat(seen: TestColor) -> Bool { seen.r > seen.g + 3 and seen.b < seen.r and seen.g < 125 }
+
+test "each deer is drawn where it stands" {
+  set_time_limit(120s)
+  tab = open_valley()
+
+  // The herd has hardly moved yet. A deer's flank is seen a little above its feet.
+  adults = World.new(1).herd.members.filter(deer => deer.kind != :calf)
+  drawn = adults.count(
+    deer => is_coat(color(tab, F64(deer.at.x), F64(deer.at.y - deer.kind.size * 1.15)))
+  )
+  expect drawn > adults.size * 3 / 4
+  expect adults.count(deer => is_coat(color(tab, F64(deer.at.x) - 55, F64(deer.at.y))))
+    < adults.size / 8
+}
+
+// How many pixels of a strip that's 30 meters long are much darker than those on both sides.
+fn specks_along(tab: BrowserTab, x: F64, y: F64) -> Int {
+  row = List.filled_by(120, k => brightness(color(tab, x + F64(k) / scale, y)))
+  List.filled_by(116, k => min(row[k], row[k + 4]) - row[k + 2]).count(dip => dip > 70)
+}
+
+test "flies speckle the air along the stream, and not the far fell" {
+  set_time_limit(120s)
+  tab = open_valley()
+  expect specks_along(tab, 2, 52) + specks_along(tab, 128, 51) > 4
+  expect specks_along(tab, 60, 4) == 0
 }
 
 test "a browser without WebGPU is told so" {

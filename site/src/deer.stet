@@ -4,9 +4,9 @@ import shading { Vec2, direction, mix, saturate, smoothstep }
 import ./field
 
 pub table Kind | title: Str | size: F32 {
-  bull         | "Bull"     | 1.14
-  cow          | "Cow"      | 0.96
-  calf         | "Calf"     | 0.64
+  bull         | "Bull"     | 1.28
+  cow          | "Cow"      | 1.08
+  calf         | "Calf"     | 0.72
 }
 
 // A deer that's `fleeing` is on its way to snow, and one that's `cooling` has got there.
@@ -37,14 +37,14 @@ pub data Neighbors { push: Vec2, flow: Vec2, crowd: F32 }
 const sight: F32 = 7
 
 pub fn Deer.new(kind: Kind, quirk: F32, at: Vec2) -> Deer {
-  Deer { kind, quirk, at, goal: at, facing: direction(quirk * 40) }
+  Deer { kind, quirk, at, goal: at, facing: direction(quirk * 40), head_down: 1 }
 }
 
 table personal_space(activity: Activity) -> F32 {
-  :grazing  => 3.9
-  :huddling => 2.3
+  :grazing  => 4.4
+  :huddling => 2.2
   :fleeing  => 2.8
-  :cooling  => 3
+  :cooling  => 3.1
 }
 
 pub fn Deer.sense(self, herd: [Deer]) -> Neighbors {
@@ -55,7 +55,7 @@ pub fn Deer.sense(self, herd: [Deer]) -> Neighbors {
     distance = away.length()
     space = personal_space(@activity) * (@kind.size + other.kind.size) / 2
     push += away * (saturate(1 - distance / space) / distance)
-    crowd += smoothstep(3.4, 2.2, distance)
+    crowd += smoothstep(3.6, 2.3, distance)
     if other.activity == @activity {
       flow += other.velocity
       seen += 1
@@ -68,15 +68,18 @@ pub fn Deer.sense(self, herd: [Deer]) -> Neighbors {
 // The share of its hide that flies can get at. In the middle of a press, that's very little.
 pub fn Deer.exposure(self) -> F32 { mix(1, 0.06, smoothstep(0.5, 4.5, @crowd)) }
 
+// Whether it has left the pasture for the snow.
+pub fn Deer.is_away(self) -> Bool { @activity is :fleeing | :cooling }
+
 pub fn Deer.speed(self) -> F32 { @velocity.length() }
 
 // A deer ambles to a goal that's near, and runs to one that's far.
 fn Deer.pace(self, distance: F32) -> F32 {
   match @activity {
-    :grazing => min(distance * 0.5, 0.7) + smoothstep(5, 14, distance) * 4
+    :grazing => min(distance * 0.5, 0.7) + smoothstep(4, 12, distance) * 4.5
     :huddling => min(distance * 0.7, 4.5)
     :fleeing => min(distance * 2, 7.2)
-    :cooling => smoothstep(1.5, 6, distance) * 3
+    :cooling => smoothstep(2.5, 8, distance) * 3.5
   }
 }
 
@@ -95,7 +98,7 @@ fn Deer.pose(edit self, urgency: F32, seconds: F32) {
   turn = @facing.cross(@velocity).atan2(@facing.dot(@velocity))
   @facing = @facing.rotate(direction(turn * min(speed * 1.4, 6) * seconds)).normalize_or_zero()
   @stride = shading.modulo(@stride + speed.sqrt() * 4.2 / @kind.size * seconds, math.tau)
-  @seconds_still = if urgency < 0.9 { @seconds_still + seconds } else { 0 }
+  @seconds_still = if urgency < 1.2 { @seconds_still + seconds } else { 0 }
   @flinch = max(@flinch - seconds * 1.6, 0)
 
   is_eating = @activity == :grazing and speed < 1.6 and @flinch == 0

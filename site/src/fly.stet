@@ -23,8 +23,7 @@ pub data Fly {
 
 pub const lowest_limit = 80
 pub const highest_limit = 130
-const speed: F32 = 6
-const faintest_scent: F32 = 0.002
+const speed: F32 = 7
 
 // Whether it's on the ground although it wants to fly.
 pub fn Fly.is_chilled(self) -> Bool {
@@ -37,27 +36,33 @@ pub fn Fly.feel_air(edit self, air: Air) {
 
 pub fn Fly.can_bear(self, warmth: Warmth) -> Bool { warmth >= @wings.limit }
 
+// Some noses are a thousand times keener than others.
+fn Fly.can_smell(self, breath: F32) -> Bool { breath > 0.00002 + @quirk.powi(4) * 0.02 }
+
 pub fn Fly.head_for(edit self, goal: Vec2, time: F32) {
-  @aim = ((goal - @at).normalize_or_zero() + @eddy(time) * 0.7).normalize_or_zero() * speed
+  @steer((goal - @at).normalize_or_zero(), time)
 }
 
 // A fly that smells breath flies toward where it's thicker, and into the wind. One that smells
 // nothing roams the valley.
 pub fn Fly.follow_breath(edit self, air: Air, time: F32) {
   scent = air.parcels.at(@at).breath
-  lure = if scent > faintest_scent {
+  lure = if @can_smell(scent) {
     air.parcels.slope(@at, 2, parcel => parcel.breath).normalize_or_zero()
       - air.weather.at(@at).wind.normalize_or_zero() * (0.4 * saturate(1 - scent))
   } else {
     (field.size / 2 - @at) / field.size * 2
   }
 
-  @aim = (lure + @eddy(time) * 0.85).normalize_or_zero() * speed
+  @steer(lure, time)
 }
 
-// Flies that are close together feel much the same eddy, so the swarm moves in ribbons.
-fn Fly.eddy(self, time: F32) -> Vec2 {
-  direction(noise(@at * 0.07 + shading.vec2(time * 0.11, @quirk * 0.35)) * 14 + time * 0.4)
+// Flies that are close together feel much the same eddy, so the swarm moves in ribbons. Each also
+// weaves in its own way, which keeps them from all ending up on one spot.
+fn Fly.steer(edit self, lure: Vec2, time: F32) {
+  eddy = direction(noise(@at * 0.06 + shading.vec2(time * 0.11, @quirk * 0.5)) * 12 + time * 0.4)
+  weave = direction(noise(shading.vec2(time * 0.5, @quirk * 3000)) * 16)
+  @aim = (lure + eddy * 0.5 + weave * 0.95).normalize_or_zero() * speed
 }
 
 // A fly turns aside from the cold of snow. If it can smell deer there, it may perch to wait for
@@ -69,7 +74,7 @@ pub fn Fly.skirt_cold(edit self, air: Air, edit rng: Rng) {
   colder = air.parcels.slope(ahead, 2, parcel => parcel.chill).normalize() else @aim / speed
   along = colder.perpendicular() * (if @quirk < 0.5 { 1 } else { -1 })
   @aim = (along - colder * 0.8) * (speed * 0.7)
-  if @errand == :hunting and air.parcels.at(@at).breath > faintest_scent and rng.chance(0.12) {
+  if @errand == :hunting and @can_smell(air.parcels.at(@at).breath) and rng.chance(0.25) {
     (@errand, @patience) = (:waiting, 2 + F32(rng.float()) * 7)
   }
 }

@@ -12,7 +12,7 @@ pub const head_count = 84
 
 // Each deer eats, breathes and thinks once in this many steps, which is twice a second.
 const steps_per_thought = 15
-const pasture_radius: F32 = 15
+const pasture_radius: F32 = 18
 const energy_per_forage: F32 = 720
 
 // A deer's place in `members` is also its place in the ledger. `center` is the middle of those that
@@ -21,20 +21,28 @@ pub type Herd {
   pub readonly members: List<Deer>,
   pub readonly center: Vec2,
   pasture: Vec2,
-  refuges: List<Vec2> = [],
+  refuges: List<Refuge> = [],
   rng: Rng,
 }
+
+// Deep snow has more appeal than thin, and an empty place more than a crowded one.
+data Refuge { at: Vec2, appeal: F32 }
 
 pub fn Herd.new(edit ledger: Ledger, pasture: Vec2, seed: Int) -> Herd {
   var rng = random.new(seed), members = List<Deer>()
   for id in 0..head_count {
-    // This is the spiral of a sunflower's seeds, which spreads them evenly.
-    offset = direction(F32(id) * 2.4) * (F32(id) / head_count).sqrt() * vec2(19, 13)
+    offset = sunflower(id, head_count) * vec2(23, 15)
     members.push(Deer.new(kind_of(id), F32(rng.float()), pasture + offset))
     ledger.add_deer(rng.between(6_800, 8_000))
   }
 
   Herd { members, center: pasture, pasture, rng }
+}
+
+// One of `count` points that are spread evenly over a circle of radius 1, as a sunflower's seeds
+// are.
+fn sunflower(index: Int, count: Int) -> Vec2 {
+  direction(F32(index) * 2.4) * ((F32(index) + 0.5) / F32(count)).sqrt()
 }
 
 fn kind_of(id: Int) -> Kind {
@@ -80,14 +88,19 @@ fn live(deer: Deer, id: Int, edit ledger: Ledger, edit ground: Ground, edit air:
 }
 
 fn Herd.survey(edit self, ground: Ground) {
-  @refuges = ground.refuges()
-  abroad = @members.filter(deer => deer.activity is :grazing | :huddling)
-  if not abroad.is_empty() { @center = middle_of(abroad) }
+  @refuges = ground.refuges().map(at => {
+    occupants = @members.count(deer => deer.is_away() and (deer.goal - at).length_squared() < 25)
+    Refuge { at, appeal: min(ground.squares.at(at).layers(), 3) * 2 - F32(occupants) * 1.3 }
+  })
+
+  staying = @members.filter(deer => not deer.is_away())
+  if not staying.is_empty() { @center = middle_of(staying) }
 
   // The herd keeps to its pasture until another is clearly better.
   from = @middle()
-  best = ground.landmarks().max_by(at => pasture_worth(at, from, ground)) else return
-  if pasture_worth(best, from, ground) > pasture_worth(@pasture, from, ground) + 0.12 {
+  pastures = ground.landmarks().filter(at => field.inside(at, pasture_radius) == at)
+  best = pastures.max_by(at => pasture_worth(at, from, ground)) else return
+  if pasture_worth(best, from, ground) > pasture_worth(@pasture, from, ground) + 0.1 {
     @pasture = best
   }
 }
@@ -101,9 +114,12 @@ fn middle_of(group: [Deer]) -> Vec2 {
 }
 
 fn pasture_worth(at: Vec2, from: Vec2, ground: Ground) -> F32 {
-  var food = ground.squares.at(at).food()
-  for k in 0..6 { food += ground.squares.at(at + direction(F32(k)) * 9).food() }
-  food / 7 - (at - from).length() * 0.002 - (at - field.size / 2).length() * 0.004
+  var food: F32 = 0
+  for k in 0..12 {
+    food += ground.squares.at(at + sunflower(k, 12) * pasture_radius).food()
+  }
+
+  food / 12 - (at - from).length() * 0.0015 - (at - field.size / 2).length() * 0.004
 }
 
 fn Herd.plan(edit self, id: Int, body: Body, ground: Ground) {
@@ -116,8 +132,9 @@ fn Herd.plan(edit self, id: Int, body: Body, ground: Ground) {
 // and a calf tries those beside its mother, who comes just before it in the herd.
 fn Herd.next_mouthful(edit self, id: Int, ground: Ground) -> Vec2 {
   deer = @members[id]
-  if (deer.at - @pasture).length() > pasture_radius + 5 {
-    return @pasture + direction(deer.quirk * 90) * (pasture_radius * 0.6)
+  is_barren = ground.squares.at(deer.at).food() < 0.1
+  if (deer.at - @pasture).length() > pasture_radius + (if is_barren { -6 } else { 4 }) {
+    return @pasture + direction(deer.quirk * 90) * (pasture_radius * 0.5)
   }
 
   is_with_mother = deer.kind == :calf and @members[id - 1].activity == :grazing
@@ -133,13 +150,13 @@ fn Herd.next_mouthful(edit self, id: Int, ground: Ground) -> Vec2 {
 fn Herd.plan_shelter(edit self, id: Int, body: Body, ground: Ground) {
   deer = @members[id]
   is_on_snow = ground.squares.at(deer.at).whiteness() == 1
-  if is_on_snow and deer.activity is :fleeing | :cooling and ground.is_refuge(deer.goal) {
+  if is_on_snow and deer.is_away() and ground.is_refuge(deer.goal) {
     @members[id].activity = :cooling
     return
   }
 
-  gone = F32(@members.count(other => other.activity is :fleeing | :cooling)) / head_count
-  resolve: F32 = if deer.activity is :fleeing | :cooling { 35 } else { 2 }
+  gone = F32(@members.count(other => other.is_away())) / head_count
+  resolve: F32 = if deer.is_away() { 35 } else { 2 }
   reach = resolve + F32(body.sting) / 150 + gone * 38
   if @refuge_for(deer) is some(refuge) and (refuge - deer.at).length() < reach {
     (@members[id].activity, @members[id].goal) = (:fleeing, refuge)
@@ -148,12 +165,19 @@ fn Herd.plan_shelter(edit self, id: Int, body: Body, ground: Ground) {
   }
 }
 
-// Deer like snow that's near both them and the others. Each has its own tastes too, which spreads
-// them over a patch.
+// Deer like snow that's near both them and any who have gone before. Each has its own tastes too,
+// which spreads them over a patch.
 fn Herd.refuge_for(self, deer: Deer) -> Vec2? {
-  middle = @middle()
-  @refuges.min_by(at => {
-    taste = shading.random((at.x * 131 + at.y * 17 + deer.quirk * 90_000).to_int_clamped())
-    (at - deer.at).length() * 0.6 + (at - middle).length() * 0.4 + taste * 26
+  leaders = @members.filter(other => other.is_away())
+  company = if leaders.is_empty() { deer.at } else { middle_of(leaders) }
+  best = try @refuges.min_by(refuge => {
+    taste =
+      shading.random((refuge.at.x * 131 + refuge.at.y * 17 + deer.quirk * 90_000).to_int_clamped())
+    (refuge.at - deer.at).length() * 0.6
+      + (refuge.at - company).length() * 0.45
+      + taste * 26
+      - refuge.appeal
   })
+
+  best.at
 }

@@ -15,7 +15,7 @@ const opening_count = 2400
 // Each fly thinks once in this many steps, which is five times a second.
 const steps_per_thought = 6
 const sight: F32 = 4
-const bite_reach: F32 = 1.6
+const bite_reach: F32 = 1.8
 const laying_energy = 100
 
 // Each second the marsh adds this many eggs, unless it already holds plenty.
@@ -53,7 +53,7 @@ pub fn Swarm.new(edit ledger: Ledger, ground: Ground, seed: Int) -> Swarm {
 fn Swarm.hatch(edit self, id: Int, edit ledger: Ledger) {
   bank = @rng.choice(@banks) else return
   if not ledger.hatch(id) { return }
-  @flies[id].at = bank + direction(F32(@rng.float()) * 7) * (F32(@rng.float()) * 3)
+  @flies[id].at = bank + direction(F32(@rng.float()) * 7) * (F32(@rng.float()) * 7)
   @flies[id].errand = :hunting
 }
 
@@ -140,7 +140,7 @@ fn Swarm.hunt(edit self, id: Int, edit ledger: Ledger, edit herd: Herd, air: Air
   biter.head_for(place, time)
 
   // Most passes are shaken off.
-  is_landing = (place - biter.at).length() < bite_reach and @rng.chance(F64(exposure) * 0.055)
+  is_landing = (place - biter.at).length() < bite_reach and @rng.chance(F64(exposure) * 0.05)
   if is_landing and ledger.bite(id, prey) > 0 {
     herd.flinch(prey)
     (biter.errand, biter.patience) = (:sated, 4)

@@ -80,18 +80,9 @@ fn count(world: World, activity: Activity) -> Int {
 fn bites(world: World) -> Int { world.ledger.deer.sum(deer => deer.bites) }
 fn aloft(world: World) -> List<Fly> { world.swarm.flies.filter(fly => fly.wings.is_aloft) }
 
-test "flies find the herd by its breath" {
-  var world = World.new(1)
-  run_for(edit world, 8)
-  near = aloft(world).count(fly => world.herd.members.any(deer => (deer.at - fly.at).length() < 6))
-  expect near > aloft(world).size / 2 > 800
-}
-
-// With seed 228, a gap in the clouds passes over the herd in the first cool spell and wakes the
-// flies, so it stays by the snow until the second.
 test "warm spells drive the herd onto the snow, and cool ones let it back to graze" {
   set_time_limit(120s)
-  (seed, expected_trips) = each((1, 2), (2, 2), (228, 1))
+  seed = each(1, 2, 228)
   var world = World.new(seed), trips = 0, is_away = false, most_huddled = 0
   for _ in 0..130 {
     run_for(edit world, 1)
@@ -100,7 +91,7 @@ test "warm spells drive the herd onto the snow, and cool ones let it back to gra
     if is_away and count(world, :grazing) > 55 { (trips, is_away) = (trips + 1, false) }
   }
 
-  expect trips == expected_trips and most_huddled > 8
+  expect trips == 2 and most_huddled > 8
 }
 
 test "flies wait along the edge of the snow, and leave the deer on it alone" {

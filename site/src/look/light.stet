@@ -37,6 +37,14 @@ pub fn Light.on_slope(self, slope: Vec2, sunshine: F32) -> Rgb {
   @sky + @sun * (sunshine * max(facing, 0) / mix(@toward_sun.z, 1, 0.12))
 }
 
+// The light on a rounded thing, at an offset from its middle that's 1 at its outline.
+pub fn Light.on_rounded(self, offset: Vec2, sunshine: F32) -> Rgb {
+  bulge = max(1 - offset.length_squared(), 0).sqrt()
+  normal = shading.vec3(offset.x, offset.y * 0.57 + bulge * 0.82, bulge * 0.57 - offset.y * 0.82)
+  @sky * (0.85 + normal.z * 0.35)
+    + @sun * (sunshine * (0.25 + max(normal.dot(@toward_sun) + 0.3, 0) * 0.85))
+}
+
 // How much of a pixel a shape covers, if the pixel is this many meters outside its edge.
 pub fn Light.coverage(self, outside: F32) -> F32 {
   smoothstep(@pixel_size * 0.7, @pixel_size * -0.7, outside)

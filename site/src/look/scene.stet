@@ -1,39 +1,89 @@
 // Draws a frame of the world, from the ground up.
 import browser
-import graphics { Frame }
-import shading { Camera2d }
+import gpu
+import graphics { Frame, RenderPass, Texture }
+import shading { Camera2d, transparent }
 import ../world { World }
+import ./figure
+import ./flies
 import ./light { Light, develop }
+import ./limbs { Limb }
 import ./maps { Maps }
 import ./sky
 import ./terrain
 
-pub fn draw(canvas: HTMLCanvasElement, world: World, camera: Camera2d) {
+// All that the passes of one frame share.
+data Scene {
+  light: Light,
+  ground: Maps,
+  air: Texture,
+  limbs: gpu.Buffer<Limb>,
+  specks: gpu.Buffer<flies.Speck>,
+  snowfall: F32,
+}
+
+// Frames fall between the world's steps, so the animals are drawn `ahead` by that many seconds.
+pub fn draw(canvas: HTMLCanvasElement, world: World, camera: Camera2d, ahead: F32) {
   var frame = Frame.new(canvas)
-
-  // An F32 is too coarse for a large time, so the ripples start over each hour.
-  time = F32(world.time.floor_mod(3600.0))
-  ground_maps = Maps.new(edit frame, world.ground)
-  air_map = maps.of_air(edit frame, world.air)
-  clouds = sky.map_clouds(edit frame, world.air.clouds, air_map, time)
-  light = Light.new(world.season, time, camera.size.y / F32(frame.height), clouds)
-
-  picture = frame.render_to_texture(frame.width, frame.height, shading.transparent, (edit pass) => {
+  scene = Scene.new(edit frame, world, camera, ahead)
+  shadows = frame.render_to_texture(
+    frame.width,
+    frame.height,
+    transparent,
+    format: :r8,
+    (edit pass) => {
+      pass.camera = camera
+      limbs.draw_shadows(edit pass, scene.limbs, scene.light)
+    },
+  )
+  picture = frame.render_to_texture(frame.width, frame.height, transparent, (edit pass) => {
     pass.camera = camera
-    pass.fill(pixel => {
-      at = pixel.position_2d()
-      terrain.color_at(at, ground_maps, light, light.sunshine(at))
-    })
-
-    pass.fill_with_alpha(:premultiplied, pixel => sky.haze(pixel.position_2d(), light, air_map))
-    sky.draw_wind(edit pass, light, air_map)
-    if world.season.snowfall > 0 {
-      sky.draw_snowfall(edit pass, light, air_map, world.season.snowfall)
-    }
+    scene.draw(edit pass, shadows)
   })
 
   frame.render_to_screen(shading.black, (edit pass) => pass.fill(pixel => {
     vignette = 1.05 - (pixel.uv - 0.5).length_squared() * 0.4
     develop(pixel.sample(picture, pixel.uv).rgb() * vignette)
   }))
+}
+
+fn Scene.new(edit frame: Frame, world: World, camera: Camera2d, ahead: F32) -> Scene {
+  // An F32 is too coarse for a large time, so the ripples start over each hour.
+  time = F32(world.time.floor_mod(3600.0)) + ahead
+  air = maps.of_air(edit frame, world.air)
+  clouds = sky.map_clouds(edit frame, world.air.clouds, air, time)
+  Scene {
+    light: Light.new(world.season, time, camera.size.y / F32(frame.height), clouds),
+    ground: Maps.new(edit frame, world.ground),
+    air,
+    limbs: gpu.Buffer.of(herd_limbs(world, time, ahead)),
+    specks: flies.specks(world.swarm, ahead),
+    snowfall: world.season.snowfall,
+  }
+}
+
+fn herd_limbs(world: World, time: F32, ahead: F32) -> List<Limb> {
+  var all = List<Limb>()
+  for deer in world.herd.members.sorted_by(deer => deer.at.y) {
+    figure.add(edit all, deer, deer.at + deer.velocity * ahead, time)
+  }
+
+  all
+}
+
+fn Scene.draw(self, edit pass: RenderPass, shadows: Texture) {
+  (light, ground, air) = (@light, @ground, @air)
+  pass.fill(pixel => {
+    at = pixel.position_2d()
+    shadow = shadows.sample(pixel.uv).r
+    terrain.color_at(at, ground, light, light.sunshine(at) * (1 - shadow * 0.9))
+      * (1 - shadow * 0.12)
+  })
+
+  flies.draw_perched(edit pass, @specks, light)
+  limbs.draw(edit pass, @limbs, light)
+  flies.draw_flying(edit pass, @specks, light)
+  pass.fill_with_alpha(:premultiplied, pixel => sky.haze(pixel.position_2d(), light, air))
+  sky.draw_wind(edit pass, light, air)
+  if @snowfall > 0 { sky.draw_snowfall(edit pass, light, air, @snowfall) }
 }
