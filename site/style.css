@@ -36,3 +36,7 @@ canvas { position: fixed; inset: 0; width: 100%; height: 100%; touch-action: non
   font-size: 13px;
   text-align: center;
 }
+.toolbar hr { width: 1px; height: 22px; margin: 0 4px; border: 0; background: rgb(255 255 255 / 0.25); }
+
+canvas.is-looking { cursor: grab; }
+.zoom { position: fixed; right: 6px; bottom: 6px; }

@@ -1,13 +1,18 @@
-// The page: it steps the world, and draws it on each frame.
+// The page: it passes the viewer's touches to the world, steps it, and draws it on each frame.
 import browser
 import gpu
 import graphics
-import shading { Camera2d, Vec2 }
-import ./field
+import extra/gestures
+import extra/zoomable/buttons
+import widgets/tooltips { Tooltips }
+import ./camera
 import ./look/scene
+import ./pace
 import ./toolbar { Toolbar }
 import ./viewer
 import ./world { World, step_seconds }
+
+const most_pixels = 3_000_000
 
 var screen: HTMLCanvasElement? = none
 var has_gpu: Bool? = none
@@ -25,8 +30,9 @@ task find_gpu {
   }
 }
 
+// The world is all on the CPU, so it only waits while the GPU is away, and loses nothing.
 task play {
-  run while @has_gpu == true and @screen is some(canvas)
+  run while @screen is some(canvas)
 
   var world = World.new(1)
   var last_frame = await Window.next_frame(), unspent = 0.0
@@ -34,34 +40,58 @@ task play {
     now = await Window.next_frame()
 
     // A hidden tab gets no frames, so the gap is limited.
-    unspent += min((now - last_frame) / 1000.0, 0.1)
+    seconds = min((now - last_frame) / 1000.0, 0.1)
     last_frame = now
-    while unspent >= step_seconds {
-      if viewer.take_touch() is some(touch) { world.touch(touch) }
-      world.step()
-      unspent -= step_seconds
-    }
+    if @has_gpu != true { continue }
 
-    graphics.resize_to_display(canvas)
-    scene.draw(canvas, world, Camera2d { top_left: Vec2.zero(), size: field.size }, F32(unspent))
+    unspent = advance(edit world, unspent + seconds * pace.rate)
+    viewer.look(world.herd, F64(canvas.client_width), F64(canvas.client_height), seconds)
+    graphics.resize_to_display(canvas, most_pixels: most_pixels)
+    scene.draw(canvas, world, viewer.eye.view(), F32(unspent))
   }
 }
 
+// Takes as many steps as fit in this many seconds, and returns what's left over. The tools still
+// work while the world is paused.
+fn advance(edit world: World, seconds: F64) -> F64 {
+  if pace.is_paused and viewer.take_touch() is some(touch) { world.touch(touch) }
+
+  var unspent = seconds
+  while unspent >= step_seconds {
+    if viewer.take_touch() is some(touch) { world.touch(touch) }
+    world.step()
+    unspent -= step_seconds
+  }
+
+  unspent
+}
+
 view Page() {
-  <main class="dark">
+  <main class="dark" on.keydown={toolbar.press_key(event)}>
     <canvas
       role="img"
       aria-label="A tundra valley, where reindeer graze and flee from flies onto patches of snow."
+      class.is-looking={viewer.tool is none}
       on.mount={@screen = element}
       on.pointerdown={viewer.press(event)}
       on.pointermove={viewer.move(event)}
-      on.pointerup={viewer.lift()}
-      on.pointercancel={viewer.lift()}
+      on.pointerup={viewer.lift(event)}
+      on.pointercancel={viewer.cancel(event)}
+      on.contextmenu={event.prevent_default()}
+      on.wheel.prevent={viewer.steer(gestures.wheel(event, always_zooms: true))}
     ></canvas>
     if @has_gpu == false {
       <p class="panel notice">"This page needs WebGPU."</p>
     } else {
       <Toolbar/>
+      <div class="zoom">
+        <buttons.Buttons
+          can_zoom_in={viewer.eye.zoom.scale < camera.closest}
+          can_zoom_out={viewer.eye.zoom.scale > 1.0}
+          on.zoom={viewer.magnify(value)}
+        />
+      </div>
     }
+    <Tooltips/>
   </main>
 }

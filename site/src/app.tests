@@ -10,8 +10,9 @@ fn open_valley() -> BrowserTab {
   tab.add_gpu()
   tab.resize(640, 400)
   tab.set_frame_rate(10)
+  tab.set_gpu_drawing(false)
   tab.visit("/")
-  wait(300ms)
+  skip_ahead(tab, 200ms)
   tab
 }
 
@@ -38,12 +39,12 @@ test "the first picture has snow in the hollows, pasture in the valley, and tarn
 
 fn brightness(seen: TestColor) -> Int { seen.r + seen.g + seen.b }
 
-// Lets time pass without drawing, which is slow in software.
+// Lets time pass, and then draws a frame. Drawing is slow in software, so it's otherwise off.
 fn skip_ahead(tab: BrowserTab, time: Duration) {
-  tab.set_gpu_drawing(false)
   wait(time)
   tab.set_gpu_drawing(true)
-  wait(200ms)
+  wait(100ms)
+  tab.set_gpu_drawing(false)
 }
 
 fn hold(tab: BrowserTab, x: F64, y: F64, time: Duration) {
@@ -104,4 +105,41 @@ test "a browser without WebGPU is told so" {
   tab = open_tab("/")
   wait(100ms)
   expect tab.is_visible("This page needs WebGPU.")
+}
+
+test "the world waits while the GPU is away, and keeps what was painted" {
+  set_time_limit(120s)
+  tab = open_valley()
+  hold(tab, 148, 56, 300ms)
+  tab.lose_gpu(missing_for: 3s)
+  skip_ahead(tab, 5s)
+  expect is_snow(ground(tab, 148, 56))
+}
+
+// Zooming doubles distances from the middle of the window, which is at (80, 50).
+test "zooming in enlarges the valley, and the brush still lands under the pointer" {
+  set_time_limit(120s)
+  tab = open_valley()
+  tab.press("p")
+  tab.click("Zoom in")
+  hold(tab, 20, 60, 300ms)
+  expect is_snow(ground(tab, 20, 60)) and is_water(ground(tab, 156, 35))
+
+  tab.click("Show all")
+  skip_ahead(tab, 100ms)
+  expect is_snow(ground(tab, 50, 55)) and not is_snow(ground(tab, 20, 60))
+}
+
+test "keys choose the tools and the pace" {
+  set_time_limit(120s)
+  tab = open_valley()
+  pressed = css(`button[aria-pressed="true"]`)
+  tab.press("2")
+  expect tab.attribute(pressed, "aria-label") == "Breeze"
+  tab.press("4")
+  expect tab.texts(css(".hint")) == ["Tap a deer to see what it's weighing. Drag to look around."]
+  tab.press("p")
+  expect tab.attribute("Pause", "aria-pressed") == "true"
+  tab.press("f")
+  expect tab.attribute("Pause", "aria-pressed") == "false"
 }

@@ -105,6 +105,10 @@ fn Herd.survey(edit self, ground: Ground) {
   }
 }
 
+pub fn Herd.nearest(self, at: Vec2) -> Int? {
+  List.filled_by(@members.size, id => id).min_by(id => (@members[id].at - vec2(0, 1) - at).length())
+}
+
 pub fn Herd.middle(self) -> Vec2 { middle_of(@members) }
 
 fn middle_of(group: [Deer]) -> Vec2 {

@@ -1,34 +1,74 @@
-// The row of tools along the bottom of the window.
+// The row of tools along the bottom of the window, and the keys that do the same.
 import icons { Drawing, Icon }
+import widgets/shortcuts { Command, Listener }
+import ./pace
 import ./touch { Tool }
 import ./viewer
 
-table label(tool: Tool) -> Str {
-  :snow   => "Snow"
-  :breeze => "Breeze"
-  :sun    => "Sun"
+table Control | label: Str     | keys: Str | icon: Drawing {
+  snow        | "Snow"         | "1"       | icons.snowflake
+  breeze      | "Breeze"       | "2"       | icons.wind
+  sun         | "Sun"          | "3"       | icons.sun
+  follow      | "Follow"       | "4"       | icons.binoculars
+  pause       | "Pause"        | "p"       | icons.pause
+  hurry       | "Fast forward" | "f"       | icons.fast_forward
 }
 
-table hint(tool: Tool) -> Str {
-  :snow   => "Drag to paint snow. Flies can't cross it."
-  :breeze => "Drag to raise a breeze. It scatters flies, and carries scent and cold."
-  :sun    => "Hold to part the clouds. Sunlight wakes flies and melts snow."
+table hint(tool: Tool?) -> Str {
+  some(:snow)   => "Drag to paint snow. Flies can't cross it."
+  some(:breeze) => "Drag to raise a breeze. It scatters flies, and carries scent and cold."
+  some(:sun)    => "Hold to part the clouds. Sunlight wakes flies and melts snow."
+  none          => "Tap a deer to see what it's weighing. Drag to look around."
 }
 
-table icon(tool: Tool) -> Drawing {
-  :snow   => icons.snowflake
-  :breeze => icons.wind
-  :sun    => icons.sun
+pub live commands =
+  Control.all.map(control => Command { id: control, label: control.label, keys: control.keys })
+
+var listener = Listener()
+
+fn run(control: Control) {
+  match control {
+    :snow => viewer.choose(:snow)
+    :breeze => viewer.choose(:breeze)
+    :sun => viewer.choose(:sun)
+    :follow => viewer.choose(none)
+    :pause => pace.toggle_pause()
+    :hurry => pace.toggle_hurry()
+  }
+}
+
+fn is_on(control: Control) -> Bool {
+  match control {
+    :snow => viewer.tool == :snow
+    :breeze => viewer.tool == :breeze
+    :sun => viewer.tool == :sun
+    :follow => viewer.tool is none
+    :pause => pace.is_paused
+    :hurry => pace.is_hurried
+  }
+}
+
+pub fn press_key(event: KeyEvent) {
+  if @listener.press(event, @commands) is some(control) { run(control) }
 }
 
 pub view Toolbar() {
   <footer class="toolbar">
     <p class="hint">{hint(viewer.tool)}</p>
     <div class="panel row" role="group" aria-label="Tools">
-      for tool in Tool.all {
-        <button class="ghost" aria-pressed={viewer.tool == tool} on.click={viewer.choose(tool)}>
-          <Icon name={icon(tool)}/>
-          <span>{label(tool)}</span>
+      for control in Control.all {
+        if control == :pause { <hr/> }
+        <button
+          class="ghost"
+          aria-label={control.label}
+          aria-pressed={is_on(control)}
+          data-tip={control.label}
+          data-tip-keys={control.keys.upper_ascii()}
+          data-tip-side="top"
+          on.click={run(control)}
+        >
+          <Icon name={control.icon}/>
+          if control is not :pause | :hurry { <span class="wide-only">{control.label}</span> }
         </button>
       }
     </div>

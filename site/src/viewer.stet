@@ -1,34 +1,83 @@
-// The viewer's hand: which tool it holds, and what it's doing with it.
-import shading { Vec2, vec2 }
-import ./field
+// The viewer's hand and eye: which tool it holds, what it's doing with it, and where it's looking.
+import shading { Vec2 }
+import extra/gestures { Motion, Pointers }
+import ./camera { Camera }
+import ./herd { Herd }
 import ./touch { Tool, Touch }
 
-pub var tool = Tool.snow
+// With no tool in hand, a drag moves the map and a tap picks a deer to follow.
+pub var tool: Tool? = :snow
+pub var eye = Camera.new()
+pub var followed: Int? = none
+
+// The camera keeps up with the animals until the viewer moves it.
+var is_tracking = true
+var pointers = Pointers.new()
+var tap: Vec2? = none
 
 // A stroke outlasts its pointer until the world has had it, so that the quickest tap still counts.
 var stroke: Touch? = none
-var is_pressed = false
+var is_painting = false
 
-pub fn choose(chosen: Tool) { @tool = chosen }
+pub fn choose(chosen: Tool?) { @tool = chosen }
+pub fn let_go() { @followed = none }
 
-fn place_of(event: PointerEvent) -> Vec2 {
-  vec2(F32(event.x / max(event.width, 1.0)), F32(event.y / max(event.height, 1.0))) * field.size
-}
-
+// A second finger, or any other button of the mouse, moves the map whatever the tool.
 pub fn press(event: PointerEvent) {
-  @stroke = Touch.new(@tool, place_of(event))
-  @is_pressed = true
+  @pointers.press(event)
+  @is_painting = false
+  if @tool is some(held) and event.button == 0 and @pointers.count() == 1 {
+    @stroke = Touch.new(held, @eye.place_at(event.x, event.y))
+    @is_painting = true
+  }
 }
 
 pub fn move(event: PointerEvent) {
-  if @is_pressed and edit @stroke is some(held) { held.drag_to(place_of(event)) }
+  motion = @pointers.move(event)
+  if not @is_painting { return steer(motion else return) }
+  place = @eye.place_at(event.x, event.y)
+  if edit @stroke is some(held) { held.drag_to(place) }
 }
 
-pub fn lift() { @is_pressed = false }
+pub fn lift(event: PointerEvent) {
+  if @pointers.lift(event) and @tool is none { @tap = @eye.place_at(event.x, event.y) }
+  @is_painting = false
+}
+
+pub fn cancel(event: PointerEvent) {
+  @pointers.cancel(event)
+  @is_painting = false
+}
+
+// Zooming in on a deer that's being followed doesn't lose it.
+pub fn steer(motion: Motion) {
+  @eye.move(motion)
+  @is_tracking = @followed is not none and motion.scale != 1.0
+}
+
+pub fn magnify(scale: F64) {
+  @eye.magnify(scale)
+  @is_tracking = @is_tracking or scale == 0.0
+}
 
 // What the pointer has done since this was last called.
 pub fn take_touch() -> Touch? {
   done = try @stroke
-  @stroke = if @is_pressed { Touch { ..done, from: done.to } } else { none }
+  @stroke = if @is_painting { Touch { ..done, from: done.to } } else { none }
   done
+}
+
+// Called before each frame. The camera holds still under a pointer, or it would smear the stroke.
+pub fn look(herd: Herd, width: F64, height: F64, seconds: F64) {
+  @eye.resize(width, height)
+  if @tap.take() is some(place) {
+    @followed = herd.nearest(place)
+    @is_tracking = true
+  }
+
+  if not @is_tracking or @pointers.count() > 0 { return }
+  match @followed {
+    some(id) => @eye.approach(herd.members[id].at, min(seconds * 3.0, 1.0))
+    none => @eye.approach(herd.middle(), seconds * 0.4)
+  }
 }
