@@ -101,6 +101,17 @@ test "flies speckle the air along the stream, and not the far fell" {
   expect specks_along(tab, 60, 4) == 0
 }
 
+test "a boulder stands in the tarn, and cotton grass flowers by the stream" {
+  set_time_limit(120s)
+  tab = open_valley()
+  boulder = ground(tab, 113.5, 45.5)
+  expect (boulder.r - boulder.b).abs() < 35 and (boulder.r - boulder.g).abs() < 20
+
+  // The flowers are smaller than a pixel here, so they only make it paler.
+  bog = List.filled_by(160, k => color(tab, 112.0 + F64(k % 40) / scale, 49.0 + F64(k / 40)))
+  expect bog.count(seen => seen.b > 140 and seen.r > 160) > 2
+}
+
 test "a browser without WebGPU is told so" {
   tab = open_tab("/")
   wait(100ms)

@@ -8,12 +8,13 @@ import ./snow { Column, Depth }
 
 // `forage` is the food that's standing, which grows up to `fertility`. `stain` is dirt that has
 // washed out of the snow. Those three run from 0 to 1. `drift` is how many layers the coming winter
-// will heap here.
+// will heap here, and `roughness` gives painted snow a ragged edge.
 pub data Square {
   elevation: F32,
   shore: F32,
   fertility: F32,
   snow: Column,
+  roughness: F32,
   forage: F32,
   stain: F32 = 0,
   drift: F32 = 0,
@@ -32,6 +33,7 @@ pub fn Ground.new() -> Ground {
       elevation: land.elevation(at),
       shore: land.shore(at),
       fertility,
+      roughness: noise(at * vec2(0.17, 0.26) + 13),
       snow: old_snow(at, land.drift(at, Vec2.zero()) - spring_melt),
       forage: fertility,
     }
@@ -102,7 +104,9 @@ pub fn Ground.heap_snow(edit self, at: Vec2, radius: F32, layers: F32) {
   @squares.brush(
     at,
     radius,
-    (edit square, strength) => square.snow.cover(depth_of(layers * strength)),
+    (edit square, strength) => square.snow.cover(
+      depth_of(layers * max(strength - square.roughness * 0.45, 0) * 1.3)
+    ),
   )
 }
 

@@ -2,7 +2,7 @@
 import shading { Vec2, vec2 }
 
 pub table Tool | radius: F32 {
-  snow         | 6.5
+  snow         | 8
   breeze       | 14
   sun          | 17
 }

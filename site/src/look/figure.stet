@@ -7,7 +7,7 @@ import ./limbs { Joint, Limb }
 
 const dark_coat = srgb(0x3f2c1e)
 const gray_coat = srgb(0x6e5238)
-const calf_coat = srgb(0x9a5a2c)
+const calf_coat = srgb(0x8c5c38)
 const white_coat = srgb(0xe2d8c4)
 const mane = srgb(0xe9e0cc)
 const hoof = srgb(0x2b221c)

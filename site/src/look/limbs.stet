@@ -1,8 +1,8 @@
 // Solid things are built from limbs, which are rounded cones in three dimensions. The same limb can
 // be drawn as the viewer sees it, or flattened onto the ground as a shadow.
 import gpu
-import graphics { RenderPass }
-import shading { Quad, Rgb, Vec2, Vec3, mix, saturate, vec2 }
+import graphics { Frame, RenderPass, Texture }
+import shading { Camera2d, Quad, Rgb, Vec2, Vec3, mix, saturate, vec2 }
 import ./light { Light }
 
 // z is the height above the ground.
@@ -46,8 +46,35 @@ pub fn draw(edit pass: RenderPass, limbs: gpu.Buffer<Limb>, light: Light) {
   )
 }
 
+// A picture of all the shadows that the camera sees.
+pub data Shadows { picture: Texture, camera: Camera2d }
+
+pub fn Shadows.new(
+  edit frame: Frame,
+  camera: Camera2d,
+  limbs: gpu.Buffer<Limb>,
+  light: Light,
+) -> Shadows {
+  picture = frame.render_to_texture(
+    frame.width,
+    frame.height,
+    shading.transparent,
+    format: :r8,
+    (edit pass) => {
+      pass.camera = camera
+      draw_shadows(edit pass, limbs, light)
+    },
+  )
+  Shadows { picture, camera }
+}
+
+// This is 1 in a shadow, and 0 outside one.
+pub fn Shadows.at(self, at: Vec2) -> F32 {
+  @picture.sample((at - @camera.top_left) / @camera.size).r
+}
+
 // Shadows that overlap are no darker than one.
-pub fn draw_shadows(edit pass: RenderPass, limbs: gpu.Buffer<Limb>, light: Light) {
+fn draw_shadows(edit pass: RenderPass, limbs: gpu.Buffer<Limb>, light: Light) {
   pass.draw_quads(
     limbs,
     :max,

@@ -7,9 +7,11 @@ import ../world { World }
 import ./figure
 import ./flies
 import ./light { Light, develop }
-import ./limbs { Limb }
+import ./limbs { Limb, Shadows }
 import ./maps { Maps }
+import ./plants
 import ./sky
+import ./stones
 import ./terrain
 
 // All that the passes of one frame share.
@@ -26,16 +28,7 @@ data Scene {
 pub fn draw(canvas: HTMLCanvasElement, world: World, camera: Camera2d, ahead: F32) {
   var frame = Frame.new(canvas)
   scene = Scene.new(edit frame, world, camera, ahead)
-  shadows = frame.render_to_texture(
-    frame.width,
-    frame.height,
-    transparent,
-    format: :r8,
-    (edit pass) => {
-      pass.camera = camera
-      limbs.draw_shadows(edit pass, scene.limbs, scene.light)
-    },
-  )
+  shadows = Shadows.new(edit frame, camera, scene.limbs, scene.light)
   picture = frame.render_to_texture(frame.width, frame.height, transparent, (edit pass) => {
     pass.camera = camera
     scene.draw(edit pass, shadows)
@@ -71,15 +64,17 @@ fn herd_limbs(world: World, time: F32, ahead: F32) -> List<Limb> {
   all
 }
 
-fn Scene.draw(self, edit pass: RenderPass, shadows: Texture) {
+fn Scene.draw(self, edit pass: RenderPass, shadows: Shadows) {
   (light, ground, air) = (@light, @ground, @air)
   pass.fill(pixel => {
     at = pixel.position_2d()
-    shadow = shadows.sample(pixel.uv).r
+    shadow = shadows.at(at)
     terrain.color_at(at, ground, light, light.sunshine(at) * (1 - shadow * 0.9))
       * (1 - shadow * 0.12)
   })
 
+  plants.draw(edit pass, ground, air, shadows, light)
+  stones.draw(edit pass, ground, light)
   flies.draw_perched(edit pass, @specks, light)
   limbs.draw(edit pass, @limbs, light)
   flies.draw_flying(edit pass, @specks, light)
