@@ -79,7 +79,7 @@ pub fn Ground.crop(edit self, at: Vec2, share: F32) -> F32 {
 
 pub fn Ground.soil(edit self, at: Vec2) {
   @squares.brush(at, 3, (edit square, strength) => {
-    square.snow.soil(u16((strength * 14).to_int_clamped(0, snow.black)))
+    square.snow.soil(u16((strength * 10).to_int_clamped(0, snow.black)))
   })
 }
 
@@ -124,7 +124,9 @@ fn Ground.plan_drifts(edit self, season: Season) {
   @drift_year = season.year
   for index in 0..@squares.cells.size {
     at = @squares.center(index)
-    blanket = 0.25 + noise(at * vec2(0.07, 0.13) + F32(season.year) * 5.1).powi(2) * 0.7
+    ridges = (at + F32(season.year % 100) * 51).rotate(direction(0.5)) * vec2(0.06, 0.13)
+    blanket =
+      0.22 + (noise(ridges) * 0.7 + noise(ridges.rotate(vec2(2.3, 1.1))) * 0.3).powi(2) * 0.9
     @squares.cells[index].drift = land.drift(at, season.lee()) + blanket
   }
 }

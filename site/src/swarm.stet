@@ -43,18 +43,21 @@ pub fn Swarm.new(edit ledger: Ledger, ground: Ground, seed: Int) -> Swarm {
   // These have been out for a while, so they won't all tire together.
   ledger.breed_in_marsh(opening_count)
   for id in 0..opening_count {
-    swarm.hatch(id, edit ledger)
+    swarm.hatch(id, swarm.nursery(), edit ledger)
     ledger.tire(id, swarm.rng.between(0, 40))
   }
 
   swarm
 }
 
-fn Swarm.hatch(edit self, id: Int, edit ledger: Ledger) {
-  bank = @rng.choice(@banks) else return
-  if not ledger.hatch(id) { return }
-  @flies[id].at = bank + direction(F32(@rng.float()) * 7) * (F32(@rng.float()) * 7)
-  @flies[id].errand = :hunting
+// A random place in the wet ground by the water.
+fn Swarm.nursery(edit self) -> Vec2 {
+  bank = @banks[@rng.below(@banks.size)]
+  field.inside(bank + direction(F32(@rng.float()) * 7) * (F32(@rng.float()) * 7), 1)
+}
+
+fn Swarm.hatch(edit self, id: Int, at: Vec2, edit ledger: Ledger) {
+  if ledger.hatch(id) { (@flies[id].at, @flies[id].errand) = (at, :hunting) }
 }
 
 pub fn Swarm.step(
@@ -77,7 +80,6 @@ pub fn Swarm.step(
       @think(id, edit ledger, edit herd, air, time)
     }
 
-    @flies[id].feel_air(air)
     @flies[id].drift(air, seconds)
   }
 }
@@ -93,11 +95,14 @@ fn Swarm.spot_hosts(edit self, herd: Herd) {
 
 fn Swarm.think(edit self, id: Int, edit ledger: Ledger, edit herd: Herd, air: Air, time: F32) {
   if @flies[id].errand == :unhatched {
-    if @rng.chance(0.004) and @is_hatching_weather(air) { @hatch(id, edit ledger) }
+    if not @rng.chance(0.004) { return }
+    at = @nursery()
+    if @flies[id].can_bear(air.weather.at(at).warmth) { @hatch(id, at, edit ledger) }
     return
   }
 
   @age(id, edit ledger, air)
+  @flies[id].feel_air(air)
   match @flies[id].errand {
     :unhatched => return
     :hunting => @hunt(id, edit ledger, edit herd, air, time)
@@ -111,11 +116,6 @@ fn Swarm.think(edit self, id: Int, edit ledger: Ledger, edit herd: Herd, air: Ai
   }
 
   if @flies[id].wings.is_aloft { @flies[id].skirt_cold(air, edit @rng) }
-}
-
-fn Swarm.is_hatching_weather(edit self, air: Air) -> Bool {
-  bank = @rng.choice(@banks) else return false
-  air.weather.at(bank).warmth >= fly.lowest_limit
 }
 
 // Flying costs more than resting, and snow or frost costs most.

@@ -7,10 +7,12 @@ import ./herd { Herd }
 import ./season { Season }
 import ./swarm { Swarm }
 import ./touch { Touch }
+import ./tracks { Tracks }
 
 pub const step_seconds = 1.0 / 30.0
 
-// The air and the ground change slowly, so they take turns, and each moves once in this many steps.
+// The air, the ground and the tracks change slowly, so they take turns, and each moves once in this
+// many steps.
 const slow_steps = 3
 
 pub type World {
@@ -21,6 +23,7 @@ pub type World {
   pub readonly ledger: Ledger,
   pub readonly herd: Herd,
   pub readonly swarm: Swarm,
+  pub readonly tracks: Tracks = Tracks.new(),
   steps: Int = 0,
 }
 
@@ -40,6 +43,7 @@ pub fn World.step(edit self) {
   slow_seconds = F32(step_seconds) * slow_steps
   if @steps % slow_steps == 0 { @air.step(@ground, @season, slow_seconds) }
   if @steps % slow_steps == 1 { @ground.step(@air, @season, slow_seconds) }
+  if @steps % slow_steps == 2 { @tracks.step(@herd.members, @ground, slow_seconds) }
   @herd.step(edit @ledger, edit @ground, edit @air, @steps, F32(step_seconds))
   @swarm.step(edit @ledger, edit @herd, @air, @steps, F32(step_seconds))
 }

@@ -169,7 +169,7 @@ fn expect_lawful_step(flies: [Fly], ledger: Ledger, world: World) {
 
     if not fly.wings.is_aloft and before.errand != :unhatched { expect fly.at == before.at }
     if world.ledger.flies[id].blood_drunk > ledger.flies[id].blood_drunk {
-      expect before.wings.is_aloft
+      expect fly.wings.is_aloft
       expect bitten.any(deer => (world.herd.members[deer].at - before.at).length() < 2)
     }
   }

@@ -18,8 +18,8 @@ pub data Light {
 pub fn Light.new(season: Season, time: F32, pixel_size: F32, clouds: Texture) -> Light {
   day = smoothstep(0, 0.6, season.noon)
   Light {
-    sun: rgb(0.98, 0.5, 0.2).mix(rgb(0.72, 0.6, 0.4), day),
-    sky: rgb(0.27, 0.3, 0.5).mix(rgb(0.33, 0.42, 0.6), day),
+    sun: rgb(0.98, 0.52, 0.2).mix(rgb(0.72, 0.58, 0.39), day),
+    sky: rgb(0.24, 0.37, 0.56).mix(rgb(0.33, 0.45, 0.61), day),
     toward_sun: Vec3.of(season.toward_sun, mix(0.42, 1, season.noon)).normalize_or_zero(),
     autumn: season.autumn,
     time,

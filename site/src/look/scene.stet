@@ -3,6 +3,7 @@ import browser
 import gpu
 import graphics { Frame, RenderPass, Texture }
 import shading { Camera2d, transparent }
+import ../tracks { Print }
 import ../world { World }
 import ./figure
 import ./flies
@@ -13,6 +14,7 @@ import ./plants
 import ./sky
 import ./stones
 import ./terrain
+import ./traces
 
 // All that the passes of one frame share.
 data Scene {
@@ -21,6 +23,7 @@ data Scene {
   air: Texture,
   limbs: gpu.Buffer<Limb>,
   specks: gpu.Buffer<flies.Speck>,
+  prints: gpu.Buffer<Print>,
   snowfall: F32,
 }
 
@@ -49,14 +52,16 @@ fn Scene.new(edit frame: Frame, world: World, camera: Camera2d, ahead: F32) -> S
     light: Light.new(world.season, time, camera.size.y / F32(frame.height), clouds),
     ground: Maps.new(edit frame, world.ground),
     air,
-    limbs: gpu.Buffer.of(herd_limbs(world, time, ahead)),
+    limbs: gpu.Buffer.of(solid_things(world, time, ahead)),
     specks: flies.specks(world.swarm, ahead),
+    prints: gpu.Buffer.of(world.tracks.prints),
     snowfall: world.season.snowfall,
   }
 }
 
-fn herd_limbs(world: World, time: F32, ahead: F32) -> List<Limb> {
+fn solid_things(world: World, time: F32, ahead: F32) -> List<Limb> {
   var all = List<Limb>()
+  traces.add_relics(edit all, world.ground)
   for deer in world.herd.members.sorted_by(deer => deer.at.y) {
     figure.add(edit all, deer, deer.at + deer.velocity * ahead, time)
   }
@@ -73,6 +78,7 @@ fn Scene.draw(self, edit pass: RenderPass, shadows: Shadows) {
       * (1 - shadow * 0.12)
   })
 
+  traces.draw_prints(edit pass, @prints, ground)
   plants.draw(edit pass, ground, air, shadows, light)
   stones.draw(edit pass, ground, light)
   flies.draw_perched(edit pass, @specks, light)

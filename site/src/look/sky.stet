@@ -21,16 +21,18 @@ pub fn map_clouds(edit frame: Frame, clouds: Clouds, air_map: Texture, time: F32
     parting = look_up(air_map, at + vec2(billow, billow) * 5).a
     shadow = air.shade(clouds.thickness(at, parting) + billow * 0.07)
 
-    // A cloud is high up, so it's seen to the north of its shadow.
-    mist = smoothstep(0.03, 0.42, clouds.thickness(at + vec2(0, 9), parting) + billow * 0.25)
+    // A cloud is high up, so it's seen to the north of its shadow. Only wisps are drawn, since a
+    // whole cloud would hide the animals.
+    mist = smoothstep(0.02, 0.25, clouds.thickness(at + vec2(0, 9), parting))
+      * smoothstep(0, 0.36, billow)
     rays = noise(vec2(at.x * 0.45 + at.y * 0.22, time * 0.5))
-    rgb(1 - shadow * 0.82 + parting * 0.55, mist, parting * parting * (0.4 + rays * 0.6))
+    rgb(1 - shadow * 0.85 + parting * 0.55, mist, parting * parting * (0.4 + rays * 0.6))
   }))
 }
 
 // This runs from -0.5 to 0.5.
 fn billows(at: Vec2, time: F32) -> F32 {
-  noise(at * vec2(0.09, 0.16) + time * 0.03) * 0.55
+  noise(at * vec2(0.05, 0.13) + time * 0.03) * 0.55
     + noise(at.rotate(vec2(0.25, 0.17)) - time * 0.05) * 0.3
     + noise(at.rotate(vec2(0.4, -0.5))) * 0.15
     - 0.5
@@ -40,8 +42,8 @@ fn billows(at: Vec2, time: F32) -> F32 {
 pub fn haze(at: Vec2, light: Light, air_map: Texture) -> Rgba {
   clouds = look_up(light.clouds, at)
   breath = smoothstep(0.3, 9, look_up(air_map, at + vec2(0, 1.5)).b)
-  opacity = saturate(clouds.g * 0.3 + breath * 0.16)
-  color = (light.sky * 0.9 + light.sun * 0.55) * opacity + rgb(0.26, 0.16, 0.03) * clouds.b
+  opacity = saturate(clouds.g * 0.24 + breath * 0.1)
+  color = (light.sky * 1.5 + light.sun * 0.25) * opacity + rgb(0.26, 0.16, 0.03) * clouds.b
   color.with_alpha(opacity)
 }
 

@@ -9,10 +9,10 @@ import ./maps { Maps, look_up, look_up_smoothly }
 const lichen = srgb(0xb0ad8c)
 const scree = srgb(0x9c9a8e)
 const heath = srgb(0x8d8a5e)
-const autumn_heath = srgb(0xb2573a)
+const autumn_heath = srgb(0x964a38)
 const sedge = srgb(0x638a52)
 const young_sedge = srgb(0x93a85a)
-const autumn_sedge = srgb(0xd0a544)
+const autumn_sedge = srgb(0xbd9648)
 const stubble = srgb(0xaa9a68)
 const peat = srgb(0x44362e)
 const shallows = srgb(0x6fa3a6)
@@ -94,7 +94,7 @@ fn tundra(spot: Spot, light: Light) -> Rgb {
 
   green = sedge.mix(young_sedge, smoothstep(0.1, 1, patches + (0.8 - spot.fertility) * 0.6))
   standing = smoothstep(0.15, 0.85, spot.forage / max(spot.fertility, 0.01) + patches * 0.3 - 0.15)
-  meadow = stubble.mix(green.mix(autumn_sedge, light.autumn * 0.8), standing)
+  meadow = stubble.mix(green.mix(autumn_sedge, light.autumn * (0.25 + patches)), standing)
 
   // Melting snow leaves the ground wet and dark, and so does the water's edge.
   wet = max(smoothstep(0, 0.08, spot.layers) * 0.45, smoothstep(0.6, 0, spot.shore) * 0.5)
