@@ -40,3 +40,33 @@ canvas { position: fixed; inset: 0; width: 100%; height: 100%; touch-action: non
 
 canvas.is-looking { cursor: grab; }
 .zoom { position: fixed; right: 6px; bottom: 6px; }
+
+.almanac, .deer { position: fixed; top: 12px; box-sizing: border-box; width: 236px; font-size: 12.5px; line-height: 1.4; }
+.almanac { left: 12px; pointer-events: none; }
+.deer { right: 12px; }
+.panel h1 { margin: 0; font: 500 21px/1.2 var(--font-heading); }
+.panel h2 { margin: 0; font: 600 13px/1.4 var(--font-sans); }
+.panel p { margin: 0; }
+.figures h2 { display: flex; justify-content: space-between; margin-top: 9px; }
+.date, .blood, .bites, .figures h2 span { color: #b9c8d4; font-weight: 400; }
+.panel .headline, .panel .verdict { min-height: 2.7em; margin-top: 7px; font: italic 14px/1.35 var(--font-heading); }
+.panel .blood { margin-top: 9px; }
+
+.bar { display: flex; height: 6px; margin: 4px 0; overflow: hidden; border-radius: 3px; background: rgb(255 255 255 / 0.15); }
+.bar span { transition: flex-grow 0.25s linear, width 0.25s linear; }
+.key { display: grid; grid-template-columns: 1fr 1fr; margin: 0; padding: 0; list-style: none; font-variant-numeric: tabular-nums; }
+.key li { margin: 0; }
+.key i { display: inline-block; width: 7px; height: 7px; margin-right: 6px; border-radius: 50%; box-shadow: 0 0 0 1px rgb(255 255 255 / 0.35); }
+.gauge { display: grid; grid-template-columns: 56px 1fr; align-items: center; }
+
+@media (max-height: 480px) {
+  .figures { display: none; }
+}
+
+@media (max-width: 720px) {
+  .almanac { right: 12px; width: auto; padding: 8px 12px; }
+  .panel h1 { font-size: 17px; }
+  .panel .headline, .panel .verdict { min-height: 0; margin-top: 2px; font-size: 13px; }
+  .deer { top: auto; bottom: 122px; left: 12px; padding: 6px 12px 10px; }
+  .zoom { display: none; }
+}

@@ -8,14 +8,20 @@ import widgets/tooltips { Tooltips }
 import ./camera
 import ./look/scene
 import ./pace
+import ./panels { Almanac, DeerCard }
+import ./report { Report }
 import ./toolbar { Toolbar }
 import ./viewer
 import ./world { World, step_seconds }
 
 const most_pixels = 3_000_000
 
+// Figures that changed on every frame couldn't be read.
+const report_milliseconds = 250.0
+
 var screen: HTMLCanvasElement? = none
 var has_gpu: Bool? = none
+var report: Report? = none
 
 // A browser may take its GPU away, as after a long sleep, and then have none for a while.
 task find_gpu {
@@ -35,7 +41,7 @@ task play {
   run while @screen is some(canvas)
 
   var world = World.new(1)
-  var last_frame = await Window.next_frame(), unspent = 0.0
+  var last_frame = await Window.next_frame(), unspent = 0.0, next_report = 0.0
   loop {
     now = await Window.next_frame()
 
@@ -47,7 +53,17 @@ task play {
     unspent = advance(edit world, unspent + seconds * pace.rate)
     viewer.look(world.herd, F64(canvas.client_width), F64(canvas.client_height), seconds)
     graphics.resize_to_display(canvas, most_pixels: most_pixels)
-    scene.draw(canvas, world, viewer.eye.view(), F32(unspent))
+    scene.draw(
+      canvas,
+      world,
+      viewer.eye.view(),
+      viewer.rings(world.herd, F32(unspent)),
+      F32(unspent),
+    )
+    if now >= next_report {
+      @report = Report.of(world, viewer.followed)
+      next_report = now + report_milliseconds
+    }
   }
 }
 
@@ -77,12 +93,17 @@ view Page() {
       on.pointermove={viewer.move(event)}
       on.pointerup={viewer.lift(event)}
       on.pointercancel={viewer.cancel(event)}
+      on.pointerleave={viewer.leave()}
       on.contextmenu={event.prevent_default()}
       on.wheel.prevent={viewer.steer(gestures.wheel(event, always_zooms: true))}
     ></canvas>
     if @has_gpu == false {
       <p class="panel notice">"This page needs WebGPU."</p>
     } else {
+      if @report is some(report) {
+        <Almanac report={report}/>
+        if report.followed is some(deer) { <DeerCard deer={deer}/> }
+      }
       <Toolbar/>
       <div class="zoom">
         <buttons.Buttons

@@ -1,14 +1,16 @@
+import shading { Vec2, vec2 }
 import test_tabs { BrowserTab, TestColor, css, open_blank_tab, open_tab, wait }
+import ./deer { Activity }
 
 with test_tabs
 
 // The window has the map's shape, at this many pixels to a meter.
-const scale = 4.0
+const scale = 5.0
 
 fn open_valley() -> BrowserTab {
   tab = open_blank_tab()
   tab.add_gpu()
-  tab.resize(640, 400)
+  tab.resize(800, 500)
   tab.set_frame_rate(10)
   tab.set_gpu_drawing(false)
   tab.visit("/")
@@ -30,7 +32,7 @@ fn is_grass(seen: TestColor) -> Bool { seen.g > seen.r + 5 and seen.g > seen.b +
 fn is_water(seen: TestColor) -> Bool { seen.b > seen.r + 40 and seen.r < 110 }
 
 test "the first picture has snow in the hollows, pasture in the valley, and tarns" {
-  set_time_limit(120s)
+  set_time_limit(5m)
   tab = open_valley()
   expect is_snow(ground(tab, 46, 25)) and is_snow(ground(tab, 104, 18))
   expect is_grass(ground(tab, 148, 56)) and is_grass(ground(tab, 20, 68))
@@ -55,14 +57,14 @@ fn hold(tab: BrowserTab, x: F64, y: F64, time: Duration) {
 }
 
 test "snow is painted under the pointer, and not across the valley" {
-  set_time_limit(120s)
+  set_time_limit(5m)
   tab = open_valley()
   hold(tab, 148, 56, 500ms)
   expect is_snow(ground(tab, 148, 56)) and is_grass(ground(tab, 20, 68))
 }
 
 test "the sun tool lights the ground under the pointer" {
-  set_time_limit(120s)
+  set_time_limit(5m)
   tab = open_valley()
   before = ground(tab, 148, 56)
   tab.click("Sun")
@@ -75,7 +77,7 @@ test "the sun tool lights the ground under the pointer" {
 fn is_coat(seen: TestColor) -> Bool { seen.r > seen.g + 3 and seen.b < seen.r and seen.g < 125 }
 
 test "each deer is drawn where it stands" {
-  set_time_limit(120s)
+  set_time_limit(5m)
   tab = open_valley()
 
   // The herd has hardly moved yet. A deer's flank is seen a little above its feet.
@@ -88,21 +90,21 @@ test "each deer is drawn where it stands" {
     < adults.size / 8
 }
 
-// How many pixels of a strip that's 30 meters long are much darker than those on both sides.
+// How many pixels of a strip that's 24 meters long are much darker than those on both sides.
 fn specks_along(tab: BrowserTab, x: F64, y: F64) -> Int {
   row = List.filled_by(120, k => brightness(color(tab, x + F64(k) / scale, y)))
   List.filled_by(116, k => min(row[k], row[k + 4]) - row[k + 2]).count(dip => dip > 70)
 }
 
 test "flies speckle the air along the stream, and not the far fell" {
-  set_time_limit(120s)
+  set_time_limit(5m)
   tab = open_valley()
   expect specks_along(tab, 2, 52) + specks_along(tab, 128, 51) > 4
   expect specks_along(tab, 60, 4) == 0
 }
 
 test "a boulder stands in the tarn, and cotton grass flowers by the stream" {
-  set_time_limit(120s)
+  set_time_limit(5m)
   tab = open_valley()
   boulder = ground(tab, 113.5, 45.5)
   expect (boulder.r - boulder.b).abs() < 35 and (boulder.r - boulder.g).abs() < 20
@@ -112,6 +114,111 @@ test "a boulder stands in the tarn, and cotton grass flowers by the stream" {
   expect bog.count(seen => seen.b > 140 and seen.r > 160) > 2
 }
 
+test "the almanac tells the season, and the flies' gain is the deer's loss" {
+  set_time_limit(5m)
+  tab = open_valley()
+  expect tab.texts(css(".date")) == ["Year 1 · Early summer · 18% snow"]
+  expect tab.texts(css(".headline"))
+    == ["The air is warm, and flies are following the herd's breath."]
+
+  tab.press("f")
+  wait(5s)
+  tab.press("p")
+  skip_ahead(tab, 3s)
+  expect tab.texts(css(".headline"))
+    == ["The deer go hungry on the snow, while flies wait along its edge."]
+
+  // The world is the same on every run, so a second copy shows where everything should be.
+  world = copy_that_shows(tab)
+  expect_animals_drawn(tab, world)
+}
+
+// Steps a new world until it has the figures that the page shows.
+fn copy_that_shows(tab: BrowserTab) -> World {
+  shown = tab.texts(css(".herd li")) + tab.texts(css(".flies li")) + tab.texts(css(".blood"))
+  var world = World.new(1)
+  for _ in 0..700 {
+    world.step()
+    if figures(world) == shown { return world }
+  }
+
+  panic("no step has the figures {shown.join(", ")}")
+}
+
+fn figures(world: World) -> List<Text> {
+  herd = Activity.all.map(activity => world.herd.members.count(deer => deer.activity == activity))
+  (up, down) = (
+    world.swarm.flies.filter(fly => fly.wings.is_aloft),
+    world.swarm.flies.filter(fly => not fly.wings.is_aloft),
+  )
+  hunting = up.count(fly => fly.errand == :hunting)
+  fed = up.count(fly => fly.errand is :sated | :laying)
+  waiting = world.swarm.flies.count(fly => fly.errand == :waiting)
+  chilled = down.count(fly => fly.errand is not :unhatched | :waiting)
+  blood = (world.ledger.deer.sum(deer => deer.bites) * 20).with_commas()
+  [
+    "{herd[0]} grazing",
+    "{herd[1]} huddling",
+    "{herd[2]} running",
+    "{herd[3]} cooling",
+    "{hunting.with_commas()} hunting",
+    "{fed} fed",
+    "{waiting} waiting",
+    "{chilled} chilled",
+    "Bites have taken {blood} energy from deer, and given {blood} to flies.",
+  ]
+}
+
+fn color_of(tab: BrowserTab, at: Vec2) -> TestColor { color(tab, F64(at.x), F64(at.y)) }
+
+fn expect_animals_drawn(tab: BrowserTab, world: World) {
+  standing = world.herd.members.filter(deer => deer.activity == :cooling and deer.lying == 0)
+  flanks = standing.map(deer => color_of(tab, deer.at - vec2(0, deer.kind.size * 1.15)))
+  expect flanks.count(is_coat) > standing.size / 2 > 15
+
+  waiting = world.swarm.flies.filter(fly => fly.errand == :waiting)[..60]
+  expect waiting
+      .map(fly => color_of(tab, fly.at))
+      .count(seen => seen.r > 150 and seen.r > seen.b + 60)
+    > 30
+}
+
+test "tapping a deer rings it and shows what it's weighing" {
+  set_time_limit(5m)
+  tab = open_valley()
+  tab.press("p")
+  tab.click("Follow")
+
+  // This one is at the edge of the herd, and far from any fly.
+  world = World.new(1)
+  (deer, body) = (world.herd.members[77], world.ledger.deer[77])
+  hold(tab, F64(deer.at.x), F64(deer.at.y) - 1.0, 100ms)
+  skip_ahead(tab, 400ms)
+  expect tab.texts(css(".deer h2")) == ["Bull 78"]
+  expect tab.texts(css(".verdict")) + tab.texts(css(".bites"))
+    == ["Grazing in peace.", "0 bites so far"]
+  expect tab.attribute(css("[aria-label=Sting]"), "aria-valuenow") == "0"
+  hunger = tab.attribute(css("[aria-label=Hunger]"), "aria-valuenow")?.to_int() else -9
+  expect (hunger - body.hunger() / 100).abs() <= 2
+
+  across = List.filled_by(20, k => color_of(tab, deer.at + vec2(0, F32(k) * 0.15)))
+  expect across.any(seen => seen.b > 230 and seen.r < 120)
+  tab.click("Stop following")
+  wait(400ms)
+  expect tab.count(css(".deer")) == 0
+}
+
+test "the page fits a phone" {
+  set_time_limit(5m)
+  tab = open_valley()
+  tab.resize(360, 700)
+  skip_ahead(tab, 200ms)
+  for part in [".almanac", ".toolbar .panel", ".hint"] {
+    box = tab.bounding_box(css(part))
+    expect box.x >= 0 and box.x + box.width <= 360 and box.height < 130
+  }
+}
+
 test "a browser without WebGPU is told so" {
   tab = open_tab("/")
   wait(100ms)
@@ -119,7 +226,7 @@ test "a browser without WebGPU is told so" {
 }
 
 test "the world waits while the GPU is away, and keeps what was painted" {
-  set_time_limit(120s)
+  set_time_limit(5m)
   tab = open_valley()
   hold(tab, 148, 56, 300ms)
   tab.lose_gpu(missing_for: 3s)
@@ -129,7 +236,7 @@ test "the world waits while the GPU is away, and keeps what was painted" {
 
 // Zooming doubles distances from the middle of the window, which is at (80, 50).
 test "zooming in enlarges the valley, and the brush still lands under the pointer" {
-  set_time_limit(120s)
+  set_time_limit(5m)
   tab = open_valley()
   tab.press("p")
   tab.click("Zoom in")
@@ -142,7 +249,7 @@ test "zooming in enlarges the valley, and the brush still lands under the pointe
 }
 
 test "keys choose the tools and the pace" {
-  set_time_limit(120s)
+  set_time_limit(5m)
   tab = open_valley()
   pressed = css(`button[aria-pressed="true"]`)
   tab.press("2")

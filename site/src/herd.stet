@@ -16,10 +16,12 @@ const pasture_radius: F32 = 18
 const energy_per_forage: F32 = 720
 
 // A deer's place in `members` is also its place in the ledger. `center` is the middle of those that
-// aren't on snow or making for it, and `refuges` are places that are well inside the snow.
+// aren't on snow or making for it, and `heart` is the middle of the biggest band, wherever that is.
+// `refuges` are places that are well inside the snow.
 pub type Herd {
   pub readonly members: List<Deer>,
   pub readonly center: Vec2,
+  pub readonly heart: Vec2,
   pasture: Vec2,
   refuges: List<Refuge> = [],
   rng: Rng,
@@ -36,7 +38,7 @@ pub fn Herd.new(edit ledger: Ledger, pasture: Vec2, seed: Int) -> Herd {
     ledger.add_deer(rng.between(6_800, 8_000))
   }
 
-  Herd { members, center: pasture, pasture, rng }
+  Herd { members, center: pasture, heart: pasture, pasture, rng }
 }
 
 // One of `count` points that are spread evenly over a circle of radius 1, as a sunflower's seeds
@@ -93,11 +95,13 @@ fn Herd.survey(edit self, ground: Ground) {
     Refuge { at, appeal: min(ground.squares.at(at).layers(), 3) * 2 - F32(occupants) * 1.3 }
   })
 
+  bands = @members.map(deer => @members.filter(other => (other.at - deer.at).length() < 25))
+  if bands.max_by(band => band.size) is some(biggest) { @heart = middle_of(biggest) }
   staying = @members.filter(deer => not deer.is_away())
   if not staying.is_empty() { @center = middle_of(staying) }
 
   // The herd keeps to its pasture until another is clearly better.
-  from = @middle()
+  from = middle_of(@members)
   pastures = ground.landmarks().filter(at => field.inside(at, pasture_radius) == at)
   best = pastures.max_by(at => pasture_worth(at, from, ground)) else return
   if pasture_worth(best, from, ground) > pasture_worth(@pasture, from, ground) + 0.1 {
@@ -108,8 +112,6 @@ fn Herd.survey(edit self, ground: Ground) {
 pub fn Herd.nearest(self, at: Vec2) -> Int? {
   List.filled_by(@members.size, id => id).min_by(id => (@members[id].at - vec2(0, 1) - at).length())
 }
-
-pub fn Herd.middle(self) -> Vec2 { middle_of(@members) }
 
 fn middle_of(group: [Deer]) -> Vec2 {
   var sum = Vec2.zero()

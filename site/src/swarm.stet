@@ -28,7 +28,7 @@ pub type Swarm { pub readonly flies: List<Fly>, hosts: Field<Host?>, banks: List
 
 data Host { id: Int, nearness: F32 }
 
-pub fn Swarm.new(edit ledger: Ledger, ground: Ground, seed: Int) -> Swarm {
+pub fn Swarm.new(edit ledger: Ledger, ground: Ground, air: Air, seed: Int) -> Swarm {
   var rng = random.stream(seed, 1)
   flies = List.filled_by(places, _ => {
     Fly {
@@ -45,6 +45,7 @@ pub fn Swarm.new(edit ledger: Ledger, ground: Ground, seed: Int) -> Swarm {
   for id in 0..opening_count {
     swarm.hatch(id, swarm.nursery(), edit ledger)
     ledger.tire(id, swarm.rng.between(0, 40))
+    swarm.flies[id].feel_air(air)
   }
 
   swarm

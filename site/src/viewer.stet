@@ -1,8 +1,9 @@
 // The viewer's hand and eye: which tool it holds, what it's doing with it, and where it's looking.
-import shading { Vec2 }
+import shading { Vec2, rgba, vec2 }
 import extra/gestures { Motion, Pointers }
 import ./camera { Camera }
 import ./herd { Herd }
+import ./look/marks { Ring }
 import ./touch { Tool, Touch }
 
 // With no tool in hand, a drag moves the map and a tap picks a deer to follow.
@@ -14,6 +15,9 @@ pub var followed: Int? = none
 var is_tracking = true
 var pointers = Pointers.new()
 var tap: Vec2? = none
+
+// Where a mouse is in the window. A finger has no such place, since it would outlast the touch.
+var cursor: (F64, F64)? = none
 
 // A stroke outlasts its pointer until the world has had it, so that the quickest tap still counts.
 var stroke: Touch? = none
@@ -33,6 +37,7 @@ pub fn press(event: PointerEvent) {
 }
 
 pub fn move(event: PointerEvent) {
+  @cursor = if event.touch { none } else { (event.x, event.y) }
   motion = @pointers.move(event)
   if not @is_painting { return steer(motion else return) }
   place = @eye.place_at(event.x, event.y)
@@ -48,6 +53,8 @@ pub fn cancel(event: PointerEvent) {
   @pointers.cancel(event)
   @is_painting = false
 }
+
+pub fn leave() { @cursor = none }
 
 // Zooming in on a deer that's being followed doesn't lose it.
 pub fn steer(motion: Motion) {
@@ -78,6 +85,29 @@ pub fn look(herd: Herd, width: F64, height: F64, seconds: F64) {
   if not @is_tracking or @pointers.count() > 0 { return }
   match @followed {
     some(id) => @eye.approach(herd.members[id].at, min(seconds * 3.0, 1.0))
-    none => @eye.approach(herd.middle(), seconds * 0.4)
+    none => @eye.approach(herd.heart, seconds * 0.4)
   }
+}
+
+// The rings to draw, when the animals are drawn `ahead` of the last step by this many seconds.
+pub fn rings(herd: Herd, ahead: F32) -> List<Ring> {
+  var all = List<Ring>()
+  if @followed is some(id) {
+    deer = herd.members[id]
+    all.push(Ring {
+      at: deer.at + deer.velocity * ahead,
+      reach: vec2(2.1, 1.5) * deer.kind.size,
+      color: rgba(0, 0.6, 2, 1),
+    })
+  }
+
+  if @tool is some(held) and @cursor is some((x, y)) {
+    all.push(Ring {
+      at: @eye.place_at(x, y),
+      reach: vec2(0.7, 0.7) * held.radius,
+      color: rgba(2, 2, 2, 0.2),
+    })
+  }
+
+  all
 }

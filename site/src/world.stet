@@ -14,6 +14,7 @@ pub const step_seconds = 1.0 / 30.0
 // The air, the ground and the tracks change slowly, so they take turns, and each moves once in this
 // many steps.
 const slow_steps = 3
+const first_pasture = vec2(84, 50)
 
 pub type World {
   pub readonly time: F64,
@@ -30,10 +31,11 @@ pub type World {
 pub fn World.new(seed: Int) -> World {
   time = season.opening_time
   (now, ground) = (Season.at(time), Ground.new())
+  air = Air.new(ground, now)
   var ledger = Ledger.new(swarm.places)
-  herd = Herd.new(edit ledger, vec2(84, 50), seed)
-  flies = Swarm.new(edit ledger, ground, seed)
-  World { time, season: now, air: Air.new(ground, now), ground, ledger, herd, swarm: flies }
+  herd = Herd.new(edit ledger, first_pasture, seed)
+  flies = Swarm.new(edit ledger, ground, air, seed)
+  World { time, season: now, ground, air, ledger, herd, swarm: flies }
 }
 
 pub fn World.step(edit self) {

@@ -10,6 +10,7 @@ import ./flies
 import ./light { Light, develop }
 import ./limbs { Limb, Shadows }
 import ./maps { Maps }
+import ./marks { Ring }
 import ./plants
 import ./sky
 import ./stones
@@ -28,13 +29,13 @@ data Scene {
 }
 
 // Frames fall between the world's steps, so the animals are drawn `ahead` by that many seconds.
-pub fn draw(canvas: HTMLCanvasElement, world: World, camera: Camera2d, ahead: F32) {
+pub fn draw(canvas: HTMLCanvasElement, world: World, camera: Camera2d, rings: [Ring], ahead: F32) {
   var frame = Frame.new(canvas)
   scene = Scene.new(edit frame, world, camera, ahead)
   shadows = Shadows.new(edit frame, camera, scene.limbs, scene.light)
   picture = frame.render_to_texture(frame.width, frame.height, transparent, (edit pass) => {
     pass.camera = camera
-    scene.draw(edit pass, shadows)
+    scene.draw(edit pass, shadows, rings)
   })
 
   frame.render_to_screen(shading.black, (edit pass) => pass.fill(pixel => {
@@ -69,7 +70,7 @@ fn solid_things(world: World, time: F32, ahead: F32) -> List<Limb> {
   all
 }
 
-fn Scene.draw(self, edit pass: RenderPass, shadows: Shadows) {
+fn Scene.draw(self, edit pass: RenderPass, shadows: Shadows, rings: [Ring]) {
   (light, ground, air) = (@light, @ground, @air)
   pass.fill(pixel => {
     at = pixel.position_2d()
@@ -82,6 +83,7 @@ fn Scene.draw(self, edit pass: RenderPass, shadows: Shadows) {
   plants.draw(edit pass, ground, air, shadows, light)
   stones.draw(edit pass, ground, light)
   flies.draw_perched(edit pass, @specks, light)
+  marks.draw(edit pass, rings, light)
   limbs.draw(edit pass, @limbs, light)
   flies.draw_flying(edit pass, @specks, light)
   pass.fill_with_alpha(:premultiplied, pixel => sky.haze(pixel.position_2d(), light, air))

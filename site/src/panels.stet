@@ -1,0 +1,87 @@
+// The words and figures that lie over the valley.
+import icons { Icon }
+import ./body
+import ./report { Portrait, Report }
+import ./viewer
+
+pub view Almanac(report: Report) {
+  // A sentence stays up long enough to be read.
+  var headline = Text(report.headline())
+  task refresh {
+    loop {
+      await sleep(2s)
+      @headline = report.headline()
+    }
+  }
+
+  <section class="panel almanac">
+    <h1>"Islands of Old Snow"</h1>
+    <p class="date">"Year {report.year} · {report.stage.title} · {report.snow_percent}% snow"</p>
+    <p class="headline">{@headline}</p>
+    <div class="figures wide-only">
+      <h2>"Reindeer" <span>"in air of {report.celsius} °C"</span></h2>
+      <Tally
+        name="herd"
+        parts={[
+          Part { label: "grazing", count: report.herd.grazing, color: "#9cc46a" },
+          Part { label: "huddling", count: report.herd.huddling, color: "#c9956a" },
+          Part { label: "running", count: report.herd.fleeing, color: "#f2d98b" },
+          Part { label: "cooling", count: report.herd.cooling, color: "#eef5fb" },
+        ]}
+      />
+      <h2>"Flies"</h2>
+      <Tally
+        name="flies"
+        parts={[
+          Part { label: "hunting", count: report.flies.hunting, color: "#05070a" },
+          Part { label: "fed", count: report.flies.fed, color: "#e03a44" },
+          Part { label: "waiting", count: report.flies.waiting, color: "#ffa62b" },
+          Part { label: "chilled", count: report.flies.chilled, color: "#6c8fe0" },
+        ]}
+      />
+      <p class="blood">
+        "Bites have taken {report.blood_lost.with_commas()} energy from deer, and given {report.blood_drunk.with_commas()} to flies."
+      </p>
+    </div>
+  </section>
+}
+
+data Part { label: Literal, count: Int, color: Literal }
+
+// A bar that's shared out among the parts, above their key.
+view Tally(name: Literal, parts: [Part]) {
+  <div class="bar" aria-hidden="true">
+    for i, part in parts key i {
+      <span style.flex-grow="{part.count}" style.background-color={part.color}></span>
+    }
+  </div>
+  <ul class="key {name}">
+    for i, part in parts key i {
+      <li><i style.background-color={part.color}></i>"{part.count.with_commas()} {part.label}"</li>
+    }
+  </ul>
+}
+
+pub view DeerCard(deer: Portrait) {
+  <section class="panel deer">
+    <header class="row">
+      <h2>"{deer.kind.title} {deer.id + 1}"</h2>
+      <button class="ghost icon small end" aria-label="Stop following" on.click={viewer.let_go()}>
+        <Icon name={icons.x}/>
+      </button>
+    </header>
+    <Gauge label="Hunger" amount={deer.body.hunger()} color="#9cc46a"/>
+    <Gauge label="Sting" amount={deer.body.sting} color="#e03a44"/>
+    <p class="verdict">{deer.verdict()}</p>
+    <p class="bites">"{deer.body.bites.with_noun("bite", "bites")} so far"</p>
+  </section>
+}
+
+view Gauge(label: Str, amount: Int, color: Literal) {
+  percent = amount * 100 / body.full
+
+  <div class="gauge" role="meter" aria-label={label} aria-valuenow={percent}>
+    {label}
+    <div class="bar"><span style.width="{percent}%" style.background-color={color}></span></div>
+  </div>
+}

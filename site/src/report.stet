@@ -1,0 +1,110 @@
+// The world summed up in a few figures, for the page to show.
+import ./body { Body }
+import ./deer { Activity, Kind }
+import ./season { Stage }
+import ./world { World }
+
+pub data HerdCount { grazing: Int, huddling: Int, fleeing: Int, cooling: Int }
+
+// `hunting` and `fed` flies are in the air, and the others are on the ground.
+pub data FlyCount { hunting: Int, fed: Int, waiting: Int, chilled: Int }
+
+pub data Portrait { id: Int, kind: Kind, activity: Activity, body: Body }
+
+// `celsius` is the average of the air that the deer stand in.
+pub data Report {
+  year: Int,
+  stage: Stage,
+  celsius: Int,
+  snow_percent: Int,
+  herd: HerdCount,
+  flies: FlyCount,
+  blood_lost: Int,
+  blood_drunk: Int,
+  followed: Portrait?,
+}
+
+pub fn Report.of(world: World, followed: Int?) -> Report {
+  warmth = world.herd.members.sum(deer => world.air.weather.at(deer.at).warmth)
+  Report {
+    year: world.season.year,
+    stage: world.season.stage(),
+    celsius: (warmth / world.herd.members.size + 5).floor_div(10),
+    snow_percent: (world.ground.snow_cover() * 100).round().to_int_clamped(),
+    herd: count_herd(world),
+    flies: count_flies(world),
+    blood_lost: world.ledger.deer.sum(deer => deer.blood_lost),
+    blood_drunk: world.ledger.flies.sum(fly => fly.blood_drunk),
+    followed: followed.map(id => portrait(world, id)),
+  }
+}
+
+fn count_herd(world: World) -> HerdCount {
+  members = world.herd.members
+  HerdCount {
+    grazing: members.count(deer => deer.activity == :grazing),
+    huddling: members.count(deer => deer.activity == :huddling),
+    fleeing: members.count(deer => deer.activity == :fleeing),
+    cooling: members.count(deer => deer.activity == :cooling),
+  }
+}
+
+fn count_flies(world: World) -> FlyCount {
+  flies = world.swarm.flies
+  FlyCount {
+    hunting: flies.count(fly => fly.errand == :hunting and not fly.is_chilled()),
+    fed: flies.count(fly => fly.errand is :sated | :laying and not fly.is_chilled()),
+    waiting: flies.count(fly => fly.errand == :waiting),
+    chilled: flies.count(fly => fly.is_chilled()),
+  }
+}
+
+fn portrait(world: World, id: Int) -> Portrait {
+  deer = world.herd.members[id]
+  Portrait { id, kind: deer.kind, activity: deer.activity, body: world.ledger.deer[id] }
+}
+
+// The most notable thing that's happening, in a sentence.
+pub fn Report.headline(self) -> Str {
+  is_quiet = @flies.hunting < 500
+  if @stage == :winter {
+    return "Winter kills the flies, and seals this summer's marks in the snow."
+  }
+
+  if @herd.fleeing > 15 {
+    return "The bites are too much. The herd breaks for the snow."
+  }
+
+  if @herd.huddling > 15 { return "Bitten deer press into the middle of the herd." }
+  if @herd.cooling > 30 and is_quiet {
+    return "The flies are down, and hunger draws the deer off the snow."
+  }
+
+  if @herd.cooling > 30 {
+    return "The deer go hungry on the snow, while flies wait along its edge."
+  }
+
+  if @stage == :thaw {
+    return "The islands come out of the snow again, and new flies hatch by the water."
+  }
+
+  if is_quiet {
+    return "Few flies can take off, so the herd eats while it can."
+  }
+
+  "The air is warm, and flies are following the herd's breath."
+}
+
+pub fn Portrait.verdict(self) -> Str {
+  if @body.energy <= body.starving { return "Too hungry to care about bites." }
+  match @activity {
+    :grazing => if @body.sting == 0 {
+      "Grazing in peace."
+    } else {
+      "Still putting up with the bites, to eat."
+    }
+    :huddling => "The bites win. Pressing into the herd."
+    :fleeing => "The bites win. Running for the snow."
+    :cooling => "Waiting on the snow for the sting to fade."
+  }
+}
