@@ -72,6 +72,10 @@ pub fn Ledger.nourish(edit self, deer: Size, food: Energy, effort: Energy) -> En
   claim @deer[deer].energy == max(old @deer[deer].energy + result - effort, 0)
   claim @deer[deer].bites == old @deer[deer].bites and @deer[deer].sting <= old @deer[deer].sting
   claim every k, other in old @deer { k == deer or identical(@deer[k], other) }
+  claim @flies == old @flies
+  claim if @deer[deer].energy <= body.starving or @deer[deer].sting == 0 {
+    @deer[deer].urge == :graze
+  }
 
   eaten = min(food, @deer[deer].hunger())
   spent = min(effort, @deer[deer].energy + eaten)
@@ -86,6 +90,8 @@ pub fn Ledger.nourish(edit self, deer: Size, food: Energy, effort: Energy) -> En
 pub fn Ledger.tire(edit self, fly: Size, effort: FlyEnergy) {
   require fly < @flies.size
   claim @flies[fly].energy == max(old @flies[fly].energy - effort, 0)
+  claim identical(@deer, old @deer)
+    and every k, other in old @flies { k == fly or @flies[k] == other }
 
   spent = min(effort, @flies[fly].energy)
   @flies[fly].energy -= spent
@@ -96,6 +102,9 @@ pub fn Ledger.tire(edit self, fly: Size, effort: FlyEnergy) {
 pub fn Ledger.lay(edit self, fly: Size) {
   require fly < @flies.size
   claim @eggs == old @eggs + (if old @flies[fly].energy > egg_size { egg_size } else { 0 })
+  claim @flies[fly].energy == old @flies[fly].energy - (@eggs - old @eggs)
+  claim identical(@deer, old @deer)
+    and every k, other in old @flies { k == fly or @flies[k] == other }
 
   if @flies[fly].energy <= egg_size { return }
   @flies[fly].energy -= egg_size
@@ -105,6 +114,7 @@ pub fn Ledger.lay(edit self, fly: Size) {
 // The marsh feeds some larvae by itself, so the flies can come back from any loss.
 pub fn Ledger.breed_in_marsh(edit self, count: u16) {
   claim @eggs == old @eggs + Int(count) * egg_size
+  claim identical(@deer, old @deer) and @flies == old @flies
 
   @eggs += Int(count) * egg_size
   @supplied += Int(count) * egg_size
@@ -115,6 +125,8 @@ pub fn Ledger.hatch(edit self, fly: Size) -> Bool {
   require fly < @flies.size
   claim result == (old @flies[fly].energy == 0 and old @eggs >= egg_size)
   claim if result { @flies[fly].energy == egg_size } else { identical(self, old self) }
+  claim identical(@deer, old @deer)
+    and every k, other in old @flies { k == fly or @flies[k] == other }
 
   if @flies[fly].energy > 0 or @eggs < egg_size { return false }
   @flies[fly].energy = egg_size
