@@ -29,6 +29,7 @@ fn ground(tab: BrowserTab, x: F64, y: F64) -> TestColor {
 
 fn is_snow(seen: TestColor) -> Bool { seen.r > 140 and seen.b > 185 and seen.b > seen.r - 15 }
 fn is_grass(seen: TestColor) -> Bool { seen.g > seen.r + 5 and seen.g > seen.b + 15 }
+fn is_bone(seen: TestColor) -> Bool { seen.r > 190 and seen.r > seen.b + 45 and seen.g > 165 }
 fn is_water(seen: TestColor) -> Bool { seen.b > seen.r + 40 and seen.r < 110 }
 
 test "the first picture has snow in the hollows, pasture in the valley, and tarns" {
@@ -92,8 +93,8 @@ test "each deer is drawn where it stands" {
 
 // How many pixels of a strip that's 24 meters long are much darker than those on both sides.
 fn specks_along(tab: BrowserTab, x: F64, y: F64) -> Int {
-  row = List.filled_by(120, k => brightness(color(tab, x + F64(k) / scale, y)))
-  List.filled_by(116, k => min(row[k], row[k + 4]) - row[k + 2]).count(dip => dip > 70)
+  levels = row(tab, x, y, 24).map(brightness)
+  List.filled_by(116, k => min(levels[k], levels[k + 4]) - levels[k + 2]).count(dip => dip > 70)
 }
 
 test "flies speckle the air along the stream, and not the far fell" {
@@ -131,6 +132,8 @@ test "the almanac tells the season, and the flies' gain is the deer's loss" {
   // The world is the same on every run, so a second copy shows where everything should be.
   world = copy_that_shows(tab)
   expect_animals_drawn(tab, world)
+  expect_prints_drawn(tab, world)
+  expect_clouds_drawn(tab, world)
 }
 
 // Steps a new world until it has the figures that the page shows.
@@ -176,11 +179,41 @@ fn expect_animals_drawn(tab: BrowserTab, world: World) {
   flanks = standing.map(deer => color_of(tab, deer.at - vec2(0, deer.kind.size * 1.15)))
   expect flanks.count(is_coat) > standing.size / 2 > 15
 
+  // A fly in the air loops about a point that's above its place, so only a dense knot is sure to
+  // show.
+  hunters = world.swarm.flies.filter(fly => fly.wings.is_aloft and fly.errand == :hunting)
+  knot = hunters.max_by(fly => hunters.count(other => (other.at - fly.at).length() < 2))
+    else panic("no flies")
+  around = [0.5, 1.3, 2.1].flat_map(up => row(tab, F64(knot.at.x) - 2.0, F64(knot.at.y) - up, 4))
+  expect around.count(seen => brightness(seen) < 200) > 8
+
   waiting = world.swarm.flies.filter(fly => fly.errand == :waiting)[..60]
   expect waiting
       .map(fly => color_of(tab, fly.at))
       .count(seen => seen.r > 150 and seen.r > seen.b + 60)
     > 30
+}
+
+// Prints are bluer than snow and dirt are. These ones are clear of the deer and their shadows.
+fn expect_prints_drawn(tab: BrowserTab, world: World) {
+  prints = world.tracks.prints.filter(print => {
+    print.layers > 0.3 and world.herd.members.all(deer => (deer.at - print.at).length() > 3)
+  })
+
+  drawn = prints.map(print => color_of(tab, print.at)).count(seen => seen.b > seen.r + 25)
+  expect drawn > prints.size / 2 > 3
+}
+
+// The ground is darker where the flies feel shade than where they feel sun.
+fn expect_clouds_drawn(tab: BrowserTab, world: World) {
+  fell = world.ground.landmarks().filter(at => {
+    square = world.ground.squares.at(at)
+    square.fertility < 0.2 and square.layers() == 0 and square.shore > 3
+  })
+
+  shaded = fell.filter(at => world.air.weather.at(at).sunshine < 0.2)[..8]
+  sunny = fell.filter(at => world.air.weather.at(at).sunshine == 1 and at.y > 60)[..8]
+  expect shaded.sum(at => color_of(tab, at).r) < sunny.sum(at => color_of(tab, at).r) - 8 * 25
 }
 
 test "tapping a deer rings it and shows what it's weighing" {
@@ -217,6 +250,50 @@ test "the page fits a phone" {
     box = tab.bounding_box(css(part))
     expect box.x >= 0 and box.x + box.width <= 360 and box.height < 130
   }
+}
+
+// The colors along a line that runs east from a place.
+fn row(tab: BrowserTab, x: F64, y: F64, meters: Size) -> List<TestColor> {
+  List.filled_by(meters * 5, k => color(tab, x + F64(k) / scale, y))
+}
+
+test "a breeze draws streaks where it's dragged" {
+  set_time_limit(5m)
+  tab = open_valley()
+  tab.click("Breeze")
+  before = row(tab, 44, 74, 16).count(seen => seen.b > 150)
+
+  // It blows from north to south, so its streaks cross the row.
+  tab.point_at(css("canvas"), 52.0 * scale, 66.0 * scale)
+  tab.pointer_down()
+  tab.point_at(css("canvas"), 52.0 * scale, 74.0 * scale)
+  skip_ahead(tab, 600ms)
+  expect row(tab, 44, 74, 16).count(seen => seen.b > 150) > before + 3
+}
+
+test "a year passes: snow melts back to dark layers, the pasture turns gold, and winter covers both" {
+  set_time_limit(10m)
+  tab = open_valley()
+  expect is_snow(ground(tab, 11, 84)) and row(tab, 16, 86, 6).all(seen => brightness(seen) > 450)
+
+  tab.press("f")
+  skip_ahead(tab, 49s)
+  expect tab.has_text(css(".date"), "Year 1 · Late summer")
+  expect not is_snow(ground(tab, 11, 84)) and is_snow(ground(tab, 22, 86))
+  expect row(tab, 16, 86, 6).count(seen => brightness(seen) < 330) > 3
+  expect [37.5, 38.0, 38.5].flat_map(y => row(tab, 7.5, y, 3)).any(is_bone)
+  autumn = ground(tab, 20, 68)
+  expect autumn.r > autumn.g > autumn.b + 40
+
+  skip_ahead(tab, 11s)
+  expect tab.texts(css(".date")) == ["Year 1 · Winter · 100% snow"]
+  expect tab.texts(css(".headline"))
+    == ["Winter kills the flies, and seals this summer's marks in the snow."]
+  winter = [64.0, 68.0, 72.0].flat_map(y => row(tab, 4, y, 40))
+  expect winter.count(seen => seen.b > 170) > 570
+
+  // Falling flakes are whiter than the shaded snow behind them.
+  expect winter.any(seen => seen.r > 235) and winter.count(seen => seen.r > 235) < 120
 }
 
 test "a browser without WebGPU is told so" {

@@ -160,6 +160,10 @@ fn expect_lawful_step(flies: [Fly], ledger: Ledger, world: World) {
   bitten = List
     .filled_by(herd.head_count, id => id)
     .filter(id => world.ledger.deer[id].bites > ledger.deer[id].bites)
+  for id, deer in world.herd.members {
+    expect (deer.activity == :grazing) == (world.ledger.deer[id].urge == :graze)
+  }
+
   for id, before in flies {
     fly = world.swarm.flies[id]
     expect (fly.errand == :unhatched) == (world.ledger.flies[id].energy == 0)
