@@ -40,6 +40,7 @@ test "the first picture has snow in the hollows, pasture in the valley, and tarn
   expect is_water(ground(tab, 43, 63)) and is_water(ground(tab, 119, 42))
 }
 
+fn yellowness(seen: TestColor) -> Int { seen.r - seen.b }
 fn brightness(seen: TestColor) -> Int { seen.r + seen.g + seen.b }
 
 // Lets time pass, and then draws a frame. Drawing is slow in software, so it's otherwise off.
@@ -204,7 +205,7 @@ fn expect_prints_drawn(tab: BrowserTab, world: World) {
   expect drawn > prints.size / 2 > 3
 }
 
-// The ground is darker where the flies feel shade than where they feel sun.
+// The fell is gray where the flies feel shade, and yellow where they feel sun.
 fn expect_clouds_drawn(tab: BrowserTab, world: World) {
   fell = world.ground.landmarks().filter(at => {
     square = world.ground.squares.at(at)
@@ -213,7 +214,8 @@ fn expect_clouds_drawn(tab: BrowserTab, world: World) {
 
   shaded = fell.filter(at => world.air.weather.at(at).sunshine < 0.2)[..8]
   sunny = fell.filter(at => world.air.weather.at(at).sunshine == 1 and at.y > 60)[..8]
-  expect shaded.sum(at => color_of(tab, at).r) < sunny.sum(at => color_of(tab, at).r) - 8 * 25
+  expect shaded.sum(at => yellowness(color_of(tab, at))) < 8 * 12
+  expect sunny.sum(at => yellowness(color_of(tab, at))) > 8 * 20
 }
 
 test "tapping a deer rings it and shows what it's weighing" {

@@ -112,6 +112,28 @@ test "flies wait along the edge of the snow, and leave the deer on it alone" {
   }
 }
 
+// Counts the passes that flies make at some of the deer, and the bites that come of them.
+data Attacks { passes: Int = 0, bites: Int = 0 }
+
+test "a fly that reaches a hemmed-in deer is far less likely to bite it" {
+  set_time_limit(120s)
+  var world = World.new(1), hemmed_in = Attacks {}, alone = Attacks {}
+  for _ in 0..15 * 30 {
+    before = world.ledger.deer
+    world.step()
+    hunters = aloft(world).filter(fly => fly.errand == :hunting)
+    for id, deer in world.herd.members {
+      if 1 <= deer.crowd <= 4 { continue }
+      edit attacks = if deer.crowd > 4 { hemmed_in } else { alone }
+      attacks.passes += hunters.count(fly => (fly.at - deer.at).length() < 1)
+      attacks.bites += world.ledger.deer[id].bites - before[id].bites
+    }
+  }
+
+  expect hemmed_in.passes > 1_000 and alone.bites > 100
+  expect hemmed_in.bites * alone.passes * 4 < alone.bites * hemmed_in.passes
+}
+
 test "a gale keeps the flies off the herd" {
   var windy = World.new(1), still = World.new(1)
   for _ in 0..300 {
