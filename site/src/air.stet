@@ -49,12 +49,15 @@ pub fn Air.part_clouds(edit self, at: Vec2, radius: F32, amount: F32) {
 
 pub fn Air.breathe(edit self, at: Vec2, amount: F32) { @parcels.at(at).breath += amount }
 
-pub fn Air.step(edit self, ground: Ground, season: Season, seconds: F32) {
+// This is quick, so it can be called more often than `step`, and the shadows then glide.
+pub fn Air.move_clouds(edit self, season: Season, seconds: F32) {
   @clouds = Clouds {
     travel: @clouds.travel + season.wind * (1.3 * seconds),
     overcast: season.overcast,
   }
+}
 
+pub fn Air.step(edit self, ground: Ground, season: Season, seconds: F32) {
   @parcels = Field.filled_by(spacing, at => {
     var parcel = @arriving_at(at, season, seconds)
     parcel.chill = max(parcel.chill, ground.squares.at(at).whiteness())

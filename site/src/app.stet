@@ -53,13 +53,8 @@ task play {
     unspent = advance(edit world, unspent + seconds * pace.rate)
     viewer.look(world.herd, F64(canvas.client_width), F64(canvas.client_height), seconds)
     graphics.resize_to_display(canvas, most_pixels: most_pixels)
-    scene.draw(
-      canvas,
-      world,
-      viewer.eye.view(),
-      viewer.rings(world.herd, F32(unspent)),
-      F32(unspent),
-    )
+    rings = viewer.rings(world.herd, F32(unspent))
+    scene.draw(canvas, world, viewer.eye.view(), rings, F32(unspent))
     if now >= next_report {
       @report = Report.of(world, viewer.followed)
       next_report = now + report_milliseconds

@@ -12,6 +12,7 @@ pub const head_count = 84
 
 // Each deer eats, breathes and thinks once in this many steps, which is twice a second.
 const steps_per_thought = 15
+const steps_per_survey = 30
 const pasture_radius: F32 = 18
 const energy_per_forage: F32 = 720
 
@@ -20,7 +21,7 @@ const energy_per_forage: F32 = 720
 // `refuges` are places that are well inside the snow.
 pub type Herd {
   pub readonly members: List<Deer>,
-  pub readonly center: Vec2,
+  center: Vec2,
   pub readonly heart: Vec2,
   pasture: Vec2,
   refuges: List<Refuge> = [],
@@ -65,7 +66,12 @@ pub fn Herd.step(
   step: Int,
   seconds: F32,
 ) {
-  if step % 30 == 1 { @survey(ground) }
+  if step % steps_per_survey == 1 {
+    @find_refuges(ground)
+    @find_middles()
+    @choose_pasture(ground)
+  }
+
   for id in 0..@members.size {
     if (step + id) % steps_per_thought == 0 {
       live(@members[id], id, edit ledger, edit ground, edit air)
@@ -89,18 +95,22 @@ fn live(deer: Deer, id: Int, edit ledger: Ledger, edit ground: Ground, edit air:
   air.breathe(muzzle, 0.5 + deer.speed() * 0.06)
 }
 
-fn Herd.survey(edit self, ground: Ground) {
+fn Herd.find_refuges(edit self, ground: Ground) {
   @refuges = ground.refuges().map(at => {
     occupants = @members.count(deer => deer.is_away() and (deer.goal - at).length_squared() < 25)
     Refuge { at, appeal: min(ground.squares.at(at).layers(), 3) * 2 - F32(occupants) * 1.3 }
   })
+}
 
+fn Herd.find_middles(edit self) {
   bands = @members.map(deer => @members.filter(other => (other.at - deer.at).length() < 25))
   if bands.max_by(band => band.size) is some(biggest) { @heart = middle_of(biggest) }
   staying = @members.filter(deer => not deer.is_away())
   if not staying.is_empty() { @center = middle_of(staying) }
+}
 
-  // The herd keeps to its pasture until another is clearly better.
+// The herd keeps to its pasture until another is clearly better.
+fn Herd.choose_pasture(edit self, ground: Ground) {
   from = middle_of(@members)
   pastures = ground.landmarks().filter(at => field.inside(at, pasture_radius) == at)
   best = pastures.max_by(at => pasture_worth(at, from, ground)) else return
@@ -109,6 +119,7 @@ fn Herd.survey(edit self, ground: Ground) {
   }
 }
 
+// The deer whose body is seen nearest to a place. That's a meter north of its feet.
 pub fn Herd.nearest(self, at: Vec2) -> Int? {
   List.filled_by(@members.size, id => id).min_by(id => (@members[id].at - vec2(0, 1) - at).length())
 }

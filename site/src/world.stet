@@ -42,6 +42,7 @@ pub fn World.step(edit self) {
   @steps += 1
   @time += step_seconds
   @season = Season.at(@time)
+  @air.move_clouds(@season, F32(step_seconds))
   slow_seconds = F32(step_seconds) * slow_steps
   if @steps % slow_steps == 0 { @air.step(@ground, @season, slow_seconds) }
   if @steps % slow_steps == 1 { @ground.step(@air, @season, slow_seconds) }

@@ -26,42 +26,61 @@ const harebell = srgb(0xb9a6e8)
 // Both are shares of the `height`. The colors are already lit.
 data Tuft { at: Vec2, height: F32, lean: F32, bloom: F32, seed: F32, leaf: Rgb, petal: Rgb }
 
+// `stature` is 0 where nothing grows, and `flowering` is the chance of flowers.
+data Species { stature: F32, leaf: Rgb, petal: Rgb, petal_size: F32, flowering: F32 }
+
+// Sedge fills good soil, with cotton grass where that's wet. Poor soil has a few thickets of birch.
+fn species_at(at: Vec2, shore: F32, fertility: F32, luck: F32, seed: F32, autumn: F32) -> Species {
+  flowering = smoothstep(0.5, 0.8, noise(at * 0.13 + 50)) * 0.5 + 0.01
+  if luck >= fertility * 1.3 - 0.25 {
+    thicket = smoothstep(0.55, 0.8, noise(at * 0.16 + 7)) * saturate(fertility * 16)
+    leaf = birch.mix(autumn_birch, saturate(autumn * 1.2 + seed * 0.5 - 0.25))
+    return Species {
+      stature: shading.step(luck, thicket),
+      leaf,
+      petal: saxifrage,
+      petal_size: 0.1,
+      flowering,
+    }
+  }
+
+  green = dark_leaf.mix(pale_leaf, noise(at * 0.2) * 0.6 + seed * 0.4)
+  sedge = Species {
+    stature: 1,
+    leaf: green.mix(autumn_leaf, autumn * 0.85),
+    petal: harebell,
+    petal_size: 0.1,
+    flowering,
+  }
+
+  is_boggy = shore < 1 + noise(at * 0.11 + 3).powi(3) * 16
+  if is_boggy {
+    Species { ..sedge, petal: cotton, petal_size: 0.13, flowering: flowering + 0.3 }
+  } else {
+    sedge
+  }
+}
+
 // The tufts come in order from north to south, so nearer ones cover farther ones.
 fn tuft(index: Int, ground: Maps, air: Texture, shadows: Shadows, light: Light) -> Tuft {
   at = vec2(random(index *% 3), F32(index) / count) * field.size
   (seed, luck) = (random(index *% 3 +% 1), random(index *% 3 +% 2))
   (land, cover) = (look_up(ground.land, at), look_up(ground.cover, at))
   (shore, fertility, layers, forage) = (land.g, land.b, cover.r, cover.g)
+  species = species_at(at, shore, fertility, luck, seed, light.autumn)
 
-  is_meadow = luck < fertility * 1.3 - 0.25
-  is_shrub =
-    not is_meadow and luck < smoothstep(0.55, 0.8, noise(at * 0.16 + 7)) * saturate(fertility * 16)
-  standing = smoothstep(0.1, 0.9, forage / max(fertility, 0.01))
-  height = if is_meadow or is_shrub { (0.55 + seed * 0.5) * (0.25 + standing * 0.75) } else { 0 }
-
-  green = dark_leaf.mix(pale_leaf, noise(at * 0.2) * 0.6 + seed * 0.4)
-  leaf = if is_meadow {
-    green.mix(autumn_leaf, light.autumn * 0.85)
-  } else {
-    birch.mix(autumn_birch, saturate(light.autumn * 1.2 + seed * 0.5 - 0.25))
-  }
-
-  is_boggy = shore < 1 + noise(at * 0.11 + 3).powi(3) * 16
-  flowering =
-    smoothstep(0.5, 0.8, noise(at * 0.13 + 50)) * 0.5 + (if is_boggy { 0.3 } else { 0.01 })
-  petal = if is_boggy { cotton } else if is_meadow { harebell } else { saxifrage }
-  bloom =
-    shading.step(fract(seed * 37), flowering) * smoothstep(0.6, 0.9, standing) * (1 - light.autumn)
-
+  ungrazed = smoothstep(0.1, 0.9, forage / max(fertility, 0.01))
+  uncovered = smoothstep(0.3, 0.03, layers) * smoothstep(0, 0.5, shore)
+  in_flower = shading.step(fract(seed * 37), species.flowering) * smoothstep(0.6, 0.9, ungrazed)
   lit = light.on_slope(Vec2.zero(), light.sunshine(at) * (1 - shadows.at(at) * 0.9))
   Tuft {
     at,
-    height: height * smoothstep(0.3, 0.03, layers) * smoothstep(0, 0.5, shore),
+    height: species.stature * (0.55 + seed * 0.5) * (0.25 + ungrazed * 0.75) * uncovered,
     lean: lean(at, look_up(air, at).rg(), light.time),
-    bloom: bloom * (if is_boggy { 0.13 } else { 0.1 }),
+    bloom: species.petal_size * in_flower * (1 - light.autumn),
     seed,
-    leaf: leaf * lit,
-    petal: petal * lit,
+    leaf: species.leaf * lit,
+    petal: species.petal * lit,
   }
 }
 
@@ -79,13 +98,8 @@ fn Tuft.color_at(self, at: Vec2, light: Light) -> Rgba? {
     place = F32(k) - 2
     length = 0.6 + fract(@seed * 91 + place * 0.37) * 0.4
     bend = place * 0.2 + @lean
-    stalks = min(
-      stalks,
-      max(
-        (x - place * 0.05 - bend * up * (0.4 + up * 0.6)).abs() - (length - up) * 0.07,
-        up - length,
-      ),
-    )
+    off_stalk = (x - place * 0.05 - bend * up * (0.4 + up * 0.6)).abs() - (length - up) * 0.07
+    stalks = min(stalks, max(off_stalk, up - length))
     tip = vec2(place * 0.05 + bend * length * (0.4 + length * 0.6), length)
     if k % 2 == 1 {
       flowers = min(flowers, (vec2(x, up) - tip).length() - @bloom)
