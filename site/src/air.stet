@@ -95,7 +95,7 @@ fn forecast(parcels: Field<Parcel>, clouds: Clouds, season: Season) -> Field<Wea
     parcel = parcels.at(at)
     wind = season.wind + parcel.gust
     sunshine = 1 - shade(clouds.thickness(at, parcel.parting)) + parcel.parting * 0.8
-    in_the_open = season.celsius + sunshine * mix(5, 8, season.noon) - wind.length() * 0.6
+    in_the_open = season.celsius + sunshine * mix(5, 8, season.noon) - wind_chill(wind)
     celsius = mix(in_the_open, min(in_the_open, celsius_over_snow), parcel.chill)
     Weather {
       wind,
@@ -105,6 +105,9 @@ fn forecast(parcels: Field<Parcel>, clouds: Clouds, season: Season) -> Field<Wea
     }
   })
 }
+
+// This levels off, so that on a warm day a gale carries flies away instead of pinning them down.
+fn wind_chill(wind: Vec2) -> F32 { min(wind.length(), 7) * 0.6 }
 
 // There's cloud overhead where this is over 0. The shaders call it too, so the shadows that the
 // viewer sees are the ones that the flies feel.

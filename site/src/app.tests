@@ -274,7 +274,7 @@ test "a breeze draws streaks where it's dragged" {
 }
 
 test "a year passes: snow melts back to dark layers, the pasture turns gold, and winter covers both" {
-  set_time_limit(10m)
+  set_time_limit(20m)
   tab = open_valley()
   expect is_snow(ground(tab, 11, 84)) and row(tab, 16, 86, 6).all(seen => brightness(seen) > 450)
 

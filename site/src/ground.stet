@@ -62,6 +62,13 @@ pub fn Square.layers(self) -> F32 { F32(@snow.depth) / snow.layer_depth }
 // How much of the square is white, from 0 to 1.
 pub fn Square.whiteness(self) -> F32 { saturate(@layers() * 4) }
 
+// How deep an animal sinks at a place, in meters. Snow or ice on the water bears it up.
+pub fn Ground.wading_depth(self, at: Vec2) -> F32 {
+  shore =
+    @squares.sample(at, (a, b, t) => Square { ..a, shore: shading.mix(a.shore, b.shore, t) }).shore
+  saturate(-shore * 0.45) * (1 - @squares.at(at).whiteness()) * 1.3
+}
+
 // The forage that a deer can get at. It can dig through a little snow, but not through a drift.
 pub fn Square.food(self) -> F32 { @forage * saturate(1 - @layers() * 1.7) }
 
@@ -127,7 +134,7 @@ fn Ground.plan_drifts(edit self, season: Season) {
     ridges = (at + F32(season.year % 100) * 51).rotate(direction(0.5)) * vec2(0.06, 0.13)
     blanket =
       0.22 + (noise(ridges) * 0.7 + noise(ridges.rotate(vec2(2.3, 1.1))) * 0.3).powi(2) * 0.9
-    @squares.cells[index].drift = land.drift(at, season.lee()) + blanket
+    @squares.cells[index].drift = land.drift(at, season.lee()) * 0.8 + blanket
   }
 }
 

@@ -1,6 +1,6 @@
 // All of the flies: how they hatch, find a deer, bite, lay and die.
 import random { Rng }
-import shading { Vec2, direction }
+import shading { Vec2, direction, smoothstep }
 import ./air { Air }
 import ./energy { Ledger }
 import ./field { Field }
@@ -140,8 +140,9 @@ fn Swarm.hunt(edit self, id: Int, edit ledger: Ledger, edit herd: Herd, air: Air
   edit biter = @flies[id]
   biter.head_for(place, time)
 
-  // Most passes are shaken off.
-  is_landing = (place - biter.at).length() < bite_reach and @rng.chance(F64(exposure) * 0.05)
+  // Most passes are shaken off, and a fly that's swept by in a gale can't take hold at all.
+  grip = smoothstep(9, 4, air.weather.at(place).wind.length())
+  is_landing = (place - biter.at).length() < bite_reach and @rng.chance(F64(exposure * grip) * 0.05)
   if is_landing and ledger.bite(id, prey) > 0 {
     herd.flinch(prey)
     (biter.errand, biter.patience) = (:sated, 4)

@@ -41,7 +41,7 @@ test "a breeze blows the way that it was dragged, cools the air, and dies down" 
   stroke.drag_to(pasture - vec2(0, 10))
   world.touch(stroke)
   for _ in 0..3 { world.step() }
-  expect world.air.weather.at(pasture).wind.y < -10 and warmth(world, pasture) < before - 50
+  expect world.air.weather.at(pasture).wind.y < -10 and warmth(world, pasture) < before - 30
 
   run_for(edit world, 12)
   expect world.air.parcels.at(pasture).gust.length() < 0.5
@@ -210,4 +210,12 @@ test "the flies die in winter and are back by summer, and the herd comes through
   run_for(edit world, 160)
   expect aloft(world).size > 1_000
   expect world.ledger.deer.all(deer => deer.energy > body.starving)
+}
+
+test "deer wade in a tarn, unless there's snow on it" {
+  var world = World.new(1)
+  tarn = vec2(119, 42)
+  expect world.ground.wading_depth(tarn) > 1 and world.ground.wading_depth(pasture) == 0
+  hold(edit world, :snow, tarn, 1)
+  expect world.ground.wading_depth(tarn) == 0
 }

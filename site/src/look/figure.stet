@@ -15,10 +15,10 @@ const velvet = srgb(0x5e4632)
 const bone = srgb(0xdcc9a2)
 
 // `near` is 1 or -1, for whichever of its sides is toward the viewer.
-type Figure { deer: Deer, at: Vec2, coat: Rgb, near: F32, time: F32 }
+type Figure { deer: Deer, at: Vec3, coat: Rgb, near: F32, time: F32 }
 
-// The limbs are added from far to near.
-pub fn add(edit limbs: List<Limb>, deer: Deer, at: Vec2, time: F32) {
+// `at` is where its feet are, which is below 0 in water. The limbs are added from far to near.
+pub fn add(edit limbs: List<Limb>, deer: Deer, at: Vec3, time: F32) {
   figure = Figure {
     deer,
     at,
@@ -45,11 +45,16 @@ fn coat_of(deer: Deer) -> Rgb {
   }
 }
 
-// The ground is seen at a slant, so lengths from north to south look shorter.
+// The ground is seen at a slant, so lengths from north to south look shorter. What's under water is
+// pressed up to the surface, where the body hides it.
 fn Figure.joint(self, point: Vec3, radius: F32, color: Rgb) -> Joint {
   turned = point.xy().rotate(@deer.facing) * vec2(1, 0.72)
   size = @deer.kind.size
-  Joint { at: Vec3.of(@at + turned * size, point.z * size), radius: radius * size, color }
+  Joint {
+    at: Vec3.of(@at.xy() + turned * size, max((@at.z + point.z) * size, 0)),
+    radius: radius * size,
+    color,
+  }
 }
 
 fn Figure.vigor(self) -> F32 { saturate(@deer.speed() / 5) }

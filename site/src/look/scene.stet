@@ -2,7 +2,7 @@
 import browser
 import gpu
 import graphics { Frame, RenderPass, Texture }
-import shading { Camera2d, transparent }
+import shading { Camera2d, Vec3, transparent }
 import ../tracks { Print }
 import ../world { World }
 import ./figure
@@ -64,7 +64,8 @@ fn solid_things(world: World, time: F32, ahead: F32) -> List<Limb> {
   var all = List<Limb>()
   traces.add_relics(edit all, world.ground)
   for deer in world.herd.members.sorted_by(deer => deer.at.y) {
-    figure.add(edit all, deer, deer.at + deer.velocity * ahead, time)
+    at = deer.at + deer.velocity * ahead
+    figure.add(edit all, deer, Vec3.of(at, -world.ground.wading_depth(at)), time)
   }
 
   all
