@@ -24,6 +24,27 @@ pub type Body {
   claim @sting <= @bites * sting_per_bite
   claim @urge == :graze or @bites > 0
 
+// The next three are the rules, as the claims here and in the callers state them. No code uses
+// them, so a slip in the code can't change them too.
+
+// What a deer that feels as `body` does should choose, if its last choice was `was`. It takes more
+// to drive a deer off its food than to keep it away, so that it doesn't dither.
+pub spec fn right_choice(body: Body, was: Urge) -> Urge {
+  hunger = full - body.energy
+  is_tormented = match was {
+    :graze => body.sting > hunger + patience
+    :shelter => body.sting * 2 > hunger
+  }
+
+  if is_tormented and body.energy > starving { :shelter } else { :graze }
+}
+
+// Every bite adds as much as any other, until the deer can feel no more.
+pub spec fn stung(sting: Int, bites: Int) -> Int { min(sting + bites * sting_per_bite, full) }
+
+// In each moment, a deer forgets a thirtieth of its sting and one unit more.
+pub spec fn faded(sting: Int) -> Int { max(sting - (sting / 30 + 1), 0) }
+
 pub fn Body.new(energy: Energy) -> Body {
   claim result.energy == energy and result.bites == 0 and result.blood_lost == 0
 
@@ -32,19 +53,15 @@ pub fn Body.new(energy: Energy) -> Body {
 
 pub fn Body.hunger(self) -> Energy { full - @energy }
 
-// It takes more to drive a deer off its food than to keep it away, so that it doesn't dither.
 pub fn Body.decide(edit self) {
-  spec hunger = full - old @energy
-  spec is_tormented = match old @urge {
-    :graze => old @sting > hunger + patience
-    :shelter => old @sting * 2 > hunger
-  }
-
-  claim (@urge == :shelter) == (is_tormented and @energy > starving)
+  claim @urge == right_choice(old self, old @urge)
   claim identical(self, Body { ..old self, urge: @urge })
 
   // No deer hides until it starves, or from bites that it no longer feels.
   claim if @energy <= starving or @sting == 0 { @urge == :graze }
+
+  // Nor does one that can afford to leave stand and take all that the flies can give.
+  claim if @energy > starving and @sting == full { @urge == :shelter }
 
   bearable = if @urge == :graze { @hunger() + patience } else { @hunger() / 2 }
   @urge = if @sting > bearable and @energy > starving { :shelter } else { :graze }
@@ -53,7 +70,7 @@ pub fn Body.decide(edit self) {
 pub fn Body.suffer_bite(edit self, blood: Energy) {
   require blood <= @energy
   claim @energy == old @energy - blood and @blood_lost == old @blood_lost + blood
-  claim @bites == old @bites + 1 and @sting == min(old @sting + sting_per_bite, full)
+  claim @bites == old @bites + 1 and @sting == stung(old @sting, 1) and @urge == old @urge
 
   @energy -= blood
   @blood_lost += blood
@@ -66,7 +83,11 @@ pub fn Body.live(edit self, food: Energy, effort: Energy) {
   require food <= full - @energy, effort <= @energy + food
   claim @energy == old @energy + food - effort
   claim @bites == old @bites and @blood_lost == old @blood_lost
+  claim @sting == faded(old @sting) and @urge == old @urge
+
+  // No sting lasts forever, and no bite is forgotten in a moment.
   claim @sting < old @sting or @sting == 0
+  claim if old @sting >= sting_per_bite { @sting * 100 >= old @sting * 96 }
 
   @energy += food - effort
   @sting = max(@sting - @sting / 30 - 1, 0)

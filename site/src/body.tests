@@ -34,3 +34,13 @@ test "a sheltering deer stays a while, and goes back as the sting fades" {
   // By then the sting has faded from 4,000 to about 1,440, and the hunger has grown to 2,900.
   expect moments == 30
 }
+
+test "half of the worst sting is left after ten seconds, some after a minute, and none after 95 seconds" {
+  var body = bitten(full, 20), left = List<Int>()
+  for _ in 0..190 {
+    body.live(0, 0)
+    left.push(body.sting)
+  }
+
+  expect 5_000 < left[19] < 5_100 and left[119] > 0 and left[189] == 0
+}

@@ -26,6 +26,18 @@ pub type Ledger {
   claim @supplied - @burned
     == @deer.sum(deer => deer.energy) + @flies.sum(fly => fly.energy) + @eggs
   claim @eggs >= 0
+  // Only a bite costs a deer blood or adds to its sting, and only a moment of life fades the sting
+  // or changes the deer's mind.
+  claim every method except [bite, nourish] {
+    every k, was in old @deer { k < @deer.size and identical(@deer[k], was) }
+  }
+  // A fly that's alive gains energy only by biting.
+  claim every method except [bite] {
+    @flies.size == old @flies.size and every k, was in old @flies {
+      @flies[k].blood_drunk == was.blood_drunk
+        and (was.energy == 0 or @flies[k].energy <= was.energy)
+    }
+  }
 
 pub fn Ledger.new(fly_places: Size) -> Ledger {
   Ledger { deer: [], flies: List.filled(fly_places, Belly {}) }
@@ -52,9 +64,14 @@ pub fn Ledger.bite(edit self, fly: Size, deer: Size) -> Int {
   // What the fly gains, this deer loses, and no other animal is touched.
   claim @flies[fly].energy == biter.energy + result and @deer[deer].energy == victim.energy - result
   claim @flies[fly].blood_drunk == biter.blood_drunk + result
-  claim @deer[deer].bites == victim.bites + (if result > 0 { 1 } else { 0 })
+  claim @deer[deer].blood_lost == victim.blood_lost + result
   claim every k, other in old @deer { k == deer or identical(@deer[k], other) }
   claim every k, other in old @flies { k == fly or @flies[k] == other }
+
+  // The deer feels the bite, and has yet to weigh it.
+  spec felt = if result > 0 { 1 } else { 0 }
+  claim @deer[deer].bites == victim.bites + felt
+  claim @deer[deer].sting == body.stung(victim.sting, felt) and @deer[deer].urge == victim.urge
 
   blood = min(bite_size, min(fly_capacity - @flies[fly].energy, @deer[deer].energy))
   if blood == 0 or @flies[fly].energy == 0 { return 0 }
@@ -68,11 +85,17 @@ pub fn Ledger.bite(edit self, fly: Size, deer: Size) -> Int {
 // had room for.
 pub fn Ledger.nourish(edit self, deer: Size, food: Energy, effort: Energy) -> Energy {
   require deer < @deer.size
-  claim result == min(food, body.full - old @deer[deer].energy)
-  claim @deer[deer].energy == max(old @deer[deer].energy + result - effort, 0)
-  claim @deer[deer].bites == old @deer[deer].bites and @deer[deer].sting <= old @deer[deer].sting
+  spec was = old @deer[deer]
+
+  claim result == min(food, body.full - was.energy)
+  claim @deer[deer].energy == max(was.energy + result - effort, 0)
+  claim @deer[deer].bites == was.bites and @deer[deer].blood_lost == was.blood_lost
   claim every k, other in old @deer { k == deer or identical(@deer[k], other) }
   claim @flies == old @flies
+
+  // It weighs the hunger that it now has against what's left of its sting.
+  claim @deer[deer].sting == body.faded(was.sting)
+  claim @deer[deer].urge == body.right_choice(@deer[deer], was.urge)
   claim if @deer[deer].energy <= body.starving or @deer[deer].sting == 0 {
     @deer[deer].urge == :graze
   }
@@ -125,6 +148,7 @@ pub fn Ledger.hatch(edit self, fly: Size) -> Bool {
   require fly < @flies.size
   claim result == (old @flies[fly].energy == 0 and old @eggs >= egg_size)
   claim if result { @flies[fly].energy == egg_size } else { identical(self, old self) }
+  claim if result { @eggs == old @eggs - egg_size }
   claim identical(@deer, old @deer)
     and every k, other in old @flies { k == fly or @flies[k] == other }
 
