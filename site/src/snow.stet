@@ -46,8 +46,8 @@ pub fn Column.soil(edit self, amount: u16) {
   @dirt[top] = u16(min(Int(@dirt[top]) + amount, black))
 }
 
-// When a layer goes, up to half of its dirt settles on the one below. Returns the rest, which
-// washes out onto the ground.
+// When a layer goes, half of its dirt settles on the one below, or as much as makes that black.
+// Returns the rest, which washes out onto the ground.
 pub fn Column.melt(edit self, amount: Depth) -> Int {
   require amount <= layer_depth
   claim @depth == max(old @depth - amount, 0)
@@ -59,6 +59,12 @@ pub fn Column.melt(edit self, amount: Depth) -> Int {
   }
 
   claim if @top() is some(layer) { @dirt[layer] >= (old @dirt)[layer] }
+
+  // No dirt moves until the top layer has gone, and then the next one shows the marks of both.
+  claim if @top() == old @top() { @dirt == old @dirt and result == 0 }
+  claim if @top() is some(layer) and @top() != old @top() {
+    @dirt[layer] == min((old @dirt)[layer] + (old @dirt)[layer + 1] / 2, black)
+  }
 
   top = @top() else return 0
   @depth = max(@depth - amount, 0)

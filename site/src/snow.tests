@@ -29,3 +29,13 @@ test "bare ground keeps no record" {
   column.cover(1)
   expect showing_dirt(column) == 0
 }
+
+test "a layer that's nearly black takes what dirt it can, and the rest washes out" {
+  var column = Column.bare()
+  column.cover(10_000)
+  column.soil(900)
+  column.cover(10_000)
+  column.soil(600)
+  expect column.melt(10_000) == 500
+  expect showing_dirt(column) == 1_000
+}
