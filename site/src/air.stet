@@ -35,6 +35,8 @@ pub fn Air.new(ground: Ground, season: Season) -> Air {
   Air { weather: forecast(parcels, clouds, season), parcels, clouds }
 }
 
+pub fn Air.warmth_at(self, at: Vec2) -> Warmth { @weather.at(at).warmth }
+
 pub fn Air.blow(edit self, at: Vec2, radius: F32, heading: Vec2, amount: F32) {
   @parcels.brush(at, radius, (edit parcel, strength) => {
     parcel.gust = parcel.gust.mix(heading * gust_speed, saturate(strength * amount))

@@ -15,8 +15,11 @@ pub type Field<T> {
   pub readonly rows: Int,
   pub cells: List<T>,
 }
+  claim @columns >= 1 and @rows >= 1
 
 pub fn Field.filled_by<T>(spacing: Int, make: fn(Vec2) -> T) -> Field<T> {
+  require 1 <= spacing <= height
+
   (columns, rows) = (width / spacing, height / spacing)
   cells = List.filled_by(columns * rows, index => make(center_of(index, columns, F32(spacing))))
   Field { spacing: F32(spacing), columns, rows, cells }

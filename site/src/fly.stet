@@ -3,7 +3,7 @@ import random { Rng }
 import shading { Vec2, direction, noise, saturate }
 import ./air { Air }
 import ./field
-import ./wings { Warmth, Wings }
+import ./wings { Limit, Warmth, Wings }
 
 // A fly that's `waiting` has perched where the cold begins. One that's `sated` has just bitten, and
 // one that's `laying` is on its way to the water.
@@ -11,19 +11,25 @@ pub type Errand = unhatched | hunting | waiting | sated | laying
 
 // `aim` is the velocity that it wants, through the air. `patience` is the seconds that are left of
 // a wait or a meal. `quirk` runs from 0 to 1, and is fixed.
-pub data Fly {
-  wings: Wings,
-  quirk: F32,
-  errand: Errand = :unhatched,
-  at: Vec2 = Vec2.zero(),
-  velocity: Vec2 = Vec2.zero(),
-  aim: Vec2 = Vec2.zero(),
-  patience: F32 = 0,
+pub type Fly {
+  pub readonly wings: Wings,
+  pub readonly quirk: F32,
+  pub errand: Errand = :unhatched,
+  pub at: Vec2 = Vec2.zero(),
+  pub velocity: Vec2 = Vec2.zero(),
+  pub aim: Vec2 = Vec2.zero(),
+  pub patience: F32 = 0,
 }
+  // A fly takes off or lands only as it feels the air.
+  claim every method except [feel_air] { @wings == old @wings }
 
-pub const lowest_limit = 80
-pub const highest_limit = 130
 const speed: F32 = 7
+
+pub fn Fly.new(limit: Limit, quirk: F32) -> Fly {
+  claim result.wings.limit == limit and not result.wings.is_aloft and result.errand == :unhatched
+
+  Fly { wings: Wings.new(limit), quirk }
+}
 
 // Whether it's on the ground although it wants to fly.
 pub fn Fly.is_chilled(self) -> Bool {
@@ -31,7 +37,12 @@ pub fn Fly.is_chilled(self) -> Bool {
 }
 
 pub fn Fly.feel_air(edit self, air: Air) {
-  @wings.update(air.weather.at(@at).warmth, @errand is :hunting | :sated | :laying)
+  spec warmth = air.warmth_at(old @at)
+  claim wings.keeps_limit(old @wings, @wings, warmth)
+  claim if warmth < @wings.limit - wings.muscle_heat { not @wings.is_aloft }
+  claim identical(self, Fly { ..old self, wings: @wings })
+
+  @wings.update(air.warmth_at(@at), @errand is :hunting | :sated | :laying)
 }
 
 pub fn Fly.can_bear(self, warmth: Warmth) -> Bool { warmth >= @wings.limit }
@@ -69,7 +80,7 @@ fn Fly.steer(edit self, lure: Vec2, time: F32) {
 // them.
 pub fn Fly.skirt_cold(edit self, air: Air, edit rng: Rng) {
   ahead = @at + @aim * 0.4 + @velocity * 0.2
-  if air.parcels.at(ahead).chill < 0.15 or @can_bear(air.weather.at(ahead).warmth) { return }
+  if air.parcels.at(ahead).chill < 0.15 or @can_bear(air.warmth_at(ahead)) { return }
 
   colder = air.parcels.slope(ahead, 2, parcel => parcel.chill).normalize() else @aim / speed
   along = colder.perpendicular() * (if @quirk < 0.5 { 1 } else { -1 })
@@ -81,6 +92,8 @@ pub fn Fly.skirt_cold(edit self, air: Air, edit rng: Rng) {
 
 // A gale carries a fly off, but it can hold its own in light air.
 pub fn Fly.drift(edit self, air: Air, seconds: F32) {
+  claim if not @wings.is_aloft { identical(@at, old @at) }
+
   if not @wings.is_aloft {
     @velocity = Vec2.zero()
     return

@@ -8,7 +8,7 @@ fn flies_drawn_to(source: Vec2, breath: F32) -> Int {
   var air = Air.new(ground, season)
   var flies = List.filled_by(100, k => {
     Fly {
-      wings: Wings.new(lowest_limit),
+      wings: Wings.new(wings.lowest_limit),
       quirk: F32(k) / 100,
       errand: :hunting,
       at: shading.vec2(85, 50),

@@ -25,7 +25,7 @@ pub data Report {
 }
 
 pub fn Report.of(world: World, followed: Int?) -> Report {
-  warmth = world.herd.members.sum(deer => world.air.weather.at(deer.at).warmth)
+  warmth = world.herd.members.sum(deer => world.air.warmth_at(deer.at))
   Report {
     year: world.season.year,
     stage: world.season.stage(),

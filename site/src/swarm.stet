@@ -7,7 +7,7 @@ import ./field { Field }
 import ./fly { Fly }
 import ./ground { Ground }
 import ./herd { Herd }
-import ./wings { Wings }
+import ./wings
 
 pub const places = 4200
 const opening_count = 2400
@@ -25,16 +25,14 @@ const plenty_of_eggs = 1_500
 // A fly's place in `flies` is also its place in the ledger. `hosts` has the nearest deer to each
 // place, if one is in sight. `banks` are where eggs are laid and hatch.
 pub type Swarm { pub readonly flies: List<Fly>, hosts: Field<Host?>, banks: List<Vec2>, rng: Rng }
+  claim @flies.size == places
 
 data Host { id: Int, nearness: F32 }
 
 pub fn Swarm.new(edit ledger: Ledger, ground: Ground, air: Air, seed: Int) -> Swarm {
   var rng = random.stream(seed, 1)
   flies = List.filled_by(places, _ => {
-    Fly {
-      wings: Wings.new(rng.between(fly.lowest_limit, fly.highest_limit)),
-      quirk: F32(rng.float()),
-    }
+    Fly.new(rng.between(wings.lowest_limit, wings.highest_limit), F32(rng.float()))
   })
 
   banks = ground.landmarks().filter(at => ground.squares.at(at).shore < 3)
@@ -69,6 +67,11 @@ pub fn Swarm.step(
   step: Int,
   seconds: F32,
 ) {
+  // No fly's limit changes, and none takes off unless the air where it sat has reached that limit.
+  claim every id, was in old @flies {
+    wings.keeps_limit(was.wings, @flies[id].wings, air.warmth_at(was.at))
+  }
+
   if step % 30 == 0 and ledger.eggs < plenty_of_eggs * energy.egg_size {
     ledger.breed_in_marsh(marsh_eggs)
   }
@@ -98,7 +101,7 @@ fn Swarm.think(edit self, id: Int, edit ledger: Ledger, edit herd: Herd, air: Ai
   if @flies[id].errand == :unhatched {
     if not @rng.chance(0.004) { return }
     at = @nursery()
-    if @flies[id].can_bear(air.weather.at(at).warmth) { @hatch(id, at, edit ledger) }
+    if @flies[id].can_bear(air.warmth_at(at)) { @hatch(id, at, edit ledger) }
     return
   }
 
@@ -121,7 +124,7 @@ fn Swarm.think(edit self, id: Int, edit ledger: Ledger, edit herd: Herd, air: Ai
 
 // Flying costs more than resting, and snow or frost costs most.
 fn Swarm.age(edit self, id: Int, edit ledger: Ledger, air: Air) {
-  is_freezing = air.weather.at(@flies[id].at).warmth < 30
+  is_freezing = air.warmth_at(@flies[id].at) < 30
   strain = if is_freezing { 0.7 } else if @flies[id].wings.is_aloft { 0.1 } else { 0.04 }
   if @rng.chance(strain) { ledger.tire(id, 1) }
   if ledger.flies[id].energy == 0 { @flies[id].errand = :unhatched }
@@ -130,7 +133,7 @@ fn Swarm.age(edit self, id: Int, edit ledger: Ledger, air: Air) {
 // The nearest deer in sight, unless it stands in air that's too cold for this fly.
 fn Swarm.prey_of(self, id: Int, herd: Herd, air: Air) -> Int? {
   host = try @hosts.at(@flies[id].at)
-  if @flies[id].can_bear(air.weather.at(herd.members[host.id].at).warmth) { host.id } else { none }
+  if @flies[id].can_bear(air.warmth_at(herd.members[host.id].at)) { host.id } else { none }
 }
 
 fn Swarm.hunt(edit self, id: Int, edit ledger: Ledger, edit herd: Herd, air: Air, time: F32) {

@@ -3,12 +3,23 @@
 // A temperature, in tenths of a degree Celsius.
 pub type Warmth = Int where -1_000 <= it <= 1_000
 
+// The coldest air that a fly can take off in, which is from 8 to 13 °C.
+pub const lowest_limit = 80
+pub const highest_limit = 130
+pub type Limit = Int where lowest_limit <= it <= highest_limit
+
 // Working muscles make heat, so a fly that's already up can bear air this much below its limit.
 pub const muscle_heat = 10
 
-pub type Wings { pub readonly limit: Warmth, pub readonly is_aloft: Bool = false }
+pub type Wings { pub readonly limit: Limit, pub readonly is_aloft: Bool = false }
 
-pub fn Wings.new(limit: Warmth) -> Wings {
+// The rule, for the claims of all that holds wings: from `was` to `now`, in air of this warmth, the
+// limit hasn't changed, and the fly hasn't taken off below it.
+pub spec fn keeps_limit(was: Wings, now: Wings, warmth: Warmth) -> Bool {
+  now.limit == was.limit and (was.is_aloft or not now.is_aloft or warmth >= was.limit)
+}
+
+pub fn Wings.new(limit: Limit) -> Wings {
   claim result.limit == limit and not result.is_aloft
 
   Wings { limit }
@@ -22,6 +33,13 @@ pub fn Wings.update(edit self, warmth: Warmth, wants_to_fly: Bool) {
   claim if old @is_aloft {
     @is_aloft == (wants_to_fly and warmth >= @limit - muscle_heat)
   }
+
+  // No fly at all takes off below 8 °C or stays up below 7, and any that wants to flies at 13.
+  claim if @is_aloft {
+    warmth >= (if old @is_aloft { 70 } else { 80 })
+  }
+
+  claim if wants_to_fly and warmth >= 130 { @is_aloft }
 
   needed = if @is_aloft { @limit - muscle_heat } else { @limit }
   @is_aloft = wants_to_fly and warmth >= needed

@@ -8,6 +8,7 @@ import ./season { Season }
 import ./swarm { Swarm }
 import ./touch { Touch }
 import ./tracks { Tracks }
+import ./wings
 
 pub const step_seconds = 1.0 / 30.0
 
@@ -27,6 +28,12 @@ pub type World {
   pub readonly tracks: Tracks = Tracks.new(),
   steps: Int = 0,
 }
+  // Whatever happens, no fly's limit changes, and none takes off from air that's below it.
+  claim every method {
+    every id, was in old @swarm.flies {
+      wings.keeps_limit(was.wings, @swarm.flies[id].wings, @air.warmth_at(was.at))
+    }
+  }
 
 pub fn World.new(seed: Int) -> World {
   time = season.opening_time

@@ -1,7 +1,9 @@
+import random
 import shading { Vec2, vec2 }
 import ./body
 import ./deer { Activity }
 import ./fly { Fly }
+import ./season { Stage }
 import ./touch { Tool }
 
 const pasture = vec2(90, 58)
@@ -161,7 +163,12 @@ test "gray weather grounds the flies, and a sunbeam wakes those that it falls on
   expect aloft(world).count(fly => (fly.at - sleeper.at).length() < 10) > before + 10
 }
 
-// The proofs cover the ledger and the wings. This checks that the swarm gives them the right facts.
+test "the flies' limits are spread over all of 8 to 13 °C" {
+  limits = World.new(1).swarm.flies.map(fly => fly.wings.limit)
+  expect limits.min() == 80 and limits.max() == 130
+  expect every limit in 80..=130 { limits.count(other => other == limit) > 40 }
+}
+
 test "under any handling, flies rise only in warm air, and bite only the deer beside them" (
   seed: u8,
   strokes: [(Tool, u8, u8); 4],
@@ -178,6 +185,31 @@ test "under any handling, flies rise only in warm air, and bite only the deer be
   }
 }
 
+test "the same holds in every season of two years, with and without handling" {
+  set_time_limit(5m)
+  is_handled = each(false, true)
+  var world = World.new(1), rng = random.new(1), takeoffs = Map<(Int, Stage), Int>()
+  while world.season.year < 3 {
+    // The viewer goes for the flies, since most of the valley has none.
+    touch = Touch.new(Tool.all[rng.below(3)], world.swarm.flies[rng.below(swarm.places)].at)
+    for _ in 0..60 {
+      (flies, ledger) = (world.swarm.flies, world.ledger)
+      if is_handled { world.touch(touch) }
+      world.step()
+      expect_lawful_step(flies, ledger, world)
+      for id, before in flies {
+        if world.swarm.flies[id].wings.is_aloft and not before.wings.is_aloft {
+          takeoffs.get_or_insert((world.season.year, world.season.stage()), 0) += 1
+        }
+      }
+    }
+  }
+
+  for stage in [Stage.early_summer, :high_summer, :late_summer] {
+    expect (takeoffs.get((1, stage)) else 0) > 100 and (takeoffs.get((2, stage)) else 0) > 100
+  }
+}
+
 fn expect_lawful_step(flies: [Fly], ledger: Ledger, world: World) {
   bitten = List
     .filled_by(herd.head_count, id => id)
@@ -189,8 +221,9 @@ fn expect_lawful_step(flies: [Fly], ledger: Ledger, world: World) {
   for id, before in flies {
     fly = world.swarm.flies[id]
     expect (fly.errand == :unhatched) == (world.ledger.flies[id].energy == 0)
+    expect fly.wings.limit == before.wings.limit
     if fly.wings.is_aloft and not before.wings.is_aloft {
-      expect warmth(world, fly.at - fly.velocity * F32(step_seconds)) >= fly.wings.limit
+      expect warmth(world, before.at) >= before.wings.limit
     }
 
     if not fly.wings.is_aloft and before.errand != :unhatched { expect fly.at == before.at }
