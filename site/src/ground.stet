@@ -62,6 +62,9 @@ pub fn Square.layers(self) -> F32 { F32(@snow.depth) / snow.layer_depth }
 // How much of the square is white, from 0 to 1.
 pub fn Square.whiteness(self) -> F32 { saturate(@layers() * 4) }
 
+// Whether a place is wholly under snow, which takes a quarter of a layer.
+pub fn Ground.is_white(self, at: Vec2) -> Bool { @squares.at(at).whiteness() == 1 }
+
 // How deep an animal sinks at a place, in meters. Snow or ice on the water bears it up.
 pub fn Ground.wading_depth(self, at: Vec2) -> F32 {
   shore =
@@ -97,7 +100,7 @@ pub fn Ground.refuges(self) -> List<Vec2> { @landmarks().filter(at => @is_refuge
 
 // Whether there's snow at a place, and all around it.
 pub fn Ground.is_refuge(self, at: Vec2) -> Bool {
-  @squares.at(at).whiteness() == 1 and every k in 0..4 {
+  @is_white(at) and every k in 0..4 {
     @squares.at(at + direction(F32(k) * 1.57) * 2.5).whiteness() > 0.5
   }
 }

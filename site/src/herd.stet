@@ -166,8 +166,7 @@ fn Herd.next_mouthful(edit self, id: Int, ground: Ground) -> Vec2 {
 // snow. With none in reach, it presses into the middle of the herd.
 fn Herd.plan_shelter(edit self, id: Int, body: Body, ground: Ground) {
   deer = @members[id]
-  is_on_snow = ground.squares.at(deer.at).whiteness() == 1
-  if is_on_snow and deer.is_away() and ground.is_refuge(deer.goal) {
+  if ground.is_white(deer.at) and deer.is_away() and ground.is_refuge(deer.goal) {
     @members[id].activity = :cooling
     return
   }

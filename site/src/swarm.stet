@@ -63,6 +63,7 @@ pub fn Swarm.step(
   edit self,
   edit ledger: Ledger,
   edit herd: Herd,
+  ground: Ground,
   air: Air,
   step: Int,
   seconds: F32,
@@ -81,7 +82,7 @@ pub fn Swarm.step(
   for id in 0..places {
     if (step + id) % steps_per_thought == 0 {
       @flies[id].patience -= seconds * steps_per_thought
-      @think(id, edit ledger, edit herd, air, time)
+      @think(id, edit ledger, edit herd, ground, air, time)
     }
 
     @flies[id].drift(air, seconds)
@@ -97,7 +98,15 @@ fn Swarm.spot_hosts(edit self, herd: Herd) {
   }
 }
 
-fn Swarm.think(edit self, id: Int, edit ledger: Ledger, edit herd: Herd, air: Air, time: F32) {
+fn Swarm.think(
+  edit self,
+  id: Int,
+  edit ledger: Ledger,
+  edit herd: Herd,
+  ground: Ground,
+  air: Air,
+  time: F32,
+) {
   if @flies[id].errand == :unhatched {
     if not @rng.chance(0.004) { return }
     at = @nursery()
@@ -109,8 +118,8 @@ fn Swarm.think(edit self, id: Int, edit ledger: Ledger, edit herd: Herd, air: Ai
   @flies[id].feel_air(air)
   match @flies[id].errand {
     :unhatched => return
-    :hunting => @hunt(id, edit ledger, edit herd, air, time)
-    :waiting => if @flies[id].patience <= 0 or @prey_of(id, herd, air) is not none {
+    :hunting => @hunt(id, edit ledger, edit herd, ground, air, time)
+    :waiting => if @flies[id].patience <= 0 or @prey_of(id, herd, ground, air) is not none {
       @flies[id].errand = :hunting
     }
     :sated => if @flies[id].patience <= 0 {
@@ -130,15 +139,26 @@ fn Swarm.age(edit self, id: Int, edit ledger: Ledger, air: Air) {
   if ledger.flies[id].energy == 0 { @flies[id].errand = :unhatched }
 }
 
-// The nearest deer in sight, unless it stands in air that's too cold for this fly.
-fn Swarm.prey_of(self, id: Int, herd: Herd, air: Air) -> Int? {
+// The nearest deer in sight, unless it stands on snow or in air that's too cold for this fly. The
+// air's squares are coarser than the snow's, so the air alone would leave a patch's rim open.
+fn Swarm.prey_of(self, id: Int, herd: Herd, ground: Ground, air: Air) -> Int? {
   host = try @hosts.at(@flies[id].at)
-  if @flies[id].can_bear(air.warmth_at(herd.members[host.id].at)) { host.id } else { none }
+  place = herd.members[host.id].at
+  if ground.is_white(place) or not @flies[id].can_bear(air.warmth_at(place)) { return none }
+  host.id
 }
 
-fn Swarm.hunt(edit self, id: Int, edit ledger: Ledger, edit herd: Herd, air: Air, time: F32) {
+fn Swarm.hunt(
+  edit self,
+  id: Int,
+  edit ledger: Ledger,
+  edit herd: Herd,
+  ground: Ground,
+  air: Air,
+  time: F32,
+) {
   if not @flies[id].wings.is_aloft { return }
-  prey = @prey_of(id, herd, air) else return @flies[id].follow_breath(air, time)
+  prey = @prey_of(id, herd, ground, air) else return @flies[id].follow_breath(air, time)
   (place, exposure) = (herd.members[prey].at, herd.members[prey].exposure())
   edit biter = @flies[id]
   biter.head_for(place, time)

@@ -55,7 +55,7 @@ pub fn World.step(edit self) {
   if @steps % slow_steps == 1 { @ground.step(@air, @season, slow_seconds) }
   if @steps % slow_steps == 2 { @tracks.step(@herd.members, @ground, slow_seconds) }
   @herd.step(edit @ledger, edit @ground, edit @air, @steps, F32(step_seconds))
-  @swarm.step(edit @ledger, edit @herd, @air, @steps, F32(step_seconds))
+  @swarm.step(edit @ledger, edit @herd, @ground, @air, @steps, F32(step_seconds))
 }
 
 // Applies a tool for the length of one step.

@@ -114,6 +114,23 @@ test "flies wait along the edge of the snow, and leave the deer on it alone" {
   }
 }
 
+// The air is kept in coarser squares than the snow is, so it can be warm over a patch's rim.
+test "no deer is bitten on white snow all summer, even at its rim" {
+  set_time_limit(120s)
+  var world = World.new(1), steps_at_warm_rim = 0
+  for _ in 0..220 * 30 {
+    before = world.ledger.deer
+    world.step()
+    for id, deer in world.herd.members {
+      if world.ground.squares.at(deer.at).whiteness() < 1 { continue }
+      expect world.ledger.deer[id].bites == before[id].bites
+      if warmth(world, deer.at) >= 80 { steps_at_warm_rim += 1 }
+    }
+  }
+
+  expect steps_at_warm_rim > 1_000 and bites(world) > 5_000
+}
+
 // Counts the passes that flies make at some of the deer, and the bites that come of them.
 data Attacks { passes: Int = 0, bites: Int = 0 }
 
