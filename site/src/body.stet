@@ -24,29 +24,47 @@ pub type Body {
   claim @sting <= @bites * sting_per_bite
   claim @urge == :graze or @bites > 0
 
-// The next three are the rules, as the claims here and in the callers state them. No code uses
-// them, so a slip in the code can't change them too.
+// These spec functions are the rules, as the claims here and in the callers state them. No code
+// uses them, so a slip in the code can't change them too.
 
-// What a deer that feels as `body` does should choose, if its last choice was `was`. It takes more
-// to drive a deer off its food than to keep it away, so that it doesn't dither.
-pub spec fn right_choice(body: Body, was: Urge) -> Urge {
-  hunger = full - body.energy
+// What a deer should choose, if its last choice was `was`. It takes more to drive a deer off its
+// food than to keep it away, so that it doesn't dither.
+pub spec fn right_choice(energy: Int, sting: Int, was: Urge) -> Urge {
+  hunger = full - energy
   is_tormented = match was {
-    :graze => body.sting > hunger + patience
-    :shelter => body.sting * 2 > hunger
+    :graze => sting > hunger + patience
+    :shelter => sting * 2 > hunger
   }
 
-  if is_tormented and body.energy > starving { :shelter } else { :graze }
+  if is_tormented and energy > starving { :shelter } else { :graze }
 }
 
 // Every bite adds as much as any other, until the deer can feel no more.
 pub spec fn stung(sting: Int, bites: Int) -> Int { min(sting + bites * sting_per_bite, full) }
 
+// Whether some number of bites, which may be none, is all that has happened to a deer.
+pub spec fn is_only_bitten(was: Body, now: Body) -> Bool {
+  now.bites >= was.bites
+    and now.sting == stung(was.sting, now.bites - was.bites)
+    and now.energy == was.energy - (now.blood_lost - was.blood_lost)
+    and now.urge == was.urge
+}
+
 // In each moment, a deer forgets a thirtieth of its sting and one unit more.
 pub spec fn faded(sting: Int) -> Int { max(sting - (sting / 30 + 1), 0) }
 
+// Whether a deer has lived a moment without a bite, and then weighed its hunger against what's left
+// of its sting.
+pub spec fn has_weighed(was: Body, now: Body) -> Bool {
+  now.bites == was.bites
+    and now.blood_lost == was.blood_lost
+    and now.sting == faded(was.sting)
+    and now.urge == right_choice(now.energy, now.sting, was.urge)
+}
+
 pub fn Body.new(energy: Energy) -> Body {
   claim result.energy == energy and result.bites == 0 and result.blood_lost == 0
+  claim result.sting == 0 and result.urge == :graze
 
   Body { energy }
 }
@@ -54,7 +72,7 @@ pub fn Body.new(energy: Energy) -> Body {
 pub fn Body.hunger(self) -> Energy { full - @energy }
 
 pub fn Body.decide(edit self) {
-  claim @urge == right_choice(old self, old @urge)
+  claim @urge == right_choice(old @energy, old @sting, old @urge)
   claim identical(self, Body { ..old self, urge: @urge })
 
   // No deer hides until it starves, or from bites that it no longer feels.

@@ -89,13 +89,9 @@ pub fn Ledger.nourish(edit self, deer: Size, food: Energy, effort: Energy) -> En
 
   claim result == min(food, body.full - was.energy)
   claim @deer[deer].energy == max(was.energy + result - effort, 0)
-  claim @deer[deer].bites == was.bites and @deer[deer].blood_lost == was.blood_lost
+  claim body.has_weighed(was, @deer[deer])
   claim every k, other in old @deer { k == deer or identical(@deer[k], other) }
   claim @flies == old @flies
-
-  // It weighs the hunger that it now has against what's left of its sting.
-  claim @deer[deer].sting == body.faded(was.sting)
-  claim @deer[deer].urge == body.right_choice(@deer[deer], was.urge)
   claim if @deer[deer].energy <= body.starving or @deer[deer].sting == 0 {
     @deer[deer].urge == :graze
   }

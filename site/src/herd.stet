@@ -32,6 +32,11 @@ pub type Herd {
 data Refuge { at: Vec2, appeal: F32 }
 
 pub fn Herd.new(edit ledger: Ledger, pasture: Vec2, seed: Int) -> Herd {
+  proved require ledger.deer.is_empty()
+  claim result.members.size == head_count and ledger.deer.size == head_count
+  claim every deer in result.members { deer.activity == :grazing }
+  claim every deer in ledger.deer { deer.bites == 0 }
+
   var rng = random.new(seed), members = List<Deer>()
   for id in 0..head_count {
     offset = sunflower(id, head_count) * vec2(23, 15)
@@ -58,6 +63,14 @@ fn kind_of(id: Int) -> Kind {
 
 pub fn Herd.flinch(edit self, id: Int) { @members[id].flinch = 1 }
 
+// Of the 30 steps in a second, each deer has two.
+pub spec fn has_turn(id: Int, step: Int) -> Bool { (step + id) % 15 == 0 }
+
+// Whether a deer is at its food just when its body has chosen to be.
+pub spec fn obeys(deer: Deer, body: Body) -> Bool {
+  (deer.activity == :grazing) == (body.urge == :graze)
+}
+
 pub fn Herd.step(
   edit self,
   edit ledger: Ledger,
@@ -66,6 +79,19 @@ pub fn Herd.step(
   step: Int,
   seconds: F32,
 ) {
+  proved require ledger.deer.size == @members.size
+  claim @members.size == old @members.size and ledger.deer.size == old ledger.deer.size
+  claim ledger.flies == old ledger.flies
+
+  // Each deer takes its turn to weigh its own hunger and sting, and then acts on its choice.
+  claim every id, was in old ledger.deer {
+    if has_turn(id, step) {
+      body.has_weighed(was, ledger.deer[id]) and obeys(@members[id], ledger.deer[id])
+    } else {
+      identical(ledger.deer[id], was) and @members[id].activity == (old @members)[id].activity
+    }
+  }
+
   if step % steps_per_survey == 1 {
     @find_refuges(ground)
     @find_middles()
@@ -73,6 +99,16 @@ pub fn Herd.step(
   }
 
   for id in 0..@members.size {
+    invariant @members.size == old @members.size and ledger.deer.size == @members.size
+    invariant ledger.flies == old ledger.flies
+    invariant every k, was in old ledger.deer {
+      if k < id and has_turn(k, step) {
+        body.has_weighed(was, ledger.deer[k]) and obeys(@members[k], ledger.deer[k])
+      } else {
+        identical(ledger.deer[k], was) and @members[k].activity == (old @members)[k].activity
+      }
+    }
+
     if (step + id) % steps_per_thought == 0 {
       live(@members[id], id, edit ledger, edit ground, edit air)
       @plan(id, ledger.deer[id], ground)
@@ -140,6 +176,10 @@ fn pasture_worth(at: Vec2, from: Vec2, ground: Ground) -> F32 {
 }
 
 fn Herd.plan(edit self, id: Int, body: Body, ground: Ground) {
+  require 0 <= id < @members.size
+  claim @members.size == old @members.size and obeys(@members[id], body)
+  claim every k, other in old @members { k == id or identical(@members[k], other) }
+
   if body.urge == :shelter { return @plan_shelter(id, body, ground) }
   goal = @next_mouthful(id, ground)
   (@members[id].activity, @members[id].goal) = (:grazing, goal)

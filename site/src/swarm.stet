@@ -2,6 +2,7 @@
 import random { Rng }
 import shading { Vec2, direction, smoothstep }
 import ./air { Air }
+import ./body
 import ./energy { Ledger }
 import ./field { Field }
 import ./fly { Fly }
@@ -30,6 +31,8 @@ pub type Swarm { pub readonly flies: List<Fly>, hosts: Field<Host?>, banks: List
 data Host { id: Int, nearness: F32 }
 
 pub fn Swarm.new(edit ledger: Ledger, ground: Ground, air: Air, seed: Int) -> Swarm {
+  claim identical(ledger.deer, old ledger.deer)
+
   var rng = random.stream(seed, 1)
   flies = List.filled_by(places, _ => {
     Fly.new(rng.between(wings.lowest_limit, wings.highest_limit), F32(rng.float()))
@@ -71,6 +74,20 @@ pub fn Swarm.step(
   // No fly's limit changes, and none takes off unless the air where it sat has reached that limit.
   claim every id, was in old @flies {
     wings.keeps_limit(was.wings, @flies[id].wings, air.warmth_at(was.at))
+  }
+
+  // All that the swarm does to a deer is to bite it, and never while it stands on snow.
+  claim ledger.deer.size == old ledger.deer.size
+  claim every id, was in old ledger.deer { body.is_only_bitten(was, ledger.deer[id]) }
+  claim herd.members.size == old herd.members.size
+  claim every id, deer in old herd.members {
+    identical(herd.members[id].at, deer.at) and herd.members[id].activity == deer.activity
+  }
+
+  claim every id, deer in old herd.members {
+    if id < ledger.deer.size and ground.is_white(deer.at) {
+      identical(ledger.deer[id], (old ledger.deer)[id])
+    }
   }
 
   if step % 30 == 0 and ledger.eggs < plenty_of_eggs * energy.egg_size {

@@ -1,6 +1,7 @@
 // The whole valley, which moves on in steps of equal length.
 import shading { vec2 }
 import ./air { Air }
+import ./body
 import ./energy { Ledger }
 import ./ground { Ground }
 import ./herd { Herd }
@@ -28,6 +29,11 @@ pub type World {
   pub readonly tracks: Tracks = Tracks.new(),
   steps: Int = 0,
 }
+  claim @ledger.deer.size == @herd.members.size
+  // A deer is grazing just when that's what it last chose.
+  claim every id, deer in @herd.members { herd.obeys(deer, @ledger.deer[id]) }
+  // Nothing that the viewer does reaches an animal, except through the ground and the air.
+  claim every method except [step] { identical(@ledger, old @ledger) }
   // Whatever happens, no fly's limit changes, and none takes off from air that's below it.
   claim every method {
     every id, was in old @swarm.flies {
@@ -46,6 +52,35 @@ pub fn World.new(seed: Int) -> World {
 }
 
 pub fn World.step(edit self) {
+  claim @ledger.deer.size == old @ledger.deer.size
+
+  // A deer whose turn it is forgets a little and chooses, and then any deer may be bitten. That's
+  // all that ever changes a sting or a choice.
+  claim every id, was in old @ledger.deer {
+    now = @ledger.deer[id]
+    is_turn = herd.has_turn(id, @steps)
+    remembered = if is_turn { body.faded(was.sting) } else { was.sting }
+    energy_before_bites = now.energy + (now.blood_lost - was.blood_lost)
+    choice = if is_turn {
+      body.right_choice(energy_before_bites, remembered, was.urge)
+    } else {
+      was.urge
+    }
+
+    now.bites >= was.bites
+      and now.sting == body.stung(remembered, now.bites - was.bites)
+      and now.urge == choice
+  }
+
+  claim @steps == old @steps + 1
+
+  // The snow is a refuge.
+  claim every id, was in old @ledger.deer {
+    if @ground.is_white(@herd.members[id].at) {
+      @ledger.deer[id].bites == was.bites and @ledger.deer[id].blood_lost == was.blood_lost
+    }
+  }
+
   @steps += 1
   @time += step_seconds
   @season = Season.at(@time)
