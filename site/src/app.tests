@@ -61,6 +61,7 @@ fn hold(tab: BrowserTab, x: F64, y: F64, time: Duration) {
 test "snow is painted under the pointer, and not across the valley" {
   set_time_limit(5m)
   tab = open_valley()
+  expect tab.texts(css(".hint")) == ["Drag to paint snow. Flies can't cross a broad band of it."]
   hold(tab, 148, 56, 500ms)
   expect is_snow(ground(tab, 148, 56)) and is_grass(ground(tab, 20, 68))
 }

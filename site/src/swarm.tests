@@ -73,3 +73,43 @@ test "a fly lays one egg, by the water, and only after it has fed" {
 
   expect layings > 100
 }
+
+// Lays a straight wall of snow over the whole valley, and counts the flies that get from one side
+// to the other in a quarter of a minute. It faces `across`, which is also how any gale blows.
+fn crossings(width: F32, across: Vec2, is_gale: Bool) -> Int {
+  middle = vec2(70.5, 55)
+  var marsh = Marsh.new(middle + across * 25), crossed = 0
+  for at in Field.filled_by(1, at => at).cells {
+    if (at - middle).dot(across).abs() * 2 < width { marsh.ground.heap_snow(at, 0.5, 8) }
+  }
+
+  var is_beyond = List<Bool?>.filled(places, none)
+  for _ in 0..15 * 30 {
+    if is_gale { marsh.air.blow(middle, 100, across, 1) }
+    marsh.step()
+    for id, fly in marsh.swarm.flies {
+      distance = (fly.at - middle).dot(across)
+      if fly.errand == :unhatched { is_beyond[id] = none }
+      if fly.errand == :unhatched or distance.abs() * 2 < width { continue }
+      if is_beyond[id] == (distance < 0) { crossed += 1 }
+      is_beyond[id] = distance > 0
+    }
+  }
+
+  crossed
+}
+
+test "no fly crosses three meters of snow by itself, whichever way it lies" {
+  set_time_limit(120s)
+  across = direction(F32(each(0..16)) * 0.3927)
+  expect crossings(3.01, across, false) == 0 and crossings(0, across, false) > 200
+}
+
+// A gale carries a fly about five meters between one feel of the air and the next.
+test "a gale can blow flies over a narrow strip of snow, but not over six meters" {
+  set_time_limit(120s)
+  expect crossings(4.01, direction(0.4), true) > 0
+  for turn in 0..16 {
+    expect crossings(6.01, direction(F32(turn) * 0.3927), true) == 0
+  }
+}

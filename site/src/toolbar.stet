@@ -15,7 +15,7 @@ table Control | label: Str     | keys: Str | icon: Drawing {
 }
 
 table hint(tool: Tool?) -> Str {
-  some(:snow)   => "Drag to paint snow. Flies can't cross it."
+  some(:snow)   => "Drag to paint snow. Flies can't cross a broad band of it."
   some(:breeze) => "Drag to raise a breeze. It scatters flies, and carries scent and cold."
   some(:sun)    => "Hold to part the clouds. Sunlight wakes flies and melts snow."
   none          => "Tap a deer to see what it's weighing. Drag to look around."

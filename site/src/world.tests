@@ -131,6 +131,41 @@ test "no deer is bitten on white snow all summer, even at its rim" {
   expect steps_at_warm_rim > 1_000 and bites(world) > 5_000
 }
 
+// Counts the flies that pass from one side of a line of longitude to the other, in 20 seconds.
+fn count_crossings(edit world: World, x: F32) -> Int {
+  var crossed = 0
+  for _ in 0..20 * 30 {
+    flies = world.swarm.flies
+    world.step()
+    for id, before in flies {
+      if before.errand != :unhatched and (before.at.x < x) != (world.swarm.flies[id].at.x < x) {
+        crossed += 1
+      }
+    }
+  }
+
+  crossed
+}
+
+test "a wall that's painted across the valley in a few seconds keeps the flies from passing" {
+  set_time_limit(120s)
+  x: F32 = each(61, 100, 110)
+  var walled = World.new(1), open = World.new(1), stroke = Touch.new(:snow, vec2(x, 0))
+  for step in 1..=200 {
+    stroke.drag_to(vec2(x, F32(step) / 2))
+    walled.touch(stroke)
+    stroke.from = stroke.to
+    walled.step()
+    open.step()
+  }
+
+  expect every y in 0..100 {
+    every offset in -3..3 { walled.ground.is_white(vec2(x + F32(offset), F32(y))) }
+  }
+
+  expect count_crossings(edit walled, x) == 0 and count_crossings(edit open, x) > 500
+}
+
 // Counts the passes that flies make at some of the deer, and the bites that come of them.
 data Attacks { passes: Int = 0, bites: Int = 0 }
 
