@@ -1,14 +1,16 @@
 import shading { Vec2, vec2 }
 import test_tabs { BrowserTab, TestColor, css, open_blank_tab, open_tab, wait }
 import ./deer { Activity }
+import ./land
 
 with test_tabs
 
 // The window has the map's shape, at this many pixels to a meter.
 const scale = 5.0
 
-fn open_valley() -> BrowserTab {
+fn open_valley(has_touch_screen: Bool = false) -> BrowserTab {
   tab = open_blank_tab()
+  if has_touch_screen { tab.add_touch_screen() }
   tab.add_gpu()
   tab.resize(800, 500)
   tab.set_frame_rate(10)
@@ -340,4 +342,82 @@ test "keys choose the tools and the pace" {
   expect tab.attribute("Pause", "aria-pressed") == "true"
   tab.press("f")
   expect tab.attribute("Pause", "aria-pressed") == "false"
+}
+
+// ## Moving the map
+
+// Whether the window shows the map from this top left corner, enlarged this many times. It goes by
+// the eastern tarn, looking a meter to each side of its shore wherever no panel is in the way.
+fn is_framed(tab: BrowserTab, corner: Vec2, zoom: F32) -> Bool {
+  places = List.filled_by(28 * 16, k => vec2(105 + F32(k % 28), 34 + F32(k / 28))).filter(at => {
+    seen_at = (at - corner) * zoom
+    52 < seen_at.x < 159 and 1 < seen_at.y < 80
+  })
+
+  wet = places.filter(at => -1.5 < land.shore(at) < -0.7)
+  dry = places.filter(at => 0.7 < land.shore(at) < 1.5)
+  expect wet.size > 20 and dry.size > 20
+
+  // Flies and glints hide some of the water.
+  wet.count(at => is_water(color_of(tab, (at - corner) * zoom))) > wet.size * 2 / 3
+    and dry.count(at => is_water(color_of(tab, (at - corner) * zoom))) < dry.size / 10
+}
+
+fn drag_mouse(tab: BrowserTab, from: (F64, F64), to: (F64, F64)) {
+  tab.point_at(css("canvas"), from.0, from.1)
+  tab.pointer_down()
+  tab.point_at(css("canvas"), to.0, to.1)
+  tab.pointer_up()
+}
+
+test "the wheel zooms in and out, and a drag with the Follow tool moves the map" {
+  set_time_limit(5m)
+  tab = open_valley()
+  tab.press("p")
+  tab.click("Follow")
+
+  // The wheel is turned over the middle, and stops at five times the size. That leaves (64, 40) in
+  // the corner, and 25 pixels to a meter.
+  for _ in 0..20 { tab.scroll_by(css("canvas"), 0.0, -100.0) }
+  for _ in 0..2 { drag_mouse(tab, (700.0, 200.0), (300.0, 300.0)) }
+
+  // The view stays where it's put, and doesn't drift back to the herd. No drag was taken for a tap.
+  skip_ahead(tab, 2s)
+  expect is_framed(tab, vec2(96, 32), 5) and not is_framed(tab, vec2(98, 31), 5)
+  expect tab.is_disabled("Zoom in") and tab.count(css(".deer")) == 0
+
+  for _ in 0..20 { tab.scroll_by(css("canvas"), 0.0, 100.0) }
+  skip_ahead(tab, 100ms)
+  expect is_framed(tab, Vec2.zero(), 1)
+}
+
+test "two fingers zoom and move the map even with a brush in hand, and one finger paints" {
+  set_time_limit(5m)
+  tab = open_valley(has_touch_screen: true)
+  tab.press("p")
+
+  // They spread from 100 pixels apart to 300, about (120, 24).
+  tab.finger_down(css("canvas"), 550.0, 120.0, finger: 1)
+  tab.finger_down(css("canvas"), 650.0, 120.0, finger: 2)
+  tab.finger_move(css("canvas"), 450.0, 120.0, finger: 1)
+  tab.finger_move(css("canvas"), 750.0, 120.0, finger: 2)
+  skip_ahead(tab, 100ms)
+  expect is_framed(tab, vec2(80, 16), 3)
+
+  // Both slide up by 105 pixels, which is seven meters.
+  tab.finger_move(css("canvas"), 450.0, 15.0, finger: 1)
+  tab.finger_move(css("canvas"), 750.0, 15.0, finger: 2)
+  tab.finger_up(finger: 1)
+  tab.finger_up(finger: 2)
+  skip_ahead(tab, 2s)
+  expect is_framed(tab, vec2(80, 23), 3)
+
+  // This stroke is by the stream, from (100, 47) to (104, 47).
+  expect not is_snow(ground(tab, 66, 72))
+  tab.finger_down(css("canvas"), 300.0, 360.0)
+  tab.finger_move(css("canvas"), 360.0, 360.0)
+  wait(300ms)
+  tab.finger_up()
+  skip_ahead(tab, 100ms)
+  expect is_snow(ground(tab, 66, 72)) and is_framed(tab, vec2(80, 23), 3)
 }

@@ -68,3 +68,13 @@ test "whatever the window and the gestures, the view is on the map and isn't str
   expect (field.inside(view.top_left + view.size, 0) - view.top_left - view.size).length() < 0.01
   expect F64(view.size.x / view.size.y).is_near(camera.width / camera.height, 0.001)
 }
+
+test "what's under a gesture stays under it, as the map is zoomed and dragged" {
+  var camera = Camera.new()
+  camera.resize(each(800.0, 360.0), 500.0)
+  held = camera.place_at(200.0, 150.0)
+  camera.move(Motion { x: 200.0, y: 150.0, scale: 4.0 })
+  camera.move(Motion { x: 170.0, y: 190.0, dx: -30.0, dy: 40.0 })
+  expect (camera.place_at(170.0, 190.0) - held).length() < 0.01
+  expect (camera.view().size.y - 25).abs() < 0.01
+}
