@@ -22,6 +22,13 @@ pub data Square {
 
 // `drift_year` is the year that the squares' drifts were worked out for.
 pub type Ground { pub readonly squares: Field<Square>, drift_year: Int = 0 }
+  // Neither the weather, the deer nor the viewer can change the marks in a buried layer.
+  claim every method { keeps_records(old @squares.cells, @squares.cells) }
+
+spec fn keeps_records(was: [Square], now: [Square]) -> Bool {
+  now.size == was.size
+    and every index, square in was { snow.keeps_record(square.snow, now[index].snow) }
+}
 
 // These many layers have already melted when the world opens.
 const spring_melt: F32 = 1.1
@@ -89,6 +96,8 @@ pub fn Ground.crop(edit self, at: Vec2, share: F32) -> F32 {
 
 pub fn Ground.soil(edit self, at: Vec2) {
   @squares.brush(at, 3, (edit square, strength) => {
+    invariant keeps_records(old @squares.cells, @squares.cells)
+
     square.snow.soil(u16((strength * 10).to_int_clamped(0, snow.black)))
   })
 }

@@ -17,6 +17,14 @@ pub type Column { pub readonly depth: Depth = 0, pub readonly dirt: [u16; 8] = [
   claim every layer in 0..layer_count { layer * layer_depth < @depth or @dirt[layer] == 0 }
   claim every layer in 0..layer_count { @dirt[layer] <= black }
 
+// The rule, for the claims of all that holds snow: each layer that's buried `now` has the dirt that
+// it had.
+pub spec fn keeps_record(was: Column, now: Column) -> Bool {
+  every layer in 0..layer_count {
+    if (layer + 1) * layer_depth < now.depth { now.dirt[layer] == was.dirt[layer] }
+  }
+}
+
 pub fn Column.bare() -> Column { Column {} }
 
 // The layer that's showing, or none on bare ground.
@@ -54,10 +62,7 @@ pub fn Column.melt(edit self, amount: Depth) -> Int {
   claim result >= 0 and @dirt.sum(dirt => Int(dirt)) + result == (old @dirt).sum(dirt => Int(dirt))
 
   // A layer that's still buried keeps its record, and one that has come to light is no paler.
-  claim every layer in 0..layer_count {
-    if (layer + 1) * layer_depth < @depth { @dirt[layer] == (old @dirt)[layer] }
-  }
-
+  claim keeps_record(old self, self)
   claim if @top() is some(layer) { @dirt[layer] >= (old @dirt)[layer] }
 
   // No dirt moves until the top layer has gone, and then the next one shows the marks of both.
