@@ -270,8 +270,13 @@ fn expect_lawful_step(flies: [Fly], ledger: Ledger, world: World) {
     expect (deer.activity == :grazing) == (world.ledger.deer[id].urge == :graze)
   }
 
+  var biters = List<Vec2>()
   for id, before in flies {
     fly = world.swarm.flies[id]
+    if before.errand == :unhatched and fly.errand != :unhatched {
+      expect warmth(world, fly.at) >= before.wings.limit
+    }
+
     expect (fly.errand == :unhatched) == (world.ledger.flies[id].energy == 0)
     expect fly.wings.limit == before.wings.limit
     if fly.wings.is_aloft and not before.wings.is_aloft {
@@ -282,7 +287,17 @@ fn expect_lawful_step(flies: [Fly], ledger: Ledger, world: World) {
     if world.ledger.flies[id].blood_drunk > ledger.flies[id].blood_drunk {
       expect fly.wings.is_aloft
       expect bitten.any(deer => (world.herd.members[deer].at - before.at).length() < 2)
+      biters.push(before.at)
     }
+  }
+
+  // Each bite that a deer counts is one that a fly beside it took, and the viewer sees it land.
+  expect biters.size == bites(world) - ledger.deer.sum(deer => deer.bites)
+  for id in bitten {
+    deer = world.herd.members[id]
+    expect deer.flinch == 1
+    expect biters.count(at => (deer.at - at).length() < 2)
+      >= world.ledger.deer[id].bites - ledger.deer[id].bites
   }
 }
 
@@ -292,7 +307,10 @@ test "the flies die in winter and are back by summer, and the herd comes through
   run_for(edit world, 240)
   expect aloft(world).is_empty()
 
-  run_for(edit world, 160)
+  run_for(edit world, 25)
+  expect world.swarm.flies.all(fly => fly.errand == :unhatched)
+
+  run_for(edit world, 135)
   expect aloft(world).size > 1_000
   expect world.ledger.deer.all(deer => deer.energy > body.starving)
 }
