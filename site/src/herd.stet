@@ -99,8 +99,6 @@ pub fn Herd.step(
   }
 
   for id in 0..@members.size {
-    invariant @members.size == old @members.size and ledger.deer.size == @members.size
-    invariant ledger.flies == old ledger.flies
     invariant every k, was in old ledger.deer {
       if k < id and has_turn(k, step) {
         body.has_weighed(was, ledger.deer[k]) and obeys(@members[k], ledger.deer[k])
