@@ -32,7 +32,7 @@ pub type World {
   claim @ledger.deer.size == @herd.members.size
   // A deer is grazing just when that's what it last chose.
   claim every id, deer in @herd.members { herd.obeys(deer, @ledger.deer[id]) }
-  // Nothing that the viewer does reaches an animal, except through the ground and the air.
+  // No tool feeds, starves or stings an animal by itself.
   claim every method except [step] { identical(@ledger, old @ledger) }
   // Whatever happens, no fly's limit changes, and none takes off from air that's below it.
   claim every method {
