@@ -8,13 +8,17 @@ pub table Tool | radius: F32 {
 }
 
 // A pointer that's held down. It has been dragged `from` one place `to` another since the last
-// step, and `heading` is the way that it last moved.
-pub data Touch { tool: Tool, from: Vec2, to: Vec2, heading: Vec2 = vec2(1, 0) }
+// step, and `heading` is the way that it last moved. That's taken from a `tail`, which the pointer
+// pulls along on a short string, so that a shaky hand doesn't turn it.
+pub data Touch { tool: Tool, from: Vec2, to: Vec2, tail: Vec2, heading: Vec2 = vec2(1, 0) }
 
-pub fn Touch.new(tool: Tool, at: Vec2) -> Touch { Touch { tool, from: at, to: at } }
+const string_length: F32 = 0.7
+
+pub fn Touch.new(tool: Tool, at: Vec2) -> Touch { Touch { tool, from: at, to: at, tail: at } }
 
 pub fn Touch.drag_to(edit self, at: Vec2) {
-  @heading = (@heading + (at - @to) * 1.5).normalize() else @heading
+  @heading = (at - @tail).normalize() else @heading
+  @tail = at - @heading * min((at - @tail).length(), string_length)
   @to = at
 }
 

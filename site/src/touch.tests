@@ -3,7 +3,7 @@ import shading { direction }
 test "a breeze that's dragged slowly due west blows west" {
   var stroke = Touch.new(:breeze, vec2(100, 50))
   for k in 1..=100 { stroke.drag_to(vec2(100 - F32(k) * 0.5, 50)) }
-  expect stroke.heading == vec2(-1, 0)
+  expect (stroke.heading - vec2(-1, 0)).length() < 0.0001
 }
 
 // A pointer moves by whole pixels, so it often goes exactly back the way that it came.
