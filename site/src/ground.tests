@@ -36,6 +36,14 @@ test "winter hides a summer's marks, and the next summer shows them again" {
   expect darkest == snow.black
 }
 
+test "winter hides the marks on a painted island" {
+  var ground = Ground.new()
+  ground.heap_snow(pasture, 8, 2.3)
+  for _ in 0..200 { ground.soil(pasture) }
+  weather_for(edit ground, 320, 360)
+  expect showing_dirt(ground, pasture) == 0
+}
+
 test "winter adds to snow that's already deeper than its drifts" {
   var ground = Ground.new()
   ground.heap_snow(pasture, 8, 4)
