@@ -44,6 +44,24 @@ test "winter hides the marks on a painted island" {
   expect showing_dirt(ground, pasture) == 0
 }
 
+test "any winter hides every mark that has room for a layer over it" (year: u8, x: u8, y: u8) {
+  set_time_limit(120s)
+  var ground = Ground.new()
+
+  // This mound has every depth of snow, from none to the deepest.
+  ground.heap_snow(vec2(F32(x), F32(y)) / 255 * field.size, 40, 12)
+  for edit square in ground.squares.cells { square.snow.soil(snow.black) }
+  before = ground.squares.cells
+  start = Int(year) * 360
+  weather_for(edit ground, start + 313, start + 360)
+  for index, square in ground.squares.cells {
+    if before[index].snow.top() == snow.layer_count - 1 { continue }
+    if square.snow.top() is some(top) { expect square.snow.dirt[top] == 0 }
+  }
+
+  expect ground.snow_cover() > 0.9
+}
+
 test "winter adds to snow that's already deeper than its drifts" {
   var ground = Ground.new()
   ground.heap_snow(pasture, 8, 4)
