@@ -146,11 +146,17 @@ fn Ground.plan_drifts(edit self, season: Season) {
     ridges = (at + F32(season.year % 100) * 51).rotate(direction(0.5)) * vec2(0.06, 0.13)
     blanket =
       0.22 + (noise(ridges) * 0.7 + noise(ridges.rotate(vec2(2.3, 1.1))) * 0.3).powi(2) * 0.9
-    @squares.cells[index].drift = land.drift(at, season.lee()) * 0.8 + blanket
+    edit square = @squares.cells[index]
+    square.drift = max(land.drift(at, season.lee()) * 0.8 + blanket, square.layers_to_seal())
   }
 }
 
-// Even a drift that's already deep gets a little, so that each winter seals the summer before it.
+// Marks are only hidden once the layer above them is well begun.
+fn Square.layers_to_seal(self) -> F32 {
+  if @snow.top() is some(top) and @snow.dirt[top] > 0 { F32(top) + 1.2 } else { 0 }
+}
+
+// Even a drift that's already deep gets a little.
 fn Square.gather_snow(edit self, amount: F32) {
   @snow.cover(depth_of((max(@drift - @layers(), 0) * 0.1 + min(@layers(), 3) * 0.01) * amount))
 }
