@@ -1,7 +1,8 @@
 // The viewer's hand and eye: which tool it holds, what it's doing with it, and where it's looking.
 import shading { Vec2, rgba, vec2 }
-import extra/gestures { Motion, Pointers }
+import extra/gestures { Motion }
 import ./camera { Camera }
+import ./hand { Hand }
 import ./herd { Herd }
 import ./look/marks { Ring }
 import ./touch { Tool, Touch }
@@ -13,46 +14,27 @@ pub var followed: Int? = none
 
 // The camera keeps up with the animals until the viewer moves it.
 var is_tracking = true
-var pointers = Pointers.new()
+var hand = Hand.new()
 var tap: Vec2? = none
 
 // Where a mouse is in the window. A finger has no such place, since it would outlast the touch.
 var cursor: (F64, F64)? = none
 
-// A stroke outlasts its pointer until the world has had it, so that the quickest tap still counts.
-var stroke: Touch? = none
-var is_painting = false
-
 pub fn choose(chosen: Tool?) { @tool = chosen }
 pub fn let_go() { @followed = none }
 
-// A second finger, or any other button of the mouse, moves the map whatever the tool.
-pub fn press(event: PointerEvent) {
-  @pointers.press(event)
-  @is_painting = false
-  if @tool is some(held) and event.button == 0 and @pointers.count() == 1 {
-    @stroke = Touch.new(held, @eye.place_at(event.x, event.y))
-    @is_painting = true
-  }
-}
+pub fn press(event: PointerEvent) { @hand.press(event, @eye.place_at(event.x, event.y), @tool) }
 
 pub fn move(event: PointerEvent) {
   @cursor = if event.touch { none } else { (event.x, event.y) }
-  motion = @pointers.move(event)
-  if not @is_painting { return steer(motion else return) }
-  place = @eye.place_at(event.x, event.y)
-  if edit @stroke is some(held) { held.drag_to(place) }
+  if @hand.move(event, @eye.place_at(event.x, event.y)) is some(motion) { steer(motion) }
 }
 
 pub fn lift(event: PointerEvent) {
-  if @pointers.lift(event) and @tool is none { @tap = @eye.place_at(event.x, event.y) }
-  @is_painting = false
+  if @hand.lift(event) and @tool is none { @tap = @eye.place_at(event.x, event.y) }
 }
 
-pub fn cancel(event: PointerEvent) {
-  @pointers.cancel(event)
-  @is_painting = false
-}
+pub fn cancel(event: PointerEvent) { @hand.cancel(event) }
 
 pub fn leave() { @cursor = none }
 
@@ -67,12 +49,7 @@ pub fn magnify(scale: F64) {
   @is_tracking = @is_tracking or scale == 0.0
 }
 
-// What the pointer has done since this was last called.
-pub fn take_touch() -> Touch? {
-  done = try @stroke
-  @stroke = if @is_painting { Touch { ..done, from: done.to } } else { none }
-  done
-}
+pub fn take_touch() -> Touch? { @hand.take_touch() }
 
 // Called before each frame. The camera holds still under a pointer, or it would smear the stroke.
 pub fn look(herd: Herd, width: F64, height: F64, seconds: F64) {
@@ -82,7 +59,7 @@ pub fn look(herd: Herd, width: F64, height: F64, seconds: F64) {
     @is_tracking = true
   }
 
-  if not @is_tracking or @pointers.count() > 0 { return }
+  if not @is_tracking or @hand.is_down() { return }
   match @followed {
     some(id) => @eye.approach(herd.members[id].at, min(seconds * 3.0, 1.0))
     none => @eye.approach(herd.heart, seconds * 0.4)
