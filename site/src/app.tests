@@ -421,3 +421,16 @@ test "two fingers zoom and move the map even with a brush in hand, and one finge
   skip_ahead(tab, 100ms)
   expect is_snow(ground(tab, 66, 72)) and is_framed(tab, vec2(80, 23), 3)
 }
+
+test "a pinch leaves no snow where its first finger landed" {
+  set_time_limit(5m)
+  tab = open_valley(has_touch_screen: true)
+  tab.press("p")
+  tab.finger_down(css("canvas"), 148.0 * scale, 56.0 * scale, finger: 1)
+  wait(100ms)
+  tab.finger_down(css("canvas"), 128.0 * scale, 56.0 * scale, finger: 2)
+  tab.finger_up(finger: 1)
+  tab.finger_up(finger: 2)
+  skip_ahead(tab, 300ms)
+  expect is_grass(ground(tab, 148, 56))
+}
