@@ -1,0 +1,75 @@
+import shading { vec2 }
+
+const mouse = 1
+const thumb = 2
+const finger = 3
+
+// A hand, and all that the world has had from it. A pixel is a meter here, and `now` is in
+// milliseconds.
+type Session { hand: Hand = Hand.new(), now: F64 = 5_000.0, touches: List<Touch> = [] }
+
+fn Session.event(self, id: Int, at: Vec2, button: Int = 0) -> PointerEvent {
+  PointerEvent { id, x: F64(at.x), y: F64(at.y), button, touch: id != mouse, time_stamp: @now }
+}
+
+fn Session.press(edit self, id: Int, at: Vec2, tool: Tool?, button: Int = 0) {
+  @hand.press(@event(id, at, button: button), at, tool)
+}
+
+fn Session.move(edit self, id: Int, at: Vec2) -> Motion? { @hand.move(@event(id, at), at) }
+fn Session.lift(edit self, id: Int, at: Vec2) { _ = @hand.lift(@event(id, at)) }
+
+fn Session.run(edit self, steps: Int) {
+  for _ in 0..steps {
+    @now += 1000.0 / 30.0
+    if @hand.take_touch() is some(touch) { @touches.push(touch) }
+  }
+}
+
+// A pinch's second finger lands after `lag` steps of the world, which is up to a sixth of a second.
+type Lag = Int where 0 <= it <= 5
+type Button = Int where 1 <= it <= 4
+type Gesture = stroke(by_finger: Bool, steps: u8) | pinch(lag: Lag) | other_button(Button)
+
+test "only a stroke uses the tool, and only the other gestures move the map" (
+  gestures: List<(Gesture, Tool)>,
+) {
+  var session = Session {}
+  (start, end) = (vec2(20, 20), vec2(60, 20))
+  for (gesture, tool) in gestures {
+    session.touches.clear()
+    match gesture {
+      :stroke(by_finger, steps) => {
+        id = if by_finger { finger } else { mouse }
+        session.press(id, start, tool)
+        session.run(steps)
+        expect steps < 9 or not session.touches.is_empty()
+        expect session.move(id, end) is none
+        session.lift(id, end)
+      }
+      :pinch(lag) => {
+        session.press(finger, start, tool)
+        session.run(lag)
+        session.press(thumb, vec2(10, 90), tool)
+        expect (session.move(finger, end)?.scale else 0.0) > 1.0
+        session.lift(thumb, vec2(10, 90))
+        session.run(30)
+        session.lift(finger, end)
+      }
+      :other_button(button) => {
+        session.press(mouse, start, tool, button: button)
+        session.run(30)
+        expect session.move(mouse, end)?.dx == 40.0
+        session.lift(mouse, end)
+      }
+    }
+
+    session.run(2)
+    if gesture is :stroke(_, _) {
+      expect session.touches.first()?.from == start and session.touches.last()?.to == end
+      expect session.touches.all(touch => touch.tool == tool)
+    } else {
+      expect session.touches.is_empty()
+    }
+  }
+}
