@@ -50,7 +50,7 @@ task play {
     last_frame = now
     if @has_gpu != true { continue }
 
-    unspent = advance(edit world, unspent + seconds * pace.rate)
+    unspent = advance(edit world, unspent + seconds * pace.rate, now)
     viewer.look(world.herd, F64(canvas.client_width), F64(canvas.client_height), seconds)
     graphics.resize_to_display(canvas, most_pixels: most_pixels)
     rings = viewer.rings(world.herd, F32(unspent))
@@ -64,17 +64,21 @@ task play {
 
 // Takes as many steps as fit in this many seconds, and returns what's left over. The tools still
 // work while the world is paused.
-fn advance(edit world: World, seconds: F64) -> F64 {
-  if pace.is_paused and viewer.take_touch() is some(touch) { world.touch(touch) }
+fn advance(edit world: World, seconds: F64, now: F64) -> F64 {
+  if pace.is_paused { use_tool(edit world, now) }
 
   var unspent = seconds
   while unspent >= step_seconds {
-    if viewer.take_touch() is some(touch) { world.touch(touch) }
+    use_tool(edit world, now)
     world.step()
     unspent -= step_seconds
   }
 
   unspent
+}
+
+fn use_tool(edit world: World, now: F64) {
+  for touch in viewer.take_touches(now) { world.touch(touch) }
 }
 
 view Page() {

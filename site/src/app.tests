@@ -433,4 +433,9 @@ test "a pinch leaves no snow where its first finger landed" {
   tab.finger_up(finger: 2)
   skip_ahead(tab, 300ms)
   expect is_grass(ground(tab, 148, 56))
+
+  // A finger that stays there alone does, without waiting to be lifted.
+  tab.finger_down(css("canvas"), 148.0 * scale, 56.0 * scale)
+  skip_ahead(tab, 300ms)
+  expect is_snow(ground(tab, 148, 56))
 }

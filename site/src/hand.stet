@@ -3,11 +3,17 @@ import shading { Vec2 }
 import extra/gestures { Motion, Pointers }
 import ./touch { Tool, Touch }
 
+// The fingers of a pinch land within this long of each other.
+const pinch_milliseconds = 200.0
+
 // A stroke outlasts its pointer until the world has had it, so that the quickest tap still counts.
+// A finger's touches are `held_back` until `sure_at`, since it may be the first of a pinch.
 pub type Hand {
   pointers: Pointers = Pointers.new(),
   stroke: Touch? = none,
   is_painting: Bool = false,
+  held_back: List<Touch> = [],
+  sure_at: F64 = 0.0,
 }
 
 pub fn Hand.new() -> Hand { Hand {} }
@@ -17,10 +23,11 @@ pub fn Hand.is_down(self) -> Bool { @pointers.count() > 0 }
 // A second finger, or any other button of the mouse, moves the map whatever the tool.
 pub fn Hand.press(edit self, event: PointerEvent, place: Vec2, tool: Tool?) {
   @pointers.press(event)
-  @is_painting = false
+  @abandon_stroke()
   if tool is some(held) and event.button == 0 and @pointers.count() == 1 {
     @stroke = Touch.new(held, place)
     @is_painting = true
+    @sure_at = if event.touch { event.time_stamp + pinch_milliseconds } else { 0.0 }
   }
 }
 
@@ -40,12 +47,17 @@ pub fn Hand.lift(edit self, event: PointerEvent) -> Bool {
 
 pub fn Hand.cancel(edit self, event: PointerEvent) {
   @pointers.cancel(event)
-  @is_painting = false
+  @abandon_stroke()
 }
 
-// What the pointer has done since this was last called.
-pub fn Hand.take_touch(edit self) -> Touch? {
-  done = try @stroke
+fn Hand.abandon_stroke(edit self) {
+  if @is_painting { (@stroke, @held_back, @is_painting) = (none, [], false) }
+}
+
+// What the tools do in the world's next step. `now` is on the clock of the events' time stamps.
+pub fn Hand.take_touches(edit self, now: F64) -> List<Touch> {
+  done = @stroke else return []
   @stroke = if @is_painting { Touch { ..done, from: done.to } } else { none }
-  done
+  @held_back.push(done)
+  if @is_painting and now < @sure_at { [] } else { replace(edit @held_back, []) }
 }

@@ -22,7 +22,7 @@ fn Session.lift(edit self, id: Int, at: Vec2) { _ = @hand.lift(@event(id, at)) }
 fn Session.run(edit self, steps: Int) {
   for _ in 0..steps {
     @now += 1000.0 / 30.0
-    if @hand.take_touch() is some(touch) { @touches.push(touch) }
+    @touches += @hand.take_touches(@now)
   }
 }
 

@@ -49,7 +49,7 @@ pub fn magnify(scale: F64) {
   @is_tracking = @is_tracking or scale == 0.0
 }
 
-pub fn take_touch() -> Touch? { @hand.take_touch() }
+pub fn take_touches(now: F64) -> List<Touch> { @hand.take_touches(now) }
 
 // Called before each frame. The camera holds still under a pointer, or it would smear the stroke.
 pub fn look(herd: Herd, width: F64, height: F64, seconds: F64) {
