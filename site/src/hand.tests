@@ -73,3 +73,22 @@ test "only a stroke uses the tool, and only the other gestures move the map" (
     }
   }
 }
+
+test "two taps in one slow frame both count" {
+  var session = Session {}
+  for at in [vec2(20, 20), vec2(60, 20)] {
+    session.press(finger, at, :snow)
+    session.lift(finger, at)
+  }
+
+  session.run(2)
+  expect session.touches.map(touch => touch.to) == [vec2(20, 20), vec2(60, 20)]
+}
+
+test "a mouse that's nudged doesn't drag a finger's stroke across the valley" {
+  var session = Session {}
+  session.press(finger, vec2(20, 20), :snow)
+  _ = session.move(mouse, vec2(150, 90))
+  session.run(10)
+  expect session.touches.map(touch => touch.to) == List.filled(10, vec2(20, 20))
+}
