@@ -92,3 +92,34 @@ test "a mouse that's nudged doesn't drag a finger's stroke across the valley" {
   session.run(10)
   expect session.touches.map(touch => touch.to) == List.filled(10, vec2(20, 20))
 }
+
+type Deed = press_or_lift | drag | nudge_another_pointer | step
+
+test "the world gets all of every stroke and nothing else, however events and steps fall" (
+  by_finger: Bool,
+  deeds: List<Deed>,
+) {
+  (id, other) = if by_finger { (finger, mouse) } else { (mouse, finger) }
+  var session = Session {}, at = vec2(0, 50), is_down = false, visited = List<Vec2>()
+  for deed in deeds {
+    match deed {
+      :press_or_lift => {
+        if is_down { session.lift(id, at) } else { session.press(id, at, :snow) }
+        is_down = not is_down
+      }
+      :drag => {
+        at.x += 10
+        _ = session.move(id, at)
+      }
+      :nudge_another_pointer => _ = session.move(other, vec2(0, 0))
+      :step => session.run(1)
+    }
+
+    if is_down { visited.push(at) }
+  }
+
+  session.run(10)
+  dabs = session.touches.flat_map(touch => touch.dabs())
+  expect visited.all(place => dabs.any(dab => (dab - place).length() < 1.3))
+  expect dabs.all(dab => visited.any(place => (dab - place).length() < 5.1))
+}
