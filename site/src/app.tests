@@ -344,6 +344,15 @@ test "keys choose the tools and the pace" {
   expect tab.attribute("Pause", "aria-pressed") == "false"
 }
 
+test "holding P a little too long still pauses" {
+  set_time_limit(5m)
+  tab = open_valley()
+  tab.key_down("p")
+  tab.key_repeat("p")
+  tab.key_up("p")
+  expect tab.attribute("Pause", "aria-pressed") == "true"
+}
+
 // ## Moving the map
 
 // Whether the window shows the map from this top left corner, enlarged this many times. It goes by
