@@ -353,6 +353,21 @@ test "holding P a little too long still pauses" {
   expect tab.attribute("Pause", "aria-pressed") == "true"
 }
 
+test "any shortcut acts once, however long it's held" {
+  set_time_limit(5m)
+  tab = open_valley()
+  for label in ["Snow", "Breeze", "Sun", "Follow", "Pause", "Fast forward"] {
+    key = tab.attribute(label, "data-tip-keys")?.lower_ascii() else panic("it has no key")
+    tab.key_down(key)
+    for _ in 0..3 {
+      tab.key_repeat(key)
+      expect tab.attribute(label, "aria-pressed") == "true"
+    }
+
+    tab.key_up(key)
+  }
+}
+
 // ## Moving the map
 
 // Whether the window shows the map from this top left corner, enlarged this many times. It goes by
