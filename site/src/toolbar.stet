@@ -49,7 +49,7 @@ fn is_on(control: Control) -> Bool {
 }
 
 pub fn press_key(event: KeyEvent) {
-  if @listener.press(event, @commands) is some(control) { run(control) }
+  if @listener.press(event, @commands) is some(control) and not event.repeat { run(control) }
 }
 
 pub view Toolbar() {
