@@ -79,6 +79,29 @@ test "the sun tool lights the ground under the pointer" {
   expect brightness(ground(tab, 148, 56)) > brightness(before) + 60
 }
 
+// How bright the ground is after the sun tool has been held on it for a moment.
+fn brightness_of_brief_sun(frame_rate: Int, is_paused: Bool) -> Int {
+  tab = open_valley()
+  tab.press("3")
+  if is_paused { tab.press("p") }
+  tab.set_frame_rate(frame_rate)
+  tab.point_at(css("canvas"), 148.0 * scale, 56.0 * scale)
+  wait(100ms)
+  tab.pointer_down()
+  wait(200ms)
+  tab.pointer_up()
+  tab.set_frame_rate(10)
+  skip_ahead(tab, 100ms)
+  seen = brightness(ground(tab, 148, 56))
+  tab.close()
+  seen
+}
+
+test "a tool is no stronger on a fast screen while the world is paused" {
+  set_time_limit(10m)
+  expect (brightness_of_brief_sun(144, true) - brightness_of_brief_sun(144, false)).abs() < 20
+}
+
 fn is_coat(seen: TestColor) -> Bool { seen.r > seen.g + 3 and seen.b < seen.r and seen.g < 125 }
 
 test "each deer is drawn where it stands" {
