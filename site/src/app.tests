@@ -97,9 +97,12 @@ fn brightness_of_brief_sun(frame_rate: Int, is_paused: Bool) -> Int {
   seen
 }
 
-test "a tool is no stronger on a fast screen while the world is paused" {
+test "a tool is as strong in a pause as in play, on a slow screen or a fast one" {
   set_time_limit(10m)
-  expect (brightness_of_brief_sun(144, true) - brightness_of_brief_sun(144, false)).abs() < 20
+  usual = brightness_of_brief_sun(10, false)
+  for (frame_rate, is_paused) in [(10, true), (144, true), (144, false)] {
+    expect (brightness_of_brief_sun(frame_rate, is_paused) - usual).abs() < 15
+  }
 }
 
 fn is_coat(seen: TestColor) -> Bool { seen.r > seen.g + 3 and seen.b < seen.r and seen.g < 125 }
