@@ -41,7 +41,10 @@ task play {
   run while @screen is some(canvas)
 
   var world = World.new(1)
-  var last_frame = await Window.next_frame(), unspent = 0.0, next_report = 0.0
+  var last_frame = await Window.next_frame(), next_report = 0.0
+
+  // A pause keeps its own time, since the animals are drawn ahead by what's `unspent`.
+  var unspent = 0.0, unspent_in_pause = 0.0
   loop {
     now = await Window.next_frame()
 
@@ -50,7 +53,12 @@ task play {
     last_frame = now
     if @has_gpu != true { continue }
 
-    unspent = advance(edit world, unspent + seconds * pace.rate, now)
+    if pace.is_paused {
+      unspent_in_pause = advance(edit world, unspent_in_pause + seconds, now)
+    } else {
+      unspent = advance(edit world, unspent + seconds * pace.rate, now)
+    }
+
     viewer.look(world.herd, F64(canvas.client_width), F64(canvas.client_height), seconds)
     graphics.resize_to_display(canvas, most_pixels: most_pixels)
     rings = viewer.rings(world.herd, F32(unspent))
@@ -65,20 +73,14 @@ task play {
 // Takes as many steps as fit in this many seconds, and returns what's left over. The tools still
 // work while the world is paused.
 fn advance(edit world: World, seconds: F64, now: F64) -> F64 {
-  if pace.is_paused { use_tool(edit world, now) }
-
   var unspent = seconds
   while unspent >= step_seconds {
-    use_tool(edit world, now)
-    world.step()
+    for touch in viewer.take_touches(now) { world.touch(touch) }
+    if not pace.is_paused { world.step() }
     unspent -= step_seconds
   }
 
   unspent
-}
-
-fn use_tool(edit world: World, now: F64) {
-  for touch in viewer.take_touches(now) { world.touch(touch) }
 }
 
 view Page() {

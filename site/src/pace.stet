@@ -7,5 +7,5 @@ pub fn toggle_pause() { @is_paused = not @is_paused }
 
 pub fn toggle_hurry() { (@is_hurried, @is_paused) = (not @is_hurried, false) }
 
-// The world's seconds for each of the viewer's.
-pub live rate = if @is_paused { 0.0 } else if @is_hurried { 4.0 } else { 1.0 }
+// The world's seconds for each of the viewer's, unless it's paused.
+pub live rate = if @is_hurried { 4.0 } else { 1.0 }
