@@ -489,3 +489,15 @@ test "a pinch leaves no snow where its first finger landed" {
   skip_ahead(tab, 300ms)
   expect is_snow(ground(tab, 148, 56))
 }
+
+// ## The keyboard alone
+
+test "the keyboard alone can paint snow" {
+  set_time_limit(5m)
+  tab = open_valley()
+  tab.press("p")
+  tab.press("tab")
+  tab.key_down("space")
+  skip_ahead(tab, 500ms)
+  expect row(tab, 77, 50, 6).count(is_snow) > 8
+}
