@@ -38,6 +38,18 @@ canvas { position: fixed; inset: 0; width: 100%; height: 100%; touch-action: non
 }
 .toolbar hr { width: 1px; height: 22px; margin: 0 4px; border: 0; background: rgb(255 255 255 / 0.25); }
 
+/* The crosshair shows that the valley has the focus. */
+canvas:focus-visible { outline: none; }
+.crosshair {
+  position: fixed;
+  display: grid;
+  translate: -50% -50%;
+  color: white;
+  font-size: 28px;
+  filter: drop-shadow(0 0 1px black) drop-shadow(0 0 2px black);
+  pointer-events: none;
+}
+
 canvas.is-looking { cursor: grab; }
 .zoom { position: fixed; right: 6px; bottom: 6px; }
 

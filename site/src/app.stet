@@ -6,6 +6,7 @@ import extra/gestures
 import extra/zoomable/buttons
 import widgets/tooltips { Tooltips }
 import ./camera
+import ./crosshair { Crosshair }
 import ./look/scene
 import ./pace
 import ./panels { Almanac, DeerCard }
@@ -86,17 +87,24 @@ fn advance(edit world: World, seconds: F64, now: F64) -> F64 {
 view Page() {
   <main class="dark" on.keydown={toolbar.press_key(event)}>
     <canvas
-      role="img"
+      role="application"
+      tabindex="0"
       aria-label="A tundra valley, where reindeer graze and flee from flies onto patches of snow."
       class.is-looking={viewer.tool is none}
       on.mount={@screen = element}
-      on.pointerdown={viewer.press(event)}
+      on.pointerdown={
+        crosshair.put_away()
+        viewer.press(event)
+      }
       on.pointermove={viewer.move(event)}
       on.pointerup={viewer.lift(event)}
       on.pointercancel={viewer.cancel(event)}
       on.pointerleave={viewer.leave()}
       on.contextmenu={event.prevent_default()}
       on.wheel.prevent={viewer.steer(gestures.wheel(event, always_zooms: true))}
+      on.keydown={crosshair.press_key(event)}
+      on.keyup={crosshair.lift_key(event)}
+      on.blur={crosshair.put_away()}
     ></canvas>
     if @has_gpu == false {
       <p class="panel notice">"This page needs WebGPU."</p>
@@ -106,6 +114,7 @@ view Page() {
         if report.followed is some(deer) { <DeerCard deer={deer}/> }
       }
       <Toolbar/>
+      <Crosshair/>
       <div class="zoom">
         <buttons.Buttons
           can_zoom_in={viewer.eye.zoom.scale < camera.closest}

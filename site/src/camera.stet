@@ -7,7 +7,11 @@ import ./field
 pub const closest = 5.0
 
 // `width` and `height` are the window's, in the units that pointer events use.
-pub type Camera { pub readonly zoom: Zoom = Zoom.new(), width: F64 = 1600.0, height: F64 = 1000.0 }
+pub type Camera {
+  pub readonly zoom: Zoom = Zoom.new(),
+  pub readonly width: F64 = 1600.0,
+  pub readonly height: F64 = 1000.0,
+}
 
 pub fn Camera.new() -> Camera { Camera {} }
 

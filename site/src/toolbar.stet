@@ -1,6 +1,7 @@
 // The row of tools along the bottom of the window, and the keys that do the same.
 import icons { Drawing, Icon }
 import widgets/shortcuts { Command, Listener }
+import ./crosshair
 import ./pace
 import ./touch { Tool }
 import ./viewer
@@ -54,6 +55,9 @@ pub fn press_key(event: KeyEvent) {
 
 pub view Toolbar() {
   <footer class="toolbar">
+    if crosshair.is_shown {
+      <p class="hint">"Arrows aim, and + and − zoom. Press Space to tap, or hold it to drag."</p>
+    }
     <p class="hint">{hint(viewer.tool)}</p>
     <div class="panel row" role="group" aria-label="Tools">
       for control in Control.all {
