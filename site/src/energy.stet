@@ -12,6 +12,12 @@ pub type FlyEnergy = Int where 0 <= it <= fly_capacity
 // that has had the place.
 pub data Belly { energy: FlyEnergy = 0, blood_drunk: Int = 0 }
 
+// The rule, for the claims of all that holds a ledger: a fly that was alive has gained no more than
+// it has drunk. The ledger alone would let a caller empty it, and then fill it again from an egg.
+pub spec fn gains_only_blood(was: Belly, now: Belly) -> Bool {
+  was.energy == 0 or now.energy - was.energy <= now.blood_drunk - was.blood_drunk
+}
+
 // `supplied` is all that has come from plants and from the marsh, and `burned` is all that's spent.
 pub type Ledger {
   pub readonly deer: List<Body>,

@@ -39,6 +39,11 @@ pub fn Column.top(self) -> Layer? {
 pub fn Column.cover(edit self, amount: Depth) {
   claim @depth == min(old @depth + amount, deepest) and @dirt == old @dirt
 
+  // A layer's worth hides any marks, except those in the last layer that there's room for.
+  claim if amount >= layer_depth and old @depth <= deepest - layer_depth {
+    @top() is some(top) and @dirt[top] == 0
+  }
+
   @depth = min(@depth + amount, deepest)
 }
 

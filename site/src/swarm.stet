@@ -76,6 +76,22 @@ pub fn Swarm.step(
     wings.keeps_limit(was.wings, @flies[id].wings, air.warmth_at(was.at))
   }
 
+  claim ledger.flies.size == old ledger.flies.size
+  claim every id, was in old ledger.flies { energy.gains_only_blood(was, ledger.flies[id]) }
+
+  // A fly that's down neither bites nor moves, though a new one may hatch anywhere.
+  claim every id, was in old ledger.flies {
+    if id < places and not @flies[id].wings.is_aloft {
+      ledger.flies[id].blood_drunk == was.blood_drunk
+    }
+  }
+
+  claim every id, was in old @flies {
+    if was.errand != :unhatched and not @flies[id].wings.is_aloft {
+      identical(@flies[id].at, was.at)
+    }
+  }
+
   // All that the swarm does to a deer is to bite it, and never while it stands on snow.
   claim ledger.deer.size == old ledger.deer.size
   claim every id, was in old ledger.deer { body.is_only_bitten(was, ledger.deer[id]) }
@@ -97,6 +113,13 @@ pub fn Swarm.step(
   if step % steps_per_thought == 0 { @spot_hosts(herd) }
   time = F32(step % 100_000) * seconds
   for id in 0..places {
+    invariant ledger.flies.size == old ledger.flies.size
+    invariant every k, was in old ledger.flies { k < id or ledger.flies[k] == was }
+    invariant every k, was in old ledger.flies { energy.gains_only_blood(was, ledger.flies[k]) }
+    invariant every k, was in old ledger.flies {
+      if k < id and not @flies[k].wings.is_aloft { ledger.flies[k].blood_drunk == was.blood_drunk }
+    }
+
     if (step + id) % steps_per_thought == 0 {
       @flies[id].patience -= seconds * steps_per_thought
       @think(id, edit ledger, edit herd, ground, air, time)

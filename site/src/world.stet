@@ -74,6 +74,19 @@ pub fn World.step(edit self) {
 
   claim @steps == old @steps + 1
 
+  // A living fly gains energy only by biting, and one that's down neither bites nor moves.
+  claim every id, was in old @ledger.flies { energy.gains_only_blood(was, @ledger.flies[id]) }
+  claim every id, was in old @ledger.flies {
+    if id < swarm.places and not @swarm.flies[id].wings.is_aloft {
+      @ledger.flies[id].blood_drunk == was.blood_drunk
+    }
+  }
+
+  claim every id, was in old @swarm.flies {
+    now = @swarm.flies[id]
+    if was.errand != :unhatched and not now.wings.is_aloft { identical(now.at, was.at) }
+  }
+
   // The snow is a refuge.
   claim every id, was in old @ledger.deer {
     if @ground.is_white(@herd.members[id].at) {
