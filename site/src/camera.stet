@@ -82,3 +82,12 @@ test "what's under a gesture stays under it, as the map is zoomed and dragged" {
   expect (camera.place_at(170.0, 190.0) - held).length() < 0.01
   expect (camera.view().size.y - 25).abs() < 0.01
 }
+
+test "the wheel zooms about the pointer, wherever that is" (x: u8, y: u8) {
+  var camera = Camera.new()
+  camera.resize(765.0, 510.0)
+  event = PointerEvent { x: F64(x) * 3.0, y: F64(y) * 2.0, dy: -100.0 }
+  held = camera.place_at(event.x, event.y)
+  camera.move(gestures.wheel(event, always_zooms: true))
+  expect camera.zoom.scale > 1.0 and (camera.place_at(event.x, event.y) - held).length() < 0.01
+}
