@@ -24,3 +24,9 @@ test "a breeze blows the way of the last three meters of any drag, at any speed"
     expect (stroke.heading - way).length() < 0.25
   }
 }
+
+test "a flick that ends far outside the window is as thick as any other stroke" {
+  var stroke = Touch.new(:snow, vec2(0, 50))
+  stroke.drag_to(vec2(270, 50))
+  expect stroke.dabs().count(dab => dab.x <= 120) == 100
+}
