@@ -24,6 +24,6 @@ pub fn Touch.drag_to(edit self, at: Vec2) {
 
 // Places along the drag, close enough together that a quick stroke leaves no gaps.
 pub fn Touch.dabs(self) -> List<Vec2> {
-  count = ((@to - @from).length() / 1.2).to_int_clamped(0, 200) + 1
+  count = ((@to - @from).length() / 1.2).to_int_clamped() + 1
   List.filled_by(count, k => @from.mix(@to, F32(k + 1) / F32(count)))
 }
