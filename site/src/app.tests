@@ -1,7 +1,10 @@
 import shading { Vec2, vec2 }
 import test_tabs { BrowserTab, TestColor, css, open_blank_tab, open_tab, wait }
 import ./deer { Activity }
+import ./ground { Ground }
 import ./land
+import ./look/limbs { Limb }
+import ./look/traces
 
 with test_tabs
 
@@ -325,6 +328,36 @@ test "a year passes: snow melts back to dark layers, the pasture turns gold, and
 
   // Falling flakes are whiter than the shaded snow behind them.
   expect winter.any(seen => seen.r > 235) and winter.count(seen => seen.r > 235) < 120
+}
+
+// Places on the antler that lies near (9, 38), as it's drawn at the opening.
+fn along_antler() -> List<Vec2> {
+  var relics = List<Limb>()
+  traces.add_relics(edit relics, Ground.new())
+  relics.filter(limb => limb.from.at.x < 12).map(middle_as_seen)
+}
+
+// What's a meter up is drawn 0.82 m farther north.
+fn middle_as_seen(limb: Limb) -> Vec2 {
+  middle = (limb.from.at + limb.to.at) / 2
+  vec2(middle.x, middle.y - middle.z * 0.82)
+}
+
+test "snow that's painted in a pause hides an antler, and the sun brings it back as it was" {
+  set_time_limit(5m)
+  tab = open_valley()
+  tab.press("p")
+  antler = along_antler()
+  expect antler.any(at => is_bone(color_of(tab, at)))
+
+  // One dab is just over a fifth of a layer.
+  drag_mouse(tab, (46.0, 192.0), (46.0, 192.0))
+  skip_ahead(tab, 100ms)
+  expect antler.all(at => yellowness(color_of(tab, at)) < 0)
+
+  for key in ["p", "3"] { tab.press(key) }
+  hold(tab, 9, 38, 2s)
+  expect antler.count(at => is_bone(color_of(tab, at))) >= 5
 }
 
 test "a browser without WebGPU is told so" {
