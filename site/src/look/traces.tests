@@ -1,5 +1,6 @@
 import ../air { Air }
 import ../season { Season }
+import ../snow
 import ../world { World }
 
 test "relics come to light as the snow melts" {
@@ -52,5 +53,95 @@ test "each winter hides every relic, and an antler shows again when that snow ha
   for winter in 1..3 {
     run_until(edit world, 257.0 + F64(winter) * season.year_seconds)
     expect drawn(world.ground).is_empty()
+  }
+}
+
+// Each relic's square and layer, in the order that they're drawn.
+const sites = [
+  (51, 29, 0), (43, 29, 1), (49, 23, 2), (42, 27, 3), (118, 80, 0), (117, 77, 1), (119, 77, 2),
+  (129, 75, 3), (106, 20, 0), (105, 19, 1), (101, 15, 2), (18, 87, 0), (28, 85, 1), (21, 87, 2),
+  (74, 85, 0), (72, 83, 1), (142, 19, 0), (9, 38, 0),
+]
+
+// A plain model of one relic. `whole` is how it looks on bare ground, and `melted_out` is the share
+// of that which has come to light. `buried_by` is the snow that has fallen on it since, and is
+// still there.
+data Watched {
+  at: Vec2,
+  layer: Int,
+  whole: List<Limb>,
+  depth: Int = snow.deepest,
+  melted_out: F32 = 0,
+  buried_by: Int = 0,
+}
+
+fn watch_relics() -> List<Watched> {
+  var bare = Ground.new(), all = List<Watched>()
+  summer = Season.at(150.0)
+  for _ in 0..snow.layer_count { bare.step(Air.new(bare, summer), summer, 900) }
+  var rest = drawn(bare)
+  for (x, y, layer) in sites {
+    size = if rest[0].from.color == wood { arrow.size } else { shed_antler.size }
+    all.push(Watched { at: vec2(F32(x), F32(y)) + 0.5, layer, whole: rest[..size] })
+    rest.remove_range(0, size)
+  }
+
+  expect rest.is_empty()
+  all
+}
+
+fn Watched.follow(edit self, ground: Ground) {
+  square = ground.squares.at(@at)
+  if @melted_out > 0 { @buried_by = max(@buried_by + square.snow.depth - @depth, 0) }
+  if @buried_by == 0 {
+    @melted_out = smoothstep(0.9, 0.5, square.layers() - F32(@layer))
+  }
+
+  @depth = square.snow.depth
+}
+
+// A relic that's partly hidden is drawn smaller, about its own place.
+fn Watched.expect_drawn_as(self, limbs: [Limb]) {
+  share = limbs[0].from.radius / @whole[0].from.radius
+  expect share <= @melted_out + 0.001
+  if @buried_by == 0 { expect share >= @melted_out - 0.001 }
+  for index, limb in limbs {
+    whole = @whole[index]
+    for (joint, unhidden) in [(limb.from, whole.from), (limb.to, whole.to)] {
+      off = joint.at.xy() - @at.mix(unhidden.at.xy(), share)
+      expect off.length() <= (1 - share) * 0.71 + 0.001
+    }
+  }
+}
+
+type Site = Int where 0 <= it < sites.size
+type Spell = paint(Site, hundredths: u8) | thaw(seconds: u8) | snowfall(tenths: u8)
+
+test "in any weather, just the relics that have melted out and aren't under new snow are drawn" (
+  first_thaws: [u8; 6],
+  spells: List<Spell>,
+) {
+  set_time_limit(5m)
+  var ground = Ground.new(), relics = watch_relics()
+  (summer, winter) = (Season.at(150.0), Season.at(335.0))
+  (warm, cold) = (Air.new(ground, summer), Air.new(ground, winter))
+  for edit relic in relics { relic.follow(ground) }
+  for spell in first_thaws.map(seconds => Spell.thaw(seconds)) + spells {
+    match spell {
+      :paint(site, hundredths) => ground.heap_snow(relics[site].at, 8, F32(hundredths) / 100)
+      :thaw(seconds) => ground.step(warm, summer, F32(seconds))
+      :snowfall(tenths) => ground.step(cold, winter, F32(tenths) / 10)
+    }
+
+    var rest = drawn(ground)
+    for edit relic in relics {
+      relic.follow(ground)
+      if relic.melted_out == 0 or relic.buried_by * 5 >= snow.layer_depth { continue }
+      expect rest.size >= relic.whole.size
+      relic.expect_drawn_as(rest[..relic.whole.size])
+      rest.remove_range(0, relic.whole.size)
+    }
+
+    expect rest.size == 0
   }
 }
