@@ -22,12 +22,16 @@ pub data Square {
 
 // `drift_year` is the year that the squares' drifts were worked out for.
 pub type Ground { pub readonly squares: Field<Square>, drift_year: Int = 0 }
-  // Neither the weather, the deer nor the viewer can change the marks in a buried layer.
+  // Neither the weather, the deer nor the viewer can change the marks in a buried layer. What has
+  // melted out sinks with the surface, and nothing else moves it up or down.
   claim every method { keeps_records(old @squares.cells, @squares.cells) }
 
 spec fn keeps_records(was: [Square], now: [Square]) -> Bool {
-  now.size == was.size
-    and every index, square in was { snow.keeps_record(square.snow, now[index].snow) }
+  now.size == was.size and every index, square in was {
+    column = now[index].snow
+    snow.keeps_record(square.snow, column)
+      and column.lowest == min(square.snow.lowest, column.depth)
+  }
 }
 
 // These many layers have already melted when the world opens.
@@ -59,7 +63,7 @@ fn old_snow(at: Vec2, layers: F32) -> Column {
     column.soil(u16((visits * (900 - F32(layer) * 125)).to_int_clamped(0, snow.black)))
   }
 
-  column
+  column.aged()
 }
 
 fn depth_of(layers: F32) -> Depth { (layers * snow.layer_depth).to_int_clamped(0, snow.deepest) }

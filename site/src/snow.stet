@@ -11,8 +11,14 @@ pub const black = 1_000
 pub type Depth = Int where 0 <= it <= deepest
 pub type Layer = Int where 0 <= it < layer_count
 
-// `dirt` has an amount for each layer, from the ground up.
-pub type Column { pub readonly depth: Depth = 0, pub readonly dirt: [u16; 8] = [0; 8] }
+// `dirt` has an amount for each layer, from the ground up. `lowest` is the least depth that it has
+// had since the world opened. Whatever has melted out lies there, and all the snow above is new.
+pub type Column {
+  pub readonly depth: Depth = 0,
+  pub readonly lowest: Depth = 0,
+  pub readonly dirt: [u16; 8] = [0; 8],
+}
+  claim @lowest <= @depth
   // Dirt never hangs in the air, so fresh layers are always clean.
   claim every layer in 0..layer_count { layer * layer_depth < @depth or @dirt[layer] == 0 }
   claim every layer in 0..layer_count { @dirt[layer] <= black }
@@ -27,6 +33,9 @@ pub spec fn keeps_record(was: Column, now: Column) -> Bool {
 
 pub fn Column.bare() -> Column { Column {} }
 
+// The same snow, as if it had all been there before the world opened.
+pub fn Column.aged(self) -> Column { Column { ..self, lowest: @depth } }
+
 // The layer that's showing, or none on bare ground.
 pub fn Column.top(self) -> Layer? {
   claim (result is none) == (@depth == 0)
@@ -38,6 +47,7 @@ pub fn Column.top(self) -> Layer? {
 // New snow buries the old layers just as they are.
 pub fn Column.cover(edit self, amount: Depth) {
   claim @depth == min(old @depth + amount, deepest) and @dirt == old @dirt
+  claim @lowest == old @lowest
 
   // A layer's worth hides any marks, except those in the last layer that there's room for.
   claim if amount >= layer_depth and old @depth <= deepest - layer_depth {
@@ -49,7 +59,7 @@ pub fn Column.cover(edit self, amount: Depth) {
 
 // Only the layer that's showing gets dirty.
 pub fn Column.soil(edit self, amount: u16) {
-  claim @depth == old @depth
+  claim @depth == old @depth and @lowest == old @lowest
   claim every layer in 0..layer_count {
     @dirt[layer]
       == if @top() == layer { min((old @dirt)[layer] + amount, black) } else { (old @dirt)[layer] }
@@ -63,7 +73,7 @@ pub fn Column.soil(edit self, amount: u16) {
 // Returns the rest, which washes out onto the ground.
 pub fn Column.melt(edit self, amount: Depth) -> Int {
   require amount <= layer_depth
-  claim @depth == max(old @depth - amount, 0)
+  claim @depth == max(old @depth - amount, 0) and @lowest == min(old @lowest, @depth)
   claim result >= 0 and @dirt.sum(dirt => Int(dirt)) + result == (old @dirt).sum(dirt => Int(dirt))
 
   // A layer that's still buried keeps its record, and one that has come to light is no paler.
@@ -78,6 +88,7 @@ pub fn Column.melt(edit self, amount: Depth) -> Int {
 
   top = @top() else return 0
   @depth = max(@depth - amount, 0)
+  @lowest = min(@lowest, @depth)
   if @depth > top * layer_depth { return 0 }
 
   freed = replace(edit @dirt[top], 0)

@@ -4,6 +4,7 @@ import graphics { RenderPass }
 import shading { Quad, Rgb, Vec2, Vec3, direction, random, rgb, smoothstep, srgb, vec2 }
 import ../ground { Ground }
 import ../land
+import ../snow { Column }
 import ../tracks { Print }
 import ./limbs { Joint, Limb }
 import ./maps { Maps, look_up }
@@ -48,19 +49,32 @@ const arrow = [
 ]
 
 // A hollow has a relic in each of its lower layers, and in the big ones, one is a hunter's arrow.
-// Each comes to light when the snow has melted down to it.
 pub fn add_relics(edit limbs: List<Limb>, ground: Ground) {
   for index, hollow in land.hollows {
     for layer in 0..(hollow.layers * 0.6).to_int_clamped() {
       seed = index * 20 + layer
       at = hollow.oval.center
         + direction(random(seed) * 6.3) * hollow.oval.reach * (0.42 - F32(layer) * 0.08)
-      showing = smoothstep(0.9, 0.5, ground.squares.at(at).layers() - F32(layer))
+      showing = share_showing(ground.squares.at(at).snow, layer)
       if showing == 0 { continue }
       strokes = if layer == 1 and hollow.layers > 5 { arrow[..] } else { shed_antler[..] }
       for stroke in strokes { limbs.push(stroke.limb(at, direction(F32(seed)), showing)) }
     }
   }
+}
+
+// This much new snow hides a relic wholly.
+const hiding_depth = snow.layer_depth / 5
+
+// A relic comes to light when the snow has melted down to its layer. From then on it sinks with the
+// surface, and new snow covers it there.
+fn share_showing(column: Column, layer: Int) -> F32 {
+  claim if (column.depth - column.lowest) * 5 >= snow.layer_depth { result == 0 }
+
+  new_snow = column.depth - column.lowest
+  if new_snow >= hiding_depth { return 0 }
+  melted_out = smoothstep(0.9, 0.5, F32(column.lowest) / snow.layer_depth - F32(layer))
+  melted_out * smoothstep(hiding_depth, 0, F32(new_snow))
 }
 
 fn Stroke.limb(self, at: Vec2, turn: Vec2, showing: F32) -> Limb {

@@ -1,6 +1,5 @@
 import ../air { Air }
 import ../season { Season }
-import ../snow
 import ../world { World }
 
 test "relics come to light as the snow melts" {
