@@ -3,8 +3,8 @@ import shading { Vec2 }
 import ./deer { Deer }
 import ./ground { Ground }
 
-// `layers` is how deep the snow was, so that a fresh fall can fill the print in. `freshness` runs
-// down from 1 to 0.
+// `layers` is how deep the snow under it is, so that a fresh fall can fill the print in.
+// `freshness` runs down from 1 to 0.
 pub data Print { at: Vec2, size: F32, layers: F32, freshness: F32 = 1 }
 
 // `last` is where each deer last left a print.
@@ -17,7 +17,15 @@ const spacing: F32 = 0.8
 pub fn Tracks.new() -> Tracks { Tracks {} }
 
 pub fn Tracks.step(edit self, herd: [Deer], ground: Ground, seconds: F32) {
-  for edit print in @prints { print.freshness -= seconds / lifetime }
+  for edit print in @prints {
+    print.freshness -= seconds / lifetime
+
+    // It sinks as the snow melts. It goes by the deepest square near it, or a slope would hide it.
+    deepest =
+      ground.squares.sample(print.at, (a, b, _) => if a.layers() > b.layers() { a } else { b })
+    print.layers = min(print.layers, deepest.layers())
+  }
+
   @prints.retain(print => print.freshness > 0)
 
   for id, deer in herd {
