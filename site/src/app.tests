@@ -523,6 +523,68 @@ test "a pinch leaves no snow where its first finger landed" {
   expect is_snow(ground(tab, 148, 56))
 }
 
+// ## Picking a deer
+
+fn open_paused_to_follow(has_touch_screen: Bool = false) -> BrowserTab {
+  tab = open_valley(has_touch_screen: has_touch_screen)
+  for key in ["p", "4"] { tab.press(key) }
+  tab
+}
+
+// The name on the card, once that has had time to change.
+fn followed(tab: BrowserTab) -> Text? {
+  wait(400ms)
+  tab.texts(css(".deer h2")).first()
+}
+
+fn point_at(tab: BrowserTab, pixel: Vec2) {
+  tab.point_at(css("canvas"), F64(pixel.x), F64(pixel.y))
+}
+
+fn click_at(tab: BrowserTab, pixel: Vec2) {
+  point_at(tab, pixel)
+  tab.pointer_down()
+  tab.pointer_up()
+}
+
+// These are in pixels, with the whole map in view.
+const empty_fell = vec2(152, 8) * 5
+const on_bull_78 = vec2(65, 57) * 5
+
+test "a click on the empty fell picks no deer, and lets go of none" {
+  set_time_limit(5m)
+  tab = open_paused_to_follow()
+  click_at(tab, empty_fell)
+  expect followed(tab) is none
+  click_at(tab, on_bull_78)
+  expect followed(tab) == "Bull 78"
+
+  // His card is over the first place now.
+  click_at(tab, vec2(70, 5) * 5)
+  expect followed(tab) == "Bull 78"
+}
+
+test "the right button picks no deer, and a finger does" {
+  set_time_limit(5m)
+  tab = open_paused_to_follow(has_touch_screen: true)
+  point_at(tab, on_bull_78)
+  tab.right_click(css("canvas"))
+  expect followed(tab) is none
+  tab.finger_down(css("canvas"), F64(on_bull_78.x), F64(on_bull_78.y))
+  tab.finger_up()
+  expect followed(tab) == "Bull 78"
+}
+
+test "a click on the empty fell doesn't move a map that's zoomed in" {
+  set_time_limit(5m)
+  tab = open_paused_to_follow()
+  for _ in 0..20 { tab.scroll_by(css("canvas"), 0.0, -100.0) }
+  for _ in 0..2 { drag_mouse(tab, (700.0, 200.0), (300.0, 300.0)) }
+  click_at(tab, vec2(700, 100))
+  skip_ahead(tab, 2s)
+  expect is_framed(tab, vec2(96, 32), 5)
+}
+
 // ## The keyboard alone
 
 test "the keyboard alone can paint snow" {
