@@ -1,8 +1,9 @@
-import shading { Vec2, vec2 }
+import shading { Vec2, Vec3, vec2 }
 import test_tabs { BrowserTab, TestColor, css, open_blank_tab, open_tab, wait }
 import ./deer { Activity }
 import ./ground { Ground }
 import ./land
+import ./look/figure
 import ./look/limbs { Limb }
 import ./look/traces
 
@@ -585,6 +586,85 @@ test "a click on the empty fell doesn't move a map that's zoomed in" {
   expect is_framed(tab, vec2(96, 32), 5)
 }
 
+// A deer's trunk is the thickest limb that's drawn for it.
+fn middle_of_trunk(world: World, id: Int) -> Vec2 {
+  deer = world.herd.members[id]
+  var all = List<Limb>()
+  figure.add(edit all, deer, Vec3.of(deer.at, -world.ground.wading_depth(deer.at)), 0)
+  middle_as_seen(all.max_by(limb => limb.to.radius) else panic("no limbs"))
+}
+
+test "wherever a tap falls, it picks the nearest deer within 24 pixels, or changes nothing" {
+  set_time_limit(10m)
+  tab = open_valley()
+
+  // After the longer time the herd is scattered, and many are lying on the snow.
+  tab.press("f")
+  wait(each(0s, 5s))
+  for key in ["p", "4"] { tab.press(key) }
+  var expected = followed(tab), hits = 0, misses = 0
+  world = copy_that_shows(tab)
+  middles = List.filled_by(world.herd.members.size, id => middle_of_trunk(world, id))
+  for k in 0..84 {
+    at = middles[k] + shading.direction(F32(k) * 2.4) * F32(2 + k % 12)
+    near = List.filled_by(84, id => ((middles[id] - at).length(), id)).sorted_by(pair => pair.0)
+    (distance, id) = near[0]
+
+    // The copy may be a step out, so this leaves out close calls, as well as the card and buttons.
+    if (distance - 4.8).abs() < 0.3 or (distance < 4.8 and near[1].0 - distance < 0.5) { continue }
+    if at.y < 1 or at.y > 88 or at.x < 1 or at.x > 159 or (at.x > 109 and at.y < 38) { continue }
+
+    if distance < 4.8 {
+      expected = "{world.herd.members[id].kind.title} {id + 1}"
+      hits += 1
+    } else {
+      misses += 1
+    }
+
+    click_at(tab, at * 5)
+    expect followed(tab) == expected
+  }
+
+  expect hits >= 10 and misses >= 5
+}
+
+test "a tap reaches 24 pixels with the whole map in view, and 3 m when that's farther" {
+  set_time_limit(5m)
+  tab = open_paused_to_follow()
+
+  // No other deer is to the west of Bull 78.
+  world = World.new(1)
+  middle = middle_of_trunk(world, 77)
+  click_at(tab, middle * 5 - vec2(30, 0))
+  expect followed(tab) is none
+  click_at(tab, middle * 5 - vec2(20, 0))
+  expect followed(tab) == "Bull 78"
+
+  // At 20 pixels to a meter, the camera centers on his feet, even after a stray click in the
+  // corner. A drag there and back then holds it.
+  for _ in 0..2 { tab.click("Zoom in") }
+  wait(3s)
+  click_at(tab, vec2(20, 480))
+  wait(3s)
+  tab.point_at(css("canvas"), 400.0, 250.0)
+  tab.pointer_down()
+  for x in [450.0, 400.0] { tab.point_at(css("canvas"), x, 250.0) }
+  tab.pointer_up()
+  tab.click("Stop following")
+  enlarged = vec2(400, 250) + (middle - world.herd.members[77].at) * 20
+  click_at(tab, enlarged - vec2(80, 0))
+  expect followed(tab) is none
+  click_at(tab, enlarged - vec2(50, 0))
+  expect followed(tab) == "Bull 78"
+}
+
+test "a stray tap doesn't undo a good one in the same frame" {
+  set_time_limit(5m)
+  tab = open_paused_to_follow()
+  for pixel in [on_bull_78, empty_fell] { click_at(tab, pixel) }
+  expect followed(tab) == "Bull 78"
+}
+
 // ## The keyboard alone
 
 test "the keyboard alone can paint snow" {
@@ -629,6 +709,20 @@ test "the keyboard does with each tool what the mouse does" {
   })
 
   expect seen[0] == seen[1]
+}
+
+test "the crosshair picks a deer by Space or Enter, and only one that's near" {
+  set_time_limit(5m)
+  key = each("space", "enter")
+  tab = open_paused_to_follow()
+  tab.press("tab")
+  press_often(tab, "down", 2)
+  press_often(tab, "left", 6)
+  tab.press(key)
+  expect followed(tab) is none
+  press_often(tab, "right", 2)
+  tab.press(key)
+  expect followed(tab) == "Bull 78"
 }
 
 test "the keyboard zooms and moves the map, and lets go when the focus leaves" {

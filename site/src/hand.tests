@@ -123,3 +123,16 @@ test "the world gets all of every stroke and nothing else, however events and st
   expect visited.all(place => dabs.any(dab => (dab - place).length() < 1.3))
   expect dabs.all(dab => visited.any(place => (dab - place).length() < 5.1))
 }
+
+// A mouse that has two buttons down reports the first to be pressed, and the last to be let go.
+test "only a finger or the main button taps" {
+  (pressed, lifted) = (each(0..5), each(0..5))
+  is_pen = each(false, true)
+  var hand = Hand.new()
+  hand.press(PointerEvent { id: mouse, button: pressed, pen: is_pen }, vec2(0, 0), none)
+  expect hand.lift(PointerEvent { id: mouse, button: lifted, pen: is_pen })
+    == (pressed == 0 and lifted == 0 and not is_pen)
+
+  hand.press(PointerEvent { id: finger, touch: true }, vec2(0, 0), none)
+  expect hand.lift(PointerEvent { id: finger, touch: true })
+}
