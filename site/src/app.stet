@@ -54,6 +54,7 @@ task play {
     last_frame = now
     if @has_gpu != true { continue }
 
+    viewer.pick(world, F32(unspent))
     if pace.is_paused {
       unspent_in_pause = advance(edit world, unspent_in_pause + seconds, now)
     } else {

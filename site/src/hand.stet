@@ -14,6 +14,7 @@ pub type Hand {
   pointers: Pointers = Pointers.new(),
   stroke: Stroke? = none,
   ready: List<Touch> = [],
+  was_main_press: Bool = false,
 }
 
 pub fn Hand.new() -> Hand { Hand {} }
@@ -23,6 +24,7 @@ pub fn Hand.is_down(self) -> Bool { @pointers.count() > 0 }
 // A second finger, or any other button of the mouse, moves the map whatever the tool.
 pub fn Hand.press(edit self, event: PointerEvent, place: Vec2, tool: Tool?) {
   @pointers.press(event)
+  @was_main_press = event.button == 0
   @stroke = none
   if tool is some(held) and event.button == 0 and @pointers.count() == 1 {
     sure_at = if event.touch { event.time_stamp + pinch_milliseconds } else { 0.0 }
@@ -38,14 +40,14 @@ pub fn Hand.move(edit self, event: PointerEvent, place: Vec2) -> Motion? {
   none
 }
 
-// Returns whether it was a tap.
+// Returns whether it was a tap, by a finger or the main button.
 pub fn Hand.lift(edit self, event: PointerEvent) -> Bool {
   if @stroke is some(stroke) and stroke.pointer == event.id {
     @ready += stroke.held_back + [stroke.touch]
     @stroke = none
   }
 
-  @pointers.lift(event)
+  @pointers.lift(event) and @was_main_press and event.button == 0 and not event.pen
 }
 
 pub fn Hand.cancel(edit self, event: PointerEvent) {

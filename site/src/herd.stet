@@ -153,11 +153,6 @@ fn Herd.choose_pasture(edit self, ground: Ground) {
   }
 }
 
-// The deer whose body is seen nearest to a place. That's a meter north of its feet.
-pub fn Herd.nearest(self, at: Vec2) -> Int? {
-  List.filled_by(@members.size, id => id).min_by(id => (@members[id].at - vec2(0, 1) - at).length())
-}
-
 fn middle_of(group: [Deer]) -> Vec2 {
   var sum = Vec2.zero()
   for deer in group { sum += deer.at }

@@ -1,11 +1,14 @@
 // The viewer's hand and eye: which tool it holds, what it's doing with it, and where it's looking.
-import shading { Vec2, rgba, vec2 }
+import shading { rgba, vec2 }
 import extra/gestures { Motion }
 import ./camera { Camera }
 import ./hand { Hand }
 import ./herd { Herd }
 import ./look/marks { Ring }
+import ./look/scene
+import ./tap { Tap }
 import ./touch { Tool, Touch }
+import ./world { World }
 
 // With no tool in hand, a drag moves the map and a tap picks a deer to follow.
 pub var tool: Tool? = :snow
@@ -15,7 +18,7 @@ pub var followed: Int? = none
 // The camera keeps up with the animals until the viewer moves it.
 var is_tracking = true
 var hand = Hand.new()
-var tap: Vec2? = none
+var taps = List<Tap>()
 
 // Where a mouse is in the window. A finger has no such place, since it would outlast the touch.
 var cursor: (F64, F64)? = none
@@ -31,7 +34,7 @@ pub fn move(event: PointerEvent) {
 }
 
 pub fn lift(event: PointerEvent) {
-  if @hand.lift(event) and @tool is none { @tap = @eye.place_at(event.x, event.y) }
+  if @hand.lift(event) and @tool is none { @taps.push(Tap.new(@eye, event.x, event.y)) }
 }
 
 pub fn cancel(event: PointerEvent) { @hand.cancel(event) }
@@ -51,14 +54,16 @@ pub fn magnify(scale: F64) {
 
 pub fn take_touches(now: F64) -> List<Touch> { @hand.take_touches(now) }
 
+// The world and `ahead` are those that were last drawn, since that's what the taps were aimed at.
+pub fn pick(world: World, ahead: F32) {
+  for tap in replace(edit @taps, []) {
+    if tap.pick(scene.bodies(world, ahead)) is some(id) { (@followed, @is_tracking) = (id, true) }
+  }
+}
+
 // Called before each frame. The camera holds still under a pointer, or it would smear the stroke.
 pub fn look(herd: Herd, width: F64, height: F64, seconds: F64) {
   @eye.resize(width, height)
-  if @tap.take() is some(place) {
-    @followed = herd.nearest(place)
-    @is_tracking = true
-  }
-
   if not @is_tracking or @hand.is_down() { return }
   match @followed {
     some(id) => @eye.approach(herd.members[id].at, min(seconds * 3.0, 1.0))

@@ -17,16 +17,20 @@ const bone = srgb(0xdcc9a2)
 // `near` is 1 or -1, for whichever of its sides is toward the viewer.
 type Figure { deer: Deer, at: Vec3, coat: Rgb, near: F32, time: F32 }
 
-// `at` is where its feet are, which is below 0 in water. The limbs are added from far to near.
-pub fn add(edit limbs: List<Limb>, deer: Deer, at: Vec3, time: F32) {
-  figure = Figure {
-    deer,
-    at,
-    coat: coat_of(deer),
-    near: if deer.facing.x < 0 { -1 } else { 1 },
-    time,
-  }
+// `at` is where its feet are, which is below 0 in water.
+fn Figure.new(deer: Deer, at: Vec3, time: F32) -> Figure {
+  Figure { deer, at, coat: coat_of(deer), near: if deer.facing.x < 0 { -1 } else { 1 }, time }
+}
 
+// The middle of its body. Only the head moves with the time, so any will do.
+pub fn middle(deer: Deer, at: Vec3) -> Vec3 {
+  trunk = Figure.new(deer, at, 0).trunk()
+  trunk.from.at.mix(trunk.to.at, 0.5)
+}
+
+// The limbs are added from far to near.
+pub fn add(edit limbs: List<Limb>, deer: Deer, at: Vec3, time: F32) {
+  figure = Figure.new(deer, at, time)
   is_facing_away = deer.facing.y < -0.25
   if is_facing_away { figure.add_head(edit limbs) }
   figure.add_legs(edit limbs, -figure.near)
@@ -80,10 +84,13 @@ fn Figure.add_legs(self, edit limbs: List<Limb>, side: F32) {
   }
 }
 
-fn Figure.add_trunk(self, edit limbs: List<Limb>, is_facing_away: Bool) {
+fn Figure.trunk(self) -> Limb {
   rump = @joint(vec3(-0.72, 0, @back()), 0.47, @coat)
   shoulder = @joint(vec3(0.55, 0, @back()), 0.53, @coat.mix(mane, 0.05))
+  Limb { from: rump, to: shoulder }
+}
 
+fn Figure.add_trunk(self, edit limbs: List<Limb>, is_facing_away: Bool) {
   // A frightened reindeer raises its white tail.
   tail = Limb {
     from: @joint(vec3(-1.05, 0, @back() + 0.05), 0.24, mane),
@@ -91,7 +98,7 @@ fn Figure.add_trunk(self, edit limbs: List<Limb>, is_facing_away: Bool) {
   }
 
   if not is_facing_away { limbs.push(tail) }
-  limbs.push(Limb { from: rump, to: shoulder })
+  limbs.push(@trunk())
   if is_facing_away { limbs.push(tail) }
 }
 

@@ -10,7 +10,7 @@ pub data Joint { at: Vec3, radius: F32, color: Rgb }
 pub data Limb { from: Joint, to: Joint }
 
 // The viewer looks down from the south, so what's higher is drawn farther up the picture.
-fn seen(at: Vec3) -> Vec2 { vec2(at.x, at.y - at.z * 0.82) }
+pub fn seen(at: Vec3) -> Vec2 { vec2(at.x, at.y - at.z * 0.82) }
 
 fn cast(at: Vec3, light: Light) -> Vec2 {
   at.xy() - light.toward_sun.xy() * (at.z * 0.62 / light.toward_sun.z)

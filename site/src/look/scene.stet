@@ -2,7 +2,8 @@
 import browser
 import gpu
 import graphics { Frame, RenderPass, Texture }
-import shading { Camera2d, Vec3, transparent }
+import shading { Camera2d, Vec2, Vec3, transparent }
+import ../deer { Deer }
 import ../tracks { Print }
 import ../world { World }
 import ./figure
@@ -64,11 +65,20 @@ fn solid_things(world: World, time: F32, ahead: F32) -> List<Limb> {
   var all = List<Limb>()
   traces.add_relics(edit all, world.ground)
   for deer in world.herd.members.sorted_by(deer => deer.at.y) {
-    at = deer.at + deer.velocity * ahead
-    figure.add(edit all, deer, Vec3.of(at, -world.ground.wading_depth(at)), time)
+    figure.add(edit all, deer, feet_of(deer, world, ahead), time)
   }
 
   all
+}
+
+fn feet_of(deer: Deer, world: World, ahead: F32) -> Vec3 {
+  at = deer.at + deer.velocity * ahead
+  Vec3.of(at, -world.ground.wading_depth(at))
+}
+
+// Where on the map the middle of each deer's body is drawn.
+pub fn bodies(world: World, ahead: F32) -> List<Vec2> {
+  world.herd.members.map(deer => limbs.seen(figure.middle(deer, feet_of(deer, world, ahead))))
 }
 
 fn Scene.draw(self, edit pass: RenderPass, shadows: Shadows, rings: [Ring]) {
