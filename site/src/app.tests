@@ -376,6 +376,20 @@ test "the world waits while the GPU is away, and keeps what was painted" {
   expect is_snow(ground(tab, 148, 56))
 }
 
+const waiting_notice = "Waiting for the graphics to come back. The valley is as you left it."
+
+test "a page whose GPU is away says that it's waiting, and doesn't blame the browser" {
+  set_time_limit(5m)
+  tab = open_valley()
+  hold(tab, 148, 56, 300ms)
+  tab.lose_gpu(missing_for: 10s)
+  wait(5s)
+  expect tab.is_visible(waiting_notice) and not tab.is_visible("This page needs WebGPU.")
+  skip_ahead(tab, 10s)
+  expect not tab.is_visible(waiting_notice) and not tab.is_visible("This page needs WebGPU.")
+  expect is_snow(ground(tab, 148, 56))
+}
+
 // Zooming doubles distances from the middle of the window, which is at (80, 50).
 test "zooming in enlarges the valley, and the brush still lands under the pointer" {
   set_time_limit(5m)
