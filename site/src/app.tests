@@ -390,6 +390,26 @@ test "a page whose GPU is away says that it's waiting, and doesn't blame the bro
   expect is_snow(ground(tab, 148, 56))
 }
 
+test "once it has had a GPU, the page only ever waits for it, however often and long it's away" {
+  set_time_limit(10m)
+  tab = open_valley()
+  tab.press("p")
+  tab.set_frame_rate(1)
+  for seconds in [0, 1, 3, 60, 2, 7] {
+    tab.lose_gpu(missing_for: 1s * seconds)
+
+    // The page looks for a GPU every two seconds.
+    for half in 1..=(seconds + 3) * 2 {
+      wait(500ms)
+      shown = tab.texts(css(".notice"))
+      expect shown == [] or shown == [waiting_notice]
+      if 4 < half < seconds * 2 { expect shown == [waiting_notice] }
+    }
+
+    expect tab.count(css(".notice")) == 0 and tab.is_visible("Follow")
+  }
+}
+
 // Zooming doubles distances from the middle of the window, which is at (80, 50).
 test "zooming in enlarges the valley, and the brush still lands under the pointer" {
   set_time_limit(5m)
