@@ -22,6 +22,7 @@ const report_milliseconds = 250.0
 
 var screen: HTMLCanvasElement? = none
 var has_gpu: Bool? = none
+var has_had_gpu = false
 var report: Report? = none
 
 // A browser may take its GPU away, as after a long sleep, and then have none for a while.
@@ -29,6 +30,7 @@ task find_gpu {
   loop {
     @has_gpu = await gpu.start()
     if @has_gpu == true {
+      @has_had_gpu = true
       await gpu.lost()
       @has_gpu = none
     }
@@ -108,7 +110,13 @@ view Page() {
       on.blur={crosshair.put_away()}
     ></canvas>
     if @has_gpu == false {
-      <p class="panel notice">"This page needs WebGPU."</p>
+      <p class="panel notice">
+        if @has_had_gpu {
+          "Waiting for the graphics to come back. The valley is as you left it."
+        } else {
+          "This page needs WebGPU."
+        }
+      </p>
     } else {
       if @report is some(report) {
         <Almanac report={report}/>
