@@ -125,6 +125,34 @@ test "each deer is drawn where it stands" {
     < adults.size / 8
 }
 
+// The middling brightness of a small patch, so that flies and flowers don't count.
+fn patch_brightness(tab: BrowserTab, pixel: Vec2) -> Int {
+  around = List.filled_by(9, k => pixel + vec2(F32(k % 3 - 1), F32(k / 3 - 1)) * 3)
+  around.map(at => brightness(color_of(tab, at / 5))).sorted()[4]
+}
+
+test "a deer casts its shadow away from the sun" {
+  set_time_limit(5m)
+  tab = open_paused_to_follow()
+
+  // This bull is at the herd's eastern edge, and side on to the sun, so his body hides no shadow.
+  world = World.new(1)
+  (bull, sunward) = (world.herd.members[63], world.season.toward_sun)
+  expect world.air.weather.at(bull.at).sunshine == 1 and bull.facing.dot(sunward).abs() < 0.5
+
+  // The camera centers on his feet, at 20 pixels to a meter.
+  click_at(tab, middle_of_trunk(world, 63) * 5)
+  expect followed(tab) == "Bull 64"
+  for _ in 0..2 { tab.click("Zoom in") }
+  skip_ahead(tab, 3s)
+  (shaded, beyond, sunny) = (
+    patch_brightness(tab, vec2(400, 250) - sunward * 25),
+    patch_brightness(tab, vec2(400, 250) - sunward * 75),
+    patch_brightness(tab, vec2(400, 250) + sunward * 25),
+  )
+  expect shaded < beyond - 70 and shaded < sunny - 70
+}
+
 // How many pixels of a strip that's 24 meters long are much darker than those on both sides.
 fn specks_along(tab: BrowserTab, x: F64, y: F64) -> Int {
   levels = row(tab, x, y, 24).map(brightness)
