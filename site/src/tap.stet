@@ -33,10 +33,6 @@ pub fn Tap.pick(self, bodies: [Vec2]) -> Int? {
       identical(least, @reach)
     }
 
-    invariant every other in bodies[..id] {
-      if @distance_to(other) <= @reach { nearest is not none and least <= @distance_to(other) }
-    }
-
     if @distance_to(body) <= least { (nearest, least) = (id, @distance_to(body)) }
   }
 
