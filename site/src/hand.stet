@@ -40,14 +40,14 @@ pub fn Hand.move(edit self, event: PointerEvent, place: Vec2) -> Motion? {
   none
 }
 
-// Returns whether it was a tap, by a finger or the main button.
+// Returns whether it was a tap, by a finger, a pen's tip or the main button.
 pub fn Hand.lift(edit self, event: PointerEvent) -> Bool {
   if @stroke is some(stroke) and stroke.pointer == event.id {
     @ready += stroke.held_back + [stroke.touch]
     @stroke = none
   }
 
-  @pointers.lift(event) and @was_main_press and event.button == 0 and not event.pen
+  @pointers.lift(event) and @was_main_press and event.button == 0
 }
 
 pub fn Hand.cancel(edit self, event: PointerEvent) {

@@ -125,14 +125,26 @@ test "the world gets all of every stroke and nothing else, however events and st
 }
 
 // A mouse that has two buttons down reports the first to be pressed, and the last to be let go.
-test "only a finger or the main button taps" {
+// A pen's tip is its button 0.
+test "only a finger, a pen's tip or the main button taps" {
   (pressed, lifted) = (each(0..5), each(0..5))
   is_pen = each(false, true)
   var hand = Hand.new()
   hand.press(PointerEvent { id: mouse, button: pressed, pen: is_pen }, vec2(0, 0), none)
   expect hand.lift(PointerEvent { id: mouse, button: lifted, pen: is_pen })
-    == (pressed == 0 and lifted == 0 and not is_pen)
+    == (pressed == 0 and lifted == 0)
 
   hand.press(PointerEvent { id: finger, touch: true }, vec2(0, 0), none)
   expect hand.lift(PointerEvent { id: finger, touch: true })
+}
+
+test "a pen may slip as far as a finger, and still tap" {
+  is_pen = each(false, true)
+  for (pixels, is_tap) in [(9.0, true), (12.0, false)] {
+    var hand = Hand.new()
+    landing = PointerEvent { id: finger, pen: is_pen, touch: not is_pen }
+    hand.press(landing, vec2(0, 0), none)
+    _ = hand.move(PointerEvent { ..landing, x: pixels }, vec2(0, 0))
+    expect hand.lift(PointerEvent { ..landing, x: pixels }) == is_tap
+  }
 }
