@@ -304,6 +304,32 @@ test "tapping a deer rings it and shows what it's weighing" {
   expect tab.count(css(".deer")) == 0
 }
 
+fn is_ring(seen: TestColor) -> Bool { seen.b > 200 and seen.r < 120 }
+
+test "the whole ring of a deer in the middle of a huddle can be seen" {
+  set_time_limit(5m)
+  tab = open_valley()
+  wait(8s)
+  for key in ["p", "4"] { tab.press(key) }
+  wait(400ms)
+  world = copy_that_shows(tab)
+  ids = List.filled_by(world.herd.members.size, id => id)
+  id = ids.max_by(k => world.herd.members[k].crowd) else panic("no deer")
+  deer = world.herd.members[id]
+  expect deer.activity == :huddling and deer.crowd > 5
+  click_at(tab, middle_of_trunk(world, id) * 5)
+  expect followed(tab) == "{deer.kind.title} {id + 1}"
+
+  // The camera centers on its feet, at 20 pixels to a meter. It's drawn a little ahead of there.
+  for _ in 0..2 { tab.click("Zoom in") }
+  skip_ahead(tab, 3s)
+  for k in 0..48 {
+    way = shading.direction(F32(k) * 0.131)
+    on_ring = vec2(400, 250) + way * vec2(2.1, 1.5) * (deer.kind.size * 20)
+    expect [F32(0), -1, 1, -2, 2].any(out => is_ring(color_of(tab, (on_ring + way * out) / 5)))
+  }
+}
+
 test "the page fits a phone" {
   set_time_limit(5m)
   tab = open_valley()

@@ -80,6 +80,7 @@ pub fn rings(herd: Herd, ahead: F32) -> List<Ring> {
       at: deer.at + deer.velocity * ahead,
       reach: vec2(2.1, 1.5) * deer.kind.size,
       color: rgba(0, 0.6, 2, 1),
+      is_on_top: true,
     })
   }
 

@@ -1,11 +1,12 @@
-// Rings on the ground, which mark the deer that's being followed and the reach of a tool.
+// Rings, which mark the deer that's being followed and the reach of a tool.
 import gpu
 import graphics { RenderPass }
 import shading { Quad, Rgba, Vec2, gray }
 import ./light { Light }
 
-// `reach` is half of its width and height.
-pub data Ring { at: Vec2, reach: Vec2, color: Rgba }
+// `reach` is half of its width and height. It lies on the ground, unless it's drawn on top of all
+// the rest.
+pub data Ring { at: Vec2, reach: Vec2, color: Rgba, is_on_top: Bool = false }
 
 // A bright line with a dark rim shows on both grass and snow.
 pub fn draw(edit pass: RenderPass, rings: [Ring], light: Light) {

@@ -94,10 +94,11 @@ fn Scene.draw(self, edit pass: RenderPass, shadows: Shadows, rings: [Ring]) {
   plants.draw(edit pass, ground, air, shadows, light)
   stones.draw(edit pass, ground, light)
   flies.draw_perched(edit pass, @specks, light)
-  marks.draw(edit pass, rings, light)
+  marks.draw(edit pass, rings.filter(ring => not ring.is_on_top), light)
   limbs.draw(edit pass, @limbs, light)
   flies.draw_flying(edit pass, @specks, light)
   pass.fill_with_alpha(:premultiplied, pixel => sky.haze(pixel.position_2d(), light, air))
   sky.draw_wind(edit pass, light, air)
   if @snowfall > 0 { sky.draw_snowfall(edit pass, light, air, @snowfall) }
+  marks.draw(edit pass, rings.filter(ring => ring.is_on_top), light)
 }
