@@ -70,6 +70,8 @@ canvas.is-looking { cursor: grab; }
 .key li { margin: 0; }
 .key i { display: inline-block; width: 7px; height: 7px; margin-right: 6px; border-radius: 50%; box-shadow: 0 0 0 1px rgb(255 255 255 / 0.35); }
 .gauge { display: grid; grid-template-columns: 56px 1fr; align-items: center; }
+.track { position: relative; display: grid; }
+.mark { position: absolute; inset-block: 1px; width: 2px; translate: -50%; border-radius: 1px; background: white; transition: left 0.25s linear; }
 
 @media (max-height: 480px) {
   .figures { display: none; }

@@ -279,6 +279,13 @@ fn expect_clouds_drawn(tab: BrowserTab, world: World) {
   expect sunny.sum(at => yellowness(color_of(tab, at))) > 8 * 20
 }
 
+// How far along the sting bar its mark is drawn, in hundredths.
+fn mark_percent(tab: BrowserTab) -> Int {
+  bar = tab.bounding_box(css("[aria-label=Sting] .bar"))
+  mark = tab.bounding_box(css(".mark"))
+  ((mark.x + mark.width / 2.0 - bar.x) / bar.width * 100.0).round().to_int_clamped()
+}
+
 test "tapping a deer rings it and shows what it's weighing" {
   set_time_limit(5m)
   tab = open_valley()
@@ -296,6 +303,7 @@ test "tapping a deer rings it and shows what it's weighing" {
   expect tab.attribute(css("[aria-label=Sting]"), "aria-valuenow") == "0"
   hunger = tab.attribute(css("[aria-label=Hunger]"), "aria-valuenow")?.to_int() else -9
   expect (hunger - body.hunger() / 100).abs() <= 2
+  expect mark_percent(tab) == hunger + 6
 
   across = List.filled_by(20, k => color_of(tab, deer.at + vec2(0, F32(k) * 0.15)))
   expect across.any(seen => seen.b > 230 and seen.r < 120)
@@ -319,6 +327,7 @@ test "the whole ring of a deer in the middle of a huddle can be seen" {
   expect deer.activity == :huddling and deer.crowd > 5
   click_at(tab, middle_of_trunk(world, id) * 5)
   expect followed(tab) == "{deer.kind.title} {id + 1}"
+  expect mark_percent(tab) == world.ledger.deer[id].hunger() / 200
 
   // The camera centers on its feet, at 20 pixels to a meter. It's drawn a little ahead of there.
   for _ in 0..2 { tab.click("Zoom in") }

@@ -71,6 +71,19 @@ pub fn Body.new(energy: Energy) -> Body {
 
 pub fn Body.hunger(self) -> Energy { full - @energy }
 
+pub fn Body.is_starving(self) -> Bool { @energy <= starving }
+
+// The sting at which it would change its mind. A starving deer bears any amount.
+pub fn Body.bearable(self) -> Energy? {
+  claim (result is none) == (@energy <= starving)
+  claim every sting in 0..=full {
+    (right_choice(@energy, sting, @urge) == :shelter) == (result is some(most) and sting > most)
+  }
+
+  if @is_starving() { return none }
+  if @urge == :graze { @hunger() + patience } else { @hunger() / 2 }
+}
+
 pub fn Body.decide(edit self) {
   claim @urge == right_choice(old @energy, old @sting, old @urge)
   claim identical(self, Body { ..old self, urge: @urge })
@@ -81,8 +94,7 @@ pub fn Body.decide(edit self) {
   // Nor does one that can afford to leave stand and take all that the flies can give.
   claim if @energy > starving and @sting == full { @urge == :shelter }
 
-  bearable = if @urge == :graze { @hunger() + patience } else { @hunger() / 2 }
-  @urge = if @sting > bearable and @energy > starving { :shelter } else { :graze }
+  @urge = if @bearable() is some(most) and @sting > most { :shelter } else { :graze }
 }
 
 pub fn Body.suffer_bite(edit self, blood: Energy) {

@@ -15,6 +15,12 @@ test "a full deer puts up with one bite, and not with two" {
   expect bitten(full, 2).urge == :shelter
 }
 
+test "the mark on the sting bar depends on what the deer is doing, and a starving one has none" {
+  expect bitten(7_000, 7).urge == :graze and bitten(7_000, 7).bearable() == 3_600
+  expect bitten(7_000, 8).urge == :shelter and bitten(7_000, 8).bearable() == 1_500
+  expect bitten(1_001, 0).bearable() == 9_599 and bitten(1_000, 0).bearable() is none
+}
+
 test "a starving deer grazes through any number of bites" {
   var body = bitten(9_000, 200)
   expect body.urge == :shelter

@@ -71,17 +71,25 @@ pub view DeerCard(deer: Portrait) {
       </button>
     </header>
     <Gauge label="Hunger" amount={deer.body.hunger()} color="#9cc46a"/>
-    <Gauge label="Sting" amount={deer.body.sting} color="#e03a44"/>
+    <Gauge label="Sting" amount={deer.body.sting} color="#e03a44" mark={deer.body.bearable()}/>
     <p class="verdict">{deer.verdict()}</p>
     <p class="bites">"{deer.body.bites.with_noun("bite", "bites")} so far"</p>
   </section>
 }
 
-view Gauge(label: Str, amount: Int, color: Literal) {
-  percent = amount * 100 / body.full
+// `mark` is the amount at which the deer would change its mind.
+view Gauge(label: Str, amount: Int, color: Literal, mark: Int? = none) {
+  percent = percent_of(amount)
 
   <div class="gauge" role="meter" aria-label={label} aria-valuenow={percent}>
     {label}
-    <div class="bar"><span style.width="{percent}%" style.background-color={color}></span></div>
+    <div class="track">
+      <div class="bar"><span style.width="{percent}%" style.background-color={color}></span></div>
+      if mark is some(at) {
+        <i class="mark" title="It would change its mind here." style.left="{percent_of(at)}%"></i>
+      }
+    </div>
   </div>
 }
+
+fn percent_of(amount: Int) -> Int { amount * 100 / body.full }
