@@ -8,21 +8,31 @@ pub const sting_per_bite = 500
 // A deer that's grazing puts up with this much more sting than it has hunger.
 pub const patience = 600
 
+// A deer dies after starving for 30 seconds on end, and the world takes 30 steps in each.
+const steps_per_second = 30
+pub const steps_to_die = 30 * steps_per_second
+
 pub type Energy = Int where 0 <= it <= full
 pub type Urge = graze | shelter
+pub type Starvation = Int where 0 <= it <= steps_to_die
 
 // `sting` is the memory of recent bites, on the same scale as hunger. `bites` and `blood_lost`
-// count a whole life.
+// count a whole life. `steps_starved` counts only the spell that it's in now.
 pub type Body {
   pub readonly energy: Energy,
   pub readonly sting: Energy = 0,
   pub readonly urge: Urge = :graze,
   pub readonly bites: Int = 0,
   pub readonly blood_lost: Int = 0,
+  pub readonly steps_starved: Starvation = 0,
 }
   // No deer feels more than the bites that it has really had, or hides before its first one.
   claim @sting <= @bites * sting_per_bite
   claim @urge == :graze or @bites > 0
+  // A deer that rises out of starving for an instant has its whole time again.
+  claim @energy <= starving or @steps_starved == 0
+  // The dead have nothing left for a fly to take.
+  claim @steps_starved < steps_to_die or @energy == 0
 
 // These spec functions are the rules, as the claims here and in the callers state them. No code
 // uses them, so a slip in the code can't change them too.
@@ -48,6 +58,7 @@ pub spec fn is_only_bitten(was: Body, now: Body) -> Bool {
     and now.sting == stung(was.sting, now.bites - was.bites)
     and now.energy == was.energy - (now.blood_lost - was.blood_lost)
     and now.urge == was.urge
+    and now.steps_starved == was.steps_starved
 }
 
 // In each moment, a deer forgets a thirtieth of its sting and one unit more.
@@ -60,11 +71,26 @@ pub spec fn has_weighed(was: Body, now: Body) -> Bool {
     and now.blood_lost == was.blood_lost
     and now.sting == faded(was.sting)
     and now.urge == right_choice(now.energy, now.sting, was.urge)
+    and now.steps_starved == (if now.energy > starving { 0 } else { was.steps_starved })
+}
+
+// Whether a step has passed for a deer. Its 900th on end at 1,000 energy or less is its last.
+pub spec fn has_aged(was: Body, now: Body) -> Bool {
+  now.steps_starved == (if was.energy <= 1_000 { min(was.steps_starved + 1, 900) } else { 0 })
+    and now.energy == (if now.steps_starved == 900 { 0 } else { was.energy })
+    and has_same_past(was, now)
+}
+
+pub spec fn has_same_past(was: Body, now: Body) -> Bool {
+  now.bites == was.bites
+    and now.blood_lost == was.blood_lost
+    and now.sting == was.sting
+    and now.urge == was.urge
 }
 
 pub fn Body.new(energy: Energy) -> Body {
   claim result.energy == energy and result.bites == 0 and result.blood_lost == 0
-  claim result.sting == 0 and result.urge == :graze
+  claim result.sting == 0 and result.urge == :graze and result.steps_starved == 0
 
   Body { energy }
 }
@@ -72,6 +98,7 @@ pub fn Body.new(energy: Energy) -> Body {
 pub fn Body.hunger(self) -> Energy { full - @energy }
 
 pub fn Body.is_starving(self) -> Bool { @energy <= starving }
+pub fn Body.is_alive(self) -> Bool { @steps_starved < steps_to_die }
 
 // The sting at which it would change its mind. A starving deer bears any amount.
 pub fn Body.bearable(self) -> Energy? {
@@ -110,7 +137,7 @@ pub fn Body.suffer_bite(edit self, blood: Energy) {
 
 // A moment of life, in which the deer eats, works and forgets a little of its sting.
 pub fn Body.live(edit self, food: Energy, effort: Energy) {
-  require food <= full - @energy, effort <= @energy + food
+  require @is_alive(), food <= full - @energy, effort <= @energy + food
   claim @energy == old @energy + food - effort
   claim @bites == old @bites and @blood_lost == old @blood_lost
   claim @sting == faded(old @sting) and @urge == old @urge
@@ -120,5 +147,16 @@ pub fn Body.live(edit self, food: Energy, effort: Energy) {
   claim if old @sting >= sting_per_bite { @sting * 100 >= old @sting * 96 }
 
   @energy += food - effort
+  if @energy > starving { @steps_starved = 0 }
   @sting = max(@sting - @sting / 30 - 1, 0)
+}
+
+// One of the world's steps passes.
+pub fn Body.age(edit self) {
+  require @is_alive()
+  claim has_aged(old self, self)
+
+  if not @is_starving() { return }
+  @steps_starved += 1
+  if @steps_starved == steps_to_die { @energy = 0 }
 }

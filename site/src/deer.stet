@@ -14,7 +14,8 @@ pub type Activity = grazing | huddling | fleeing | cooling
 
 // `crowd` counts the neighbors that are pressed close. `stride` is the angle that the legs have
 // reached in their cycle. `head_down`, `lying` and `flinch` run from 0 to 1, and so does `quirk`,
-// which is fixed at birth and keeps the deer from all looking and acting alike.
+// which is fixed at birth and keeps the deer from all looking and acting alike. `died_at` is the
+// world's time.
 pub data Deer {
   kind: Kind,
   quirk: F32,
@@ -29,6 +30,7 @@ pub data Deer {
   lying: F32 = 0,
   flinch: F32 = 0,
   seconds_still: F32 = 0,
+  died_at: F64? = none,
 }
 
 // What a deer senses of those around it. `flow` is their average velocity.
@@ -40,6 +42,10 @@ pub fn Deer.new(kind: Kind, quirk: F32, at: Vec2) -> Deer {
   Deer { kind, quirk, at, goal: at, facing: direction(quirk * 40), head_down: 1 }
 }
 
+pub fn Deer.is_alive(self) -> Bool { @died_at is none }
+
+pub fn Deer.die(edit self, time: F64) { (@died_at, @velocity) = (time, Vec2.zero()) }
+
 table personal_space(activity: Activity) -> F32 {
   :grazing  => 4.4
   :huddling => 2.2
@@ -47,9 +53,11 @@ table personal_space(activity: Activity) -> F32 {
   :cooling  => 3.1
 }
 
-pub fn Deer.sense(self, herd: [Deer]) -> Neighbors {
+// `living` has the places in the herd that count.
+pub fn Deer.sense(self, herd: [Deer], living: [Int]) -> Neighbors {
   var push = Vec2.zero(), flow = @velocity, seen: F32 = 1, crowd: F32 = 0
-  for other in herd {
+  for id in living {
+    other = herd[id]
     away = @at - other.at
     if away.length_squared() > sight * sight or away.length_squared() == 0 { continue }
     distance = away.length()
@@ -69,7 +77,7 @@ pub fn Deer.sense(self, herd: [Deer]) -> Neighbors {
 pub fn Deer.exposure(self) -> F32 { mix(1, 0.06, smoothstep(0.5, 4.5, @crowd)) }
 
 // Whether it has left the pasture for the snow.
-pub fn Deer.is_away(self) -> Bool { @activity is :fleeing | :cooling }
+pub fn Deer.is_away(self) -> Bool { @activity is :fleeing | :cooling and @is_alive() }
 
 pub fn Deer.speed(self) -> F32 { @velocity.length() }
 

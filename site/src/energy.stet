@@ -18,7 +18,8 @@ pub spec fn gains_only_blood(was: Belly, now: Belly) -> Bool {
   was.energy == 0 or now.energy - was.energy <= now.blood_drunk - was.blood_drunk
 }
 
-// `supplied` is all that has come from plants and from the marsh, and `burned` is all that's spent.
+// `deer` has all that have ever lived, so each keeps its place and its bites for good. `supplied`
+// is all that has come from plants and from the marsh, and `burned` is all that's spent.
 pub type Ledger {
   pub readonly deer: List<Body>,
   pub readonly flies: List<Belly>,
@@ -35,7 +36,14 @@ pub type Ledger {
   // Only a bite costs a deer blood or adds to its sting, and only a moment of life fades the sting
   // or changes the deer's mind.
   claim every method except [bite, nourish] {
+    every k, was in old @deer { k < @deer.size and body.has_same_past(was, @deer[k]) }
+  }
+  claim every method except [bite, nourish, age] {
     every k, was in old @deer { k < @deer.size and identical(@deer[k], was) }
+  }
+  // Nothing more ever happens to the dead.
+  claim every method {
+    every k, was in old @deer { was.is_alive() or identical(@deer[k], was) }
   }
   // A fly that's alive gains energy only by biting.
   claim every method except [bite] {
@@ -90,7 +98,7 @@ pub fn Ledger.bite(edit self, fly: Size, deer: Size) -> Int {
 // A moment of one deer's life, after which it decides what to do. Returns how much of the food it
 // had room for.
 pub fn Ledger.nourish(edit self, deer: Size, food: Energy, effort: Energy) -> Energy {
-  require deer < @deer.size
+  require deer < @deer.size, @deer[deer].is_alive()
   spec was = old @deer[deer]
 
   claim result == min(food, body.full - was.energy)
@@ -109,6 +117,18 @@ pub fn Ledger.nourish(edit self, deer: Size, food: Energy, effort: Energy) -> En
   @supplied += eaten
   @burned += spent
   eaten
+}
+
+// A step passes for one deer. If it dies, whatever it still had counts as burned.
+pub fn Ledger.age(edit self, deer: Size) {
+  require deer < @deer.size, @deer[deer].is_alive()
+  claim @deer.size == old @deer.size and body.has_aged((old @deer)[deer], @deer[deer])
+  claim every k, other in old @deer { k == deer or identical(@deer[k], other) }
+  claim @flies == old @flies and @eggs == old @eggs and @supplied == old @supplied
+
+  had = @deer[deer].energy
+  @deer[deer].age()
+  @burned += had - @deer[deer].energy
 }
 
 // A fly that spends all that it has dies, and leaves its place empty.

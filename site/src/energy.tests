@@ -40,3 +40,37 @@ test "blood becomes an egg, and the egg a new fly" {
   expect ledger.hatch(1)
   expect ledger.flies.map(fly => fly.energy) == [20, 60]
 }
+
+fn age_for(edit ledger: Ledger, seconds: u8) {
+  for _ in 0..Int(seconds) * 30 {
+    if ledger.deer[0].is_alive() { ledger.age(0) }
+  }
+}
+
+test "a deer at 1,000 is alive after 29 seconds and dead after 31, and one at 1,001 lives on" {
+  energy = each(0, 1_000, 1_001)
+  var ledger = small_world(energy)
+  age_for(edit ledger, 29)
+  expect ledger.deer[0].is_alive()
+  age_for(edit ledger, 2)
+  expect ledger.deer[0].is_alive() == (energy == 1_001)
+}
+
+test "a deer that rises to 1,001, even until the next bite, has its whole 30 seconds again" {
+  var ledger = small_world(1_000)
+  age_for(edit ledger, 20)
+  expect ledger.nourish(0, 1, 0) == 1 and ledger.bite(0, 0) == 20
+  age_for(edit ledger, 29)
+  expect ledger.deer[0].is_alive()
+  age_for(edit ledger, 1)
+  expect not ledger.deer[0].is_alive()
+}
+
+test "a dead deer's energy is burned, its bites are kept, and it has no more" {
+  var ledger = small_world(900)
+  expect ledger.bite(0, 0) == 20
+  age_for(edit ledger, 30)
+  expect ledger.burned == 880 and ledger.deer[0].energy == 0
+  expect ledger.bite(0, 0) == 0
+  expect ledger.deer[0].bites == 1 and ledger.deer[0].blood_lost == 20
+}

@@ -16,7 +16,8 @@ const steps_per_survey = 30
 const pasture_radius: F32 = 18
 const energy_per_forage: F32 = 720
 
-// A deer's place in `members` is also its place in the ledger. `center` is the middle of those that
+// A deer's id is its place in `members` and in the ledger, and is one less than its number. The
+// dead keep theirs, so no id ever comes to mean another deer. `center` is the middle of those that
 // aren't on snow or making for it, and `heart` is the middle of the biggest band, wherever that is.
 // `refuges` are places that are well inside the snow.
 pub type Herd {
@@ -34,8 +35,8 @@ data Refuge { at: Vec2, appeal: F32 }
 pub fn Herd.new(edit ledger: Ledger, pasture: Vec2, seed: Int) -> Herd {
   proved require ledger.deer.is_empty()
   claim result.members.size == head_count and ledger.deer.size == head_count
-  claim every deer in result.members { deer.activity == :grazing }
-  claim every deer in ledger.deer { deer.bites == 0 }
+  claim every deer in result.members { deer.activity == :grazing and deer.is_alive() }
+  claim every deer in ledger.deer { deer.bites == 0 and deer.is_alive() }
 
   var rng = random.new(seed), members = List<Deer>()
   for id in 0..head_count {
@@ -61,6 +62,17 @@ fn kind_of(id: Int) -> Kind {
   }
 }
 
+pub fn Herd.living(self) -> List<Deer> { @members.filter(deer => deer.is_alive()) }
+
+pub fn Herd.living_ids(self) -> List<Int> {
+  var ids = List<Int>()
+  for id, deer in @members {
+    if deer.is_alive() { ids.push(id) }
+  }
+
+  ids
+}
+
 pub fn Herd.flinch(edit self, id: Int) { @members[id].flinch = 1 }
 
 // Of the 30 steps in a second, each deer has two.
@@ -71,6 +83,27 @@ pub spec fn obeys(deer: Deer, body: Body) -> Bool {
   (deer.activity == :grazing) == (body.urge == :graze)
 }
 
+// Whether the herd and the ledger have the same deer, and the same ones of them alive.
+pub spec fn matches(members: [Deer], bodies: [Body]) -> Bool {
+  members.size == bodies.size
+    and every id, deer in members { deer.is_alive() == bodies[id].is_alive() }
+}
+
+// A step passes for each deer, and those that have starved for long enough die.
+pub fn Herd.age(edit self, edit ledger: Ledger, time: F64) {
+  proved require matches(@members, ledger.deer)
+  claim @members.size == old @members.size and matches(@members, ledger.deer)
+  claim ledger.flies == old ledger.flies
+  claim every id, was in old ledger.deer { body.has_aged(was, ledger.deer[id]) }
+  claim every id, was in old @members { @members[id].activity == was.activity }
+
+  for id in 0..@members.size {
+    if not @members[id].is_alive() { continue }
+    ledger.age(id)
+    if not ledger.deer[id].is_alive() { @members[id].die(time) }
+  }
+}
+
 pub fn Herd.step(
   edit self,
   edit ledger: Ledger,
@@ -79,13 +112,13 @@ pub fn Herd.step(
   step: Int,
   seconds: F32,
 ) {
-  proved require ledger.deer.size == @members.size
-  claim @members.size == old @members.size and ledger.deer.size == old ledger.deer.size
+  proved require matches(@members, ledger.deer)
+  claim @members.size == old @members.size and matches(@members, ledger.deer)
   claim ledger.flies == old ledger.flies
 
-  // Each deer takes its turn to weigh its own hunger and sting, and then acts on its choice.
+  // Each living deer takes its turn to weigh its own hunger and sting, and then acts on its choice.
   claim every id, was in old ledger.deer {
-    if has_turn(id, step) {
+    if was.is_alive() and has_turn(id, step) {
       body.has_weighed(was, ledger.deer[id]) and obeys(@members[id], ledger.deer[id])
     } else {
       identical(ledger.deer[id], was) and @members[id].activity == (old @members)[id].activity
@@ -98,21 +131,23 @@ pub fn Herd.step(
     @choose_pasture(ground)
   }
 
+  living = @living_ids()
   for id in 0..@members.size {
     invariant every k, was in old ledger.deer {
-      if k < id and has_turn(k, step) {
+      if k < id and was.is_alive() and has_turn(k, step) {
         body.has_weighed(was, ledger.deer[k]) and obeys(@members[k], ledger.deer[k])
       } else {
         identical(ledger.deer[k], was) and @members[k].activity == (old @members)[k].activity
       }
     }
 
+    if not @members[id].is_alive() { continue }
     if (step + id) % steps_per_thought == 0 {
       live(@members[id], id, edit ledger, edit ground, edit air)
       @plan(id, ledger.deer[id], ground)
     }
 
-    neighbors = @members[id].sense(@members)
+    neighbors = @members[id].sense(@members, living)
     @members[id].walk(neighbors, seconds)
   }
 }
@@ -137,15 +172,18 @@ fn Herd.find_refuges(edit self, ground: Ground) {
 }
 
 fn Herd.find_middles(edit self) {
-  bands = @members.map(deer => @members.filter(other => (other.at - deer.at).length() < 25))
+  living = @living()
+  bands = living.map(deer => living.filter(other => (other.at - deer.at).length() < 25))
   if bands.max_by(band => band.size) is some(biggest) { @heart = middle_of(biggest) }
-  staying = @members.filter(deer => not deer.is_away())
+  staying = living.filter(deer => not deer.is_away())
   if not staying.is_empty() { @center = middle_of(staying) }
 }
 
 // The herd keeps to its pasture until another is clearly better.
 fn Herd.choose_pasture(edit self, ground: Ground) {
-  from = middle_of(@members)
+  living = @living()
+  if living.is_empty() { return }
+  from = middle_of(living)
   pastures = ground.landmarks().filter(at => field.inside(at, pasture_radius) == at)
   best = pastures.max_by(at => pasture_worth(at, from, ground)) else return
   if pasture_worth(best, from, ground) > pasture_worth(@pasture, from, ground) + 0.1 {
@@ -187,7 +225,8 @@ fn Herd.next_mouthful(edit self, id: Int, ground: Ground) -> Vec2 {
     return @pasture + direction(deer.quirk * 90) * (pasture_radius * 0.5)
   }
 
-  is_with_mother = deer.kind == :calf and @members[id - 1].activity == :grazing
+  is_with_mother =
+    deer.kind == :calf and @members[id - 1].is_alive() and @members[id - 1].activity == :grazing
   near = if is_with_mother { @members[id - 1].at } else { deer.at + deer.facing * 2 }
   places = List.filled_by(4, _ => near + direction(F32(@rng.float()) * 7) * 2.5)
   places.max_by(at => {
@@ -204,7 +243,8 @@ fn Herd.plan_shelter(edit self, id: Int, body: Body, ground: Ground) {
     return
   }
 
-  gone = F32(@members.count(other => other.is_away())) / head_count
+  gone =
+    F32(@members.count(other => other.is_away())) / F32(@members.count(other => other.is_alive()))
   resolve: F32 = if deer.is_away() { 35 } else { 2 }
   reach = resolve + F32(body.sting) / 150 + gone * 38
   if @refuge_for(deer) is some(refuge) and (refuge - deer.at).length() < reach {

@@ -81,3 +81,40 @@ test "with no snow in reach the herd presses together, which shields it and spoi
   expect valley.count(:huddling) > 60
   expect valley.exposure() < exposure_before / 2 and valley.energy() < energy_before - 240
 }
+
+// Takes all that a deer has, and lets 30 seconds pass in which nothing else happens.
+fn Valley.starve(edit self, id: Size) {
+  _ = @ledger.nourish(id, 0, body.full)
+  for _ in 0..900 { @herd.age(edit @ledger, 0.0) }
+}
+
+// A calf that has just picked a mouthful near its mother has its goal 2.5 m from her.
+fn Valley.seconds_beside(edit self, calf: Int, mother: Int, seconds: u8) -> Int {
+  var beside = 0
+  for _ in 0..seconds {
+    @run_for(1)
+    if (@herd.members[calf].goal - @herd.members[mother].at).length() < 3.5 { beside += 1 }
+  }
+
+  beside
+}
+
+test "a calf grazes beside its mother, and with the herd once she's dead" {
+  set_time_limit(120s)
+  var valley = Valley.new(vec2(84, 50))
+  expect valley.seconds_beside(2, 1, 20) >= 18
+  valley.starve(1)
+  expect valley.seconds_beside(2, 1, 60) < 20
+  expect valley.herd.members[2].activity == :grazing and valley.ledger.deer[2].energy > 7_000
+  expect (valley.herd.members[2].at - valley.herd.pasture).length() < pasture_radius + 4
+}
+
+test "the dead neither crowd nor push the living" {
+  var valley = Valley.new(vec2(84, 50))
+  valley.starve(1)
+  var moved = copy valley
+  moved.herd.members[1].at = vec2(5, 5)
+  valley.run_for(5)
+  moved.run_for(5)
+  expect valley.herd.living() == moved.herd.living()
+}

@@ -19,7 +19,10 @@ pub view Almanac(report: Report) {
     <p class="date">"Year {report.year} · {report.stage.title} · {report.snow_percent}% snow"</p>
     <p class="headline">{@headline}</p>
     <div class="figures wide-only">
-      <h2>"Reindeer" <span>"in air of {report.celsius} °C"</span></h2>
+      <h2>
+        "Reindeer"
+        if report.celsius is some(celsius) { <span>"in air of {celsius} °C"</span> }
+      </h2>
       <Tally
         name="herd"
         parts={[

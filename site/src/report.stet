@@ -1,6 +1,6 @@
 // The world summed up in a few figures, for the page to show.
 import ./body { Body }
-import ./deer { Activity, Kind }
+import ./deer { Activity, Deer, Kind }
 import ./season { Stage }
 import ./world { World }
 
@@ -11,11 +11,11 @@ pub data FlyCount { hunting: Int, fed: Int, waiting: Int, chilled: Int }
 
 pub data Portrait { id: Int, kind: Kind, activity: Activity, body: Body }
 
-// `celsius` is the average of the air that the deer stand in.
+// `celsius` is the average of the air that the deer stand in, if there are any.
 pub data Report {
   year: Int,
   stage: Stage,
-  celsius: Int,
+  celsius: Int?,
   snow_percent: Int,
   herd: HerdCount,
   flies: FlyCount,
@@ -25,13 +25,14 @@ pub data Report {
 }
 
 pub fn Report.of(world: World, followed: Int?) -> Report {
-  warmth = world.herd.members.sum(deer => world.air.warmth_at(deer.at))
+  living = world.herd.living()
+  warmth = living.sum(deer => world.air.warmth_at(deer.at))
   Report {
     year: world.season.year,
     stage: world.season.stage(),
-    celsius: (warmth / world.herd.members.size + 5).floor_div(10),
+    celsius: if living.is_empty() { none } else { (warmth / living.size + 5).floor_div(10) },
     snow_percent: (world.ground.snow_cover() * 100).round().to_int_clamped(),
-    herd: count_herd(world),
+    herd: count_herd(living),
     flies: count_flies(world),
     blood_lost: world.ledger.deer.sum(deer => deer.blood_lost),
     blood_drunk: world.ledger.flies.sum(fly => fly.blood_drunk),
@@ -39,8 +40,7 @@ pub fn Report.of(world: World, followed: Int?) -> Report {
   }
 }
 
-fn count_herd(world: World) -> HerdCount {
-  members = world.herd.members
+fn count_herd(members: [Deer]) -> HerdCount {
   HerdCount {
     grazing: members.count(deer => deer.activity == :grazing),
     huddling: members.count(deer => deer.activity == :huddling),

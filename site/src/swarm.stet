@@ -3,6 +3,7 @@ import random { Rng }
 import shading { Vec2, direction, smoothstep }
 import ./air { Air }
 import ./body
+import ./deer { Deer }
 import ./energy { Ledger }
 import ./field { Field }
 import ./fly { Fly }
@@ -97,7 +98,7 @@ pub fn Swarm.step(
   claim every id, was in old ledger.deer { body.is_only_bitten(was, ledger.deer[id]) }
   claim herd.members.size == old herd.members.size
   claim every id, deer in old herd.members {
-    identical(herd.members[id].at, deer.at) and herd.members[id].activity == deer.activity
+    identical(herd.members[id], Deer { ..deer, flinch: herd.members[id].flinch })
   }
 
   claim every id, deer in old herd.members {
@@ -132,6 +133,7 @@ pub fn Swarm.step(
 fn Swarm.spot_hosts(edit self, herd: Herd) {
   @hosts.cells.fill(none)
   for id, deer in herd.members {
+    if not deer.is_alive() { continue }
     @hosts.brush(deer.at, sight, (edit host, nearness) => {
       if nearness > (host?.nearness else 0) { host = Host { id, nearness } }
     })

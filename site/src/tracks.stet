@@ -29,6 +29,7 @@ pub fn Tracks.step(edit self, herd: [Deer], ground: Ground, seconds: F32) {
   @prints.retain(print => print.freshness > 0)
 
   for id, deer in herd {
+    if not deer.is_alive() { continue }
     layers = ground.squares.at(deer.at).layers()
     if layers == 0 or (deer.at - (@last.get(id) else Vec2.zero())).length() < spacing { continue }
     @last[id] = deer.at

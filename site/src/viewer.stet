@@ -57,7 +57,8 @@ pub fn take_touches(now: F64) -> List<Touch> { @hand.take_touches(now) }
 // The world and `ahead` are those that were last drawn, since that's what the taps were aimed at.
 pub fn pick(world: World, ahead: F32) {
   for tap in replace(edit @taps, []) {
-    if tap.pick(scene.bodies(world, ahead)) is some(id) { (@followed, @is_tracking) = (id, true) }
+    nearest = tap.pick(scene.bodies(world, ahead)) else continue
+    (@followed, @is_tracking) = (world.herd.living_ids()[nearest], true)
   }
 }
 
@@ -66,7 +67,9 @@ pub fn look(herd: Herd, width: F64, height: F64, seconds: F64) {
   @eye.resize(width, height)
   if not @is_tracking or @hand.is_down() { return }
   match @followed {
-    some(id) => @eye.approach(herd.members[id].at, min(seconds * 3.0, 1.0))
+    some(id) => if herd.members[id].is_alive() {
+      @eye.approach(herd.members[id].at, min(seconds * 3.0, 1.0))
+    }
     none => @eye.approach(herd.heart, seconds * 0.4)
   }
 }
@@ -74,7 +77,7 @@ pub fn look(herd: Herd, width: F64, height: F64, seconds: F64) {
 // The rings to draw, when the animals are drawn `ahead` of the last step by this many seconds.
 pub fn rings(herd: Herd, ahead: F32) -> List<Ring> {
   var all = List<Ring>()
-  if @followed is some(id) {
+  if @followed is some(id) and herd.members[id].is_alive() {
     deer = herd.members[id]
     all.push(Ring {
       at: deer.at + deer.velocity * ahead,

@@ -29,7 +29,7 @@ pub type World {
   pub readonly tracks: Tracks = Tracks.new(),
   steps: Int = 0,
 }
-  claim @ledger.deer.size == @herd.members.size
+  claim herd.matches(@herd.members, @ledger.deer)
   // A deer is grazing just when that's what it last chose.
   claim every id, deer in @herd.members { herd.obeys(deer, @ledger.deer[id]) }
   // No tool feeds, starves or stings an animal by itself.
@@ -58,7 +58,7 @@ pub fn World.step(edit self) {
   // all that ever changes a sting or a choice.
   claim every id, was in old @ledger.deer {
     now = @ledger.deer[id]
-    is_turn = herd.has_turn(id, @steps)
+    is_turn = now.is_alive() and herd.has_turn(id, @steps)
     remembered = if is_turn { body.faded(was.sting) } else { was.sting }
     energy_before_bites = now.energy + (now.blood_lost - was.blood_lost)
     choice = if is_turn {
@@ -70,6 +70,17 @@ pub fn World.step(edit self) {
     now.bites >= was.bites
       and now.sting == body.stung(remembered, now.bites - was.bites)
       and now.urge == choice
+  }
+
+  // A deer dies of 30 seconds on end at 1,000 energy or less, and of nothing else. Its count starts
+  // over if it has had more at any time in the step, and from its death nothing bites it.
+  claim every id, was in old @ledger.deer {
+    now = @ledger.deer[id]
+    energy_before_bites = now.energy + (now.blood_lost - was.blood_lost)
+    is_still_starving = was.energy <= 1_000 and energy_before_bites <= 1_000
+    now.steps_starved == (if is_still_starving { min(was.steps_starved + 1, 900) } else { 0 })
+      and now.is_alive() == (was.steps_starved < 899)
+      and (now.is_alive() or (now.energy == 0 and body.has_same_past(was, now)))
   }
 
   claim @steps == old @steps + 1
@@ -97,6 +108,7 @@ pub fn World.step(edit self) {
   @steps += 1
   @time += step_seconds
   @season = Season.at(@time)
+  @herd.age(edit @ledger, @time)
   @air.move_clouds(@season, F32(step_seconds))
   slow_seconds = F32(step_seconds) * slow_steps
   if @steps % slow_steps == 0 { @air.step(@ground, @season, slow_seconds) }

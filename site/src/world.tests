@@ -2,6 +2,7 @@ import random
 import shading { Vec2, vec2 }
 import ./body
 import ./deer { Activity }
+import ./field
 import ./fly { Fly }
 import ./season { Stage }
 import ./touch { Tool }
@@ -9,7 +10,7 @@ import ./touch { Tool }
 const pasture = vec2(90, 58)
 const great_drift = vec2(45, 25)
 
-fn run_for(edit world: World, seconds: u16) {
+pub fn run_for(edit world: World, seconds: u16) {
   for _ in 0..Int(seconds) * 30 { world.step() }
 }
 
@@ -264,7 +265,7 @@ test "the same holds in every season of two years, with and without handling" {
 
 fn expect_lawful_step(flies: [Fly], ledger: Ledger, world: World) {
   bitten = List
-    .filled_by(herd.head_count, id => id)
+    .filled_by(ledger.deer.size, id => id)
     .filter(id => world.ledger.deer[id].bites > ledger.deer[id].bites)
   for id, deer in world.herd.members {
     expect (deer.activity == :grazing) == (world.ledger.deer[id].urge == :graze)
@@ -301,7 +302,7 @@ fn expect_lawful_step(flies: [Fly], ledger: Ledger, world: World) {
   }
 }
 
-test "the flies die in winter and are back by summer, and the herd comes through fed" {
+test "the flies die in winter and are back by summer, and most of the herd comes through fed" {
   set_time_limit(120s)
   var world = World.new(1)
   run_for(edit world, 240)
@@ -312,7 +313,8 @@ test "the flies die in winter and are back by summer, and the herd comes through
 
   run_for(edit world, 135)
   expect aloft(world).size > 1_000
-  expect world.ledger.deer.all(deer => deer.energy > body.starving)
+  expect world.ledger.deer.all(deer => deer.energy > body.starving or not deer.is_alive())
+  expect world.ledger.deer[..84].count(deer => deer.is_alive()) >= 78
 }
 
 test "deer wade in a tarn, unless there's snow on it" {
@@ -321,4 +323,53 @@ test "deer wade in a tarn, unless there's snow on it" {
   expect world.ground.wading_depth(tarn) > 1 and world.ground.wading_depth(pasture) == 0
   hold(edit world, :snow, tarn, 1)
   expect world.ground.wading_depth(tarn) == 0
+}
+
+// ## Losses
+
+// Sets a deer's energy, by a meal or an effort that the world didn't give it.
+pub fn set_energy(edit world: World, id: Size, energy: body.Energy) {
+  has = world.ledger.deer[id].energy
+  _ = world.ledger.nourish(id, max(energy - has, 0), max(has - energy, 0))
+}
+
+// Runs the world, and keeps some deer at 500 energy for as long as they live.
+pub fn starve(edit world: World, ids: [Size], seconds: u8) {
+  for _ in 0..Int(seconds) * 30 {
+    for id in ids {
+      if world.ledger.deer[id].is_alive() { set_energy(edit world, id, 500) }
+    }
+
+    world.step()
+  }
+}
+
+test "a deer that starves dies where it stands, and the rest go on without it" {
+  set_time_limit(120s)
+  var world = World.new(1)
+  starve(edit world, [1], 29)
+  expect world.herd.living().size == 84
+  starve(edit world, [1], 2)
+  expect world.herd.living_ids() == List.filled_by(84, id => id).filter(id => id != 1)
+
+  (deer, remains) = (world.herd.members[1], world.ledger.deer[1])
+  run_for(edit world, 45)
+  expect world.herd.members[1] == deer and world.ledger.deer[1] == remains
+  expect remains.bites > 0 and world.herd.living().size == 84 - 1
+}
+
+test "with no deer left, the seasons and the tools go on" {
+  set_time_limit(120s)
+  var world = World.new(1)
+  starve(edit world, List.filled_by(84, id => Size(id)), 31)
+  expect world.herd.living().is_empty()
+  total = bites(world)
+  hold(edit world, :snow, pasture, 1)
+  expect world.ground.is_white(pasture)
+
+  run_for(edit world, 250)
+  run_for(edit world, 50)
+  expect world.season.year == 2 and world.season.stage() == :early_summer
+  expect bites(world) == total and world.herd.living().is_empty() and aloft(world).size > 0
+  expect field.inside(world.herd.heart, 0) == world.herd.heart
 }

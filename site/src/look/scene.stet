@@ -64,7 +64,7 @@ fn Scene.new(edit frame: Frame, world: World, camera: Camera2d, ahead: F32) -> S
 fn solid_things(world: World, time: F32, ahead: F32) -> List<Limb> {
   var all = List<Limb>()
   traces.add_relics(edit all, world.ground)
-  for deer in world.herd.members.sorted_by(deer => deer.at.y) {
+  for deer in world.herd.living().sorted_by(deer => deer.at.y) {
     figure.add(edit all, deer, feet_of(deer, world, ahead), time)
   }
 
@@ -76,9 +76,9 @@ fn feet_of(deer: Deer, world: World, ahead: F32) -> Vec3 {
   Vec3.of(at, -world.ground.wading_depth(at))
 }
 
-// Where on the map the middle of each deer's body is drawn.
+// Where on the map the middle of each living deer's body is drawn.
 pub fn bodies(world: World, ahead: F32) -> List<Vec2> {
-  world.herd.members.map(deer => limbs.seen(figure.middle(deer, feet_of(deer, world, ahead))))
+  world.herd.living().map(deer => limbs.seen(figure.middle(deer, feet_of(deer, world, ahead))))
 }
 
 fn Scene.draw(self, edit pass: RenderPass, shadows: Shadows, rings: [Ring]) {
