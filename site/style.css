@@ -62,6 +62,8 @@ canvas.is-looking { cursor: grab; }
 .figures h2 { display: flex; justify-content: space-between; margin-top: 9px; }
 .date, .blood, .bites, .figures h2 span { color: #b9c8d4; font-weight: 400; }
 .panel .headline, .panel .verdict { min-height: 2.7em; margin-top: 7px; font: italic 14px/1.35 var(--font-heading); }
+.count, .note { font-weight: 600; font-variant-numeric: tabular-nums; }
+.note { color: #f2d98b; }
 .panel .blood { margin-top: 9px; }
 
 .bar { display: flex; height: 6px; margin: 4px 0; overflow: hidden; border-radius: 3px; background: rgb(255 255 255 / 0.15); }

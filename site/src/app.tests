@@ -1,5 +1,5 @@
 import shading { Vec2, Vec3, vec2 }
-import test_tabs { BrowserTab, TestColor, css, open_blank_tab, open_tab, wait }
+import test_tabs { BrowserTab, TestColor, becomes_true, css, open_blank_tab, open_tab, wait }
 import ./deer { Activity }
 import ./ground { Ground }
 import ./land
@@ -344,7 +344,7 @@ test "the page fits a phone" {
   tab = open_valley()
   tab.resize(360, 700)
   skip_ahead(tab, 200ms)
-  for part in [".almanac", ".toolbar .panel", ".hint"] {
+  for part in [".almanac", ".count", ".toolbar .panel", ".hint"] {
     box = tab.bounding_box(css(part))
     expect box.x >= 0 and box.x + box.width <= 360 and box.height < 130
   }
@@ -760,6 +760,60 @@ test "a stray tap doesn't undo a good one in the same frame" {
   tab = open_paused_to_follow()
   for pixel in [on_bull_78, empty_fell] { click_at(tab, pixel) }
   expect followed(tab) == "Bull 78"
+}
+
+// ## Losses
+
+// Paints over the whole valley, deeply enough to last the summer.
+fn bury_valley(tab: BrowserTab) {
+  tab.press("1")
+  (width, height) = (tab.bounding_box(css("canvas")).width, tab.bounding_box(css("canvas")).height)
+  tab.point_at(css("canvas"), width / 2.0, height / 2.0)
+  tab.pointer_down()
+  for k in 0..84 {
+    y = 1.0 + F64(k % 21) * (height - 2.0) / 20.0
+    for x in [1.0, width - 1.0] {
+      tab.point_at(css("canvas"), x, y)
+      wait(100ms)
+    }
+  }
+
+  tab.pointer_up()
+}
+
+fn seconds_left(tab: BrowserTab) -> Int? {
+  note = try tab.texts(css(".note")).first()
+  (try (try note.strip_prefix("Starving: ")).strip_suffix(" s left")).to_int()
+}
+
+test "bury the pasture, and the followed deer's card counts down, and the herd is gone" {
+  set_time_limit(20m)
+  tab = open_paused_to_follow()
+  click_at(tab, on_bull_78)
+  expect followed(tab) == "Bull 78" and tab.texts(css(".count")) == ["84 deer, 0 starving"]
+  bury_valley(tab)
+  tab.press("f")
+  while (seconds_left(tab) else 30) > 12 { wait(300ms) }
+  tab.press("p")
+  wait(400ms)
+  left = seconds_left(tab) else panic("he isn't starving")
+  expect 8 <= left <= 12 and tab.count(css(".mark")) == 0
+  wait(1m)
+  expect seconds_left(tab) == left
+
+  tab.press("f")
+  wait(1s * (left - 1))
+  expect seconds_left(tab) is some(0..=2)
+  wait(1500ms)
+  expect tab.texts(css(".deer")) == ["Bull 78 Starved in year 1."]
+
+  tab.press("f")
+  expect becomes_true(20s, () => tab.texts(css(".count")) == ["0 deer, 0 starving"])
+  expect tab.texts(css(".headline")) == ["The herd is gone. Reload to begin again."]
+  expect tab.texts(css(".figures h2")) == ["Reindeer", "Flies"]
+  expect tab.texts(css(".deer")) == ["Bull 78 Starved in year 1."]
+  tab.click("Stop following")
+  expect followed(tab) is none
 }
 
 // ## The keyboard alone

@@ -100,6 +100,11 @@ pub fn Body.hunger(self) -> Energy { full - @energy }
 pub fn Body.is_starving(self) -> Bool { @energy <= starving }
 pub fn Body.is_alive(self) -> Bool { @steps_starved < steps_to_die }
 
+// How long it can go on starving, rounded up.
+pub fn Body.seconds_left(self) -> Int {
+  (steps_to_die - @steps_starved).ceil_div(steps_per_second)
+}
+
 // The sting at which it would change its mind. A starving deer bears any amount.
 pub fn Body.bearable(self) -> Energy? {
   claim (result is none) == (@energy <= starving)

@@ -5,18 +5,21 @@ import ./report { Portrait, Report }
 import ./viewer
 
 pub view Almanac(report: Report) {
-  // A sentence stays up long enough to be read.
+  // A sentence stays up long enough to be read, unless the herd has gone since.
   var headline = Text(report.headline())
   task refresh {
+    restart on report.deer == 0
+
     loop {
-      await sleep(2s)
       @headline = report.headline()
+      await sleep(2s)
     }
   }
 
   <section class="panel almanac">
     <h1>"Islands of Old Snow"</h1>
     <p class="date">"Year {report.year} · {report.stage.title} · {report.snow_percent}% snow"</p>
+    <p class="count">"{report.deer} deer, {report.starving} starving"</p>
     <p class="headline">{@headline}</p>
     <div class="figures wide-only">
       <h2>
@@ -73,10 +76,15 @@ pub view DeerCard(deer: Portrait) {
         <Icon name={icons.x}/>
       </button>
     </header>
-    <Gauge label="Hunger" amount={deer.body.hunger()} color="#9cc46a"/>
-    <Gauge label="Sting" amount={deer.body.sting} color="#e03a44" mark={deer.body.bearable()}/>
+    for note in deer.notes() { <p class="note">{note}</p> }
+    if deer.died_in is none {
+      <Gauge label="Hunger" amount={deer.body.hunger()} color="#9cc46a"/>
+      <Gauge label="Sting" amount={deer.body.sting} color="#e03a44" mark={deer.body.bearable()}/>
+    }
     <p class="verdict">{deer.verdict()}</p>
-    <p class="bites">"{deer.body.bites.with_noun("bite", "bites")} so far"</p>
+    if deer.died_in is none {
+      <p class="bites">"{deer.body.bites.with_noun("bite", "bites")} so far"</p>
+    }
   </section>
 }
 

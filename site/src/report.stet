@@ -1,7 +1,8 @@
 // The world summed up in a few figures, for the page to show.
 import ./body { Body }
 import ./deer { Activity, Deer, Kind }
-import ./season { Stage }
+import ./herd
+import ./season { Season, Stage }
 import ./world { World }
 
 pub data HerdCount { grazing: Int, huddling: Int, fleeing: Int, cooling: Int }
@@ -9,7 +10,8 @@ pub data HerdCount { grazing: Int, huddling: Int, fleeing: Int, cooling: Int }
 // `hunting` and `fed` flies are in the air, and the others are on the ground.
 pub data FlyCount { hunting: Int, fed: Int, waiting: Int, chilled: Int }
 
-pub data Portrait { id: Int, kind: Kind, activity: Activity, body: Body }
+// `died_in` is a year.
+pub data Portrait { id: Int, kind: Kind, activity: Activity, body: Body, died_in: Int? }
 
 // `celsius` is the average of the air that the deer stand in, if there are any.
 pub data Report {
@@ -17,6 +19,8 @@ pub data Report {
   stage: Stage,
   celsius: Int?,
   snow_percent: Int,
+  deer: Int,
+  starving: Int,
   herd: HerdCount,
   flies: FlyCount,
   blood_lost: Int,
@@ -32,6 +36,8 @@ pub fn Report.of(world: World, followed: Int?) -> Report {
     stage: world.season.stage(),
     celsius: if living.is_empty() { none } else { (warmth / living.size + 5).floor_div(10) },
     snow_percent: (world.ground.snow_cover() * 100).round().to_int_clamped(),
+    deer: living.size,
+    starving: world.ledger.deer.count(deer => deer.is_alive() and deer.is_starving()),
     herd: count_herd(living),
     flies: count_flies(world),
     blood_lost: world.ledger.deer.sum(deer => deer.blood_lost),
@@ -61,26 +67,33 @@ fn count_flies(world: World) -> FlyCount {
 
 fn portrait(world: World, id: Int) -> Portrait {
   deer = world.herd.members[id]
-  Portrait { id, kind: deer.kind, activity: deer.activity, body: world.ledger.deer[id] }
+  Portrait {
+    id,
+    kind: deer.kind,
+    activity: deer.activity,
+    body: world.ledger.deer[id],
+    died_in: deer.died_at.map(time => Season.at(time).year),
+  }
 }
 
 // The most notable thing that's happening, in a sentence.
 pub fn Report.headline(self) -> Str {
+  if @deer == 0 { return "The herd is gone. Reload to begin again." }
   is_quiet = @flies.hunting < 500
   if @stage == :winter {
     return "Winter kills the flies, and seals this summer's marks in the snow."
   }
 
-  if @herd.fleeing > 15 {
+  if @is_over(@herd.fleeing, 15) {
     return "The bites are too much. The herd breaks for the snow."
   }
 
-  if @herd.huddling > 15 { return "Bitten deer press into the middle of the herd." }
-  if @herd.cooling > 30 and is_quiet {
+  if @is_over(@herd.huddling, 15) { return "Bitten deer press into the middle of the herd." }
+  if @is_over(@herd.cooling, 30) and is_quiet {
     return "The flies are down, and hunger draws the deer off the snow."
   }
 
-  if @herd.cooling > 30 {
+  if @is_over(@herd.cooling, 30) {
     return "The deer go hungry on the snow, while flies wait along its edge."
   }
 
@@ -95,8 +108,14 @@ pub fn Report.headline(self) -> Str {
   "The air is warm, and flies are following the herd's breath."
 }
 
-pub fn Portrait.verdict(self) -> Str {
-  if @body.energy <= body.starving { return "Too hungry to care about bites." }
+// Whether this many deer are more of today's herd than `of_first_herd` were of the first.
+fn Report.is_over(self, count: Int, of_first_herd: Int) -> Bool {
+  count * herd.head_count > of_first_herd * @deer
+}
+
+pub fn Portrait.verdict(self) -> Text {
+  if @died_in is some(year) { return "Starved in year {year}." }
+  if @body.is_starving() { return "Too hungry to care about bites." }
   match @activity {
     :grazing => if @body.sting == 0 {
       "Grazing in peace."
@@ -107,4 +126,12 @@ pub fn Portrait.verdict(self) -> Str {
     :fleeing => "The bites win. Running for the snow."
     :cooling => "Waiting on the snow for the sting to fade."
   }
+}
+
+// What else there is to say of it while it lives.
+pub fn Portrait.notes(self) -> List<Text> {
+  var notes = List<Text>()
+  if @died_in is not none { return notes }
+  if @body.is_starving() { notes.push("Starving: {@body.seconds_left()} s left") }
+  notes
 }

@@ -5,6 +5,8 @@ fn report(stage: Stage, herd: HerdCount, hunting: Int) -> Report {
     stage,
     celsius: 0,
     snow_percent: 0,
+    deer: 84,
+    starving: 0,
     herd,
     flies,
     blood_lost: 0,
@@ -34,4 +36,62 @@ test "the report gives the air that the deer stand in, and the followed deer's o
   expect summary.celsius == 18
   expect summary.followed?.kind == :calf
     and summary.followed?.body.energy == world.ledger.deer[9].energy
+}
+
+test "the headline goes by shares of the herd, whatever its size, until it's gone" {
+  huddle = HerdCount { grazing: 0, huddling: 16, fleeing: 0, cooling: 0 }
+  expect report(:high_summer, huddle, 900).headline().starts_with("Bitten deer")
+  expect Report { ..report(:high_summer, huddle, 900), deer: 140 }.headline().starts_with("The air")
+  expect Report {
+    ..report(:high_summer, HerdCount { ..huddle, huddling: 5 }, 900),
+    deer: 10,
+  }.headline().starts_with("Bitten deer")
+
+  expect Report { ..report(each(Stage.winter, :thaw), huddle, 0), deer: 0 }.headline()
+    == "The herd is gone. Reload to begin again."
+}
+
+fn card(valley: World, id: Int) -> List<Text> {
+  deer = Report.of(valley, id).followed else panic("no card")
+  deer.notes() + [deer.verdict()]
+}
+
+test "a starving deer is counted, and its card counts down its seconds" {
+  var valley = World.new(1)
+  world.starve(edit valley, [1, 5], 20)
+  summary = Report.of(valley, none)
+  expect summary.deer == 84 and summary.starving == 2
+  expect card(valley, 1) == ["Starving: 10 s left", "Too hungry to care about bites."]
+
+  world.set_energy(edit valley, 1, 1_001)
+  expect Report.of(valley, none).starving == 1 and card(valley, 1).size == 1
+  world.set_energy(edit valley, 1, 1_000)
+  expect card(valley, 1)[0] == "Starving: 30 s left"
+}
+
+test "a card stays with its own deer through deaths, and the totals of energy never fall" {
+  set_time_limit(120s)
+  var valley = World.new(1), last = Report.of(valley, 77)
+  for starved in [1, 77] {
+    for _ in 0..31 {
+      world.starve(edit valley, [Size(starved)], 1)
+      summary = Report.of(valley, 77)
+      expect summary.blood_lost == summary.blood_drunk and summary.blood_lost >= last.blood_lost
+      expect summary.followed?.id == 77 and summary.followed?.kind == :bull
+      expect summary.followed?.body == valley.ledger.deer[77]
+      expect (summary.followed?.body.bites else -1) >= (last.followed?.body.bites else 0)
+      herd_count = summary.herd
+      expect herd_count.grazing + herd_count.huddling + herd_count.fleeing + herd_count.cooling
+        == summary.deer
+      last = summary
+    }
+
+    expect last.deer == (if starved == 1 { 83 } else { 82 }) and last.starving == 0
+    expect (card(valley, 77) == ["Starved in year 1."]) == (starved == 77)
+  }
+
+  world.run_for(edit valley, 240)
+  expect valley.season.year == 2 and card(valley, 77) == ["Starved in year 1."]
+  world.starve(edit valley, [0], 31)
+  expect card(valley, 0) == ["Starved in year 2."]
 }
