@@ -57,8 +57,7 @@ pub fn take_touches(now: F64) -> List<Touch> { @hand.take_touches(now) }
 // The world and `ahead` are those that were last drawn, since that's what the taps were aimed at.
 pub fn pick(world: World, ahead: F32) {
   for tap in replace(edit @taps, []) {
-    nearest = tap.pick(scene.bodies(world, ahead)) else continue
-    (@followed, @is_tracking) = (world.herd.living_ids()[nearest], true)
+    if scene.pick(tap, world, ahead) is some(id) { (@followed, @is_tracking) = (id, true) }
   }
 }
 

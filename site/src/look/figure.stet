@@ -39,6 +39,26 @@ pub fn add(edit limbs: List<Limb>, deer: Deer, at: Vec3, time: F32) {
   if not is_facing_away { figure.add_head(edit limbs) }
 }
 
+// Nothing is left of a deer that has been dead for this long.
+pub const fading_seconds = 9.0
+
+// A dead deer lies down, drops its head and fades. `time` is that of its death, so it lies still.
+pub fn add_remains(edit limbs: List<Limb>, deer: Deer, at: Vec3, time: F32, seconds_dead: F32) {
+  fall = saturate(seconds_dead / 1.2)
+  fallen = Deer {
+    ..deer,
+    lying: mix(deer.lying, 1, fall),
+    head_down: mix(deer.head_down, 1, fall),
+    flinch: 0,
+  }
+
+  first = limbs.size
+  add(edit limbs, fallen, at, time)
+  for edit limb in limbs[first..] {
+    limb.opacity = shading.smoothstep(fading_seconds, 3, seconds_dead)
+  }
+}
+
 // Most herds have a few white deer.
 fn coat_of(deer: Deer) -> Rgb {
   if deer.quirk > 0.965 { return white_coat }

@@ -7,7 +7,7 @@ import ./light { Light }
 
 // z is the height above the ground.
 pub data Joint { at: Vec3, radius: F32, color: Rgb }
-pub data Limb { from: Joint, to: Joint }
+pub data Limb { from: Joint, to: Joint, opacity: F32 = 1 }
 
 // The viewer looks down from the south, so what's higher is drawn farther up the picture.
 pub fn seen(at: Vec3) -> Vec2 { vec2(at.x, at.y - at.z * 0.82) }
@@ -41,7 +41,8 @@ pub fn draw(edit pass: RenderPass, limbs: gpu.Buffer<Limb>, light: Light) {
     (pixel, limb) => {
       hit = limb.hit(pixel.position_2d(), seen(limb.from.at), seen(limb.to.at), light)
       lit = light.on_rounded(hit.offset, light.sunshine(limb.from.at.xy()))
-      (limb.from.color.mix(limb.to.color, hit.along) * lit).with_alpha(light.coverage(hit.outside))
+      color = limb.from.color.mix(limb.to.color, hit.along) * lit
+      color.with_alpha(light.coverage(hit.outside) * limb.opacity)
     },
   )
 }
@@ -81,7 +82,7 @@ fn draw_shadows(edit pass: RenderPass, limbs: gpu.Buffer<Limb>, light: Light) {
     limb => limb.quad(cast(limb.from.at, light), cast(limb.to.at, light), light.pixel_size + 0.12),
     (pixel, limb) => {
       hit = limb.hit(pixel.position_2d(), cast(limb.from.at, light), cast(limb.to.at, light), light)
-      shading.white.opaque() * shading.smoothstep(0.1, -0.06, hit.outside)
+      shading.white.opaque() * (shading.smoothstep(0.1, -0.06, hit.outside) * limb.opacity)
     },
   )
 }

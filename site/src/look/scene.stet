@@ -4,6 +4,7 @@ import gpu
 import graphics { Frame, RenderPass, Texture }
 import shading { Camera2d, Vec2, Vec3, transparent }
 import ../deer { Deer }
+import ../tap { Tap }
 import ../tracks { Print }
 import ../world { World }
 import ./figure
@@ -64,8 +65,18 @@ fn Scene.new(edit frame: Frame, world: World, camera: Camera2d, ahead: F32) -> S
 fn solid_things(world: World, time: F32, ahead: F32) -> List<Limb> {
   var all = List<Limb>()
   traces.add_relics(edit all, world.ground)
-  for deer in world.herd.living().sorted_by(deer => deer.at.y) {
-    figure.add(edit all, deer, feet_of(deer, world, ahead), time)
+  in_sight = world.herd.members.filter(deer => {
+    world.time - (deer.died_at else world.time) < figure.fading_seconds
+  })
+
+  for deer in in_sight.sorted_by(deer => deer.at.y) {
+    feet = feet_of(deer, world, ahead)
+    if deer.died_at is some(death) {
+      seconds_dead = F32(world.time - death) + ahead
+      figure.add_remains(edit all, deer, feet, time - seconds_dead, seconds_dead)
+    } else {
+      figure.add(edit all, deer, feet, time)
+    }
   }
 
   all
@@ -77,8 +88,15 @@ fn feet_of(deer: Deer, world: World, ahead: F32) -> Vec3 {
 }
 
 // Where on the map the middle of each living deer's body is drawn.
-pub fn bodies(world: World, ahead: F32) -> List<Vec2> {
+fn bodies(world: World, ahead: F32) -> List<Vec2> {
   world.herd.living().map(deer => limbs.seen(figure.middle(deer, feet_of(deer, world, ahead))))
+}
+
+// The id of the deer that a tap picks.
+pub fn pick(tap: Tap, world: World, ahead: F32) -> Int? {
+  claim if result is some(id) { world.herd.members[id].is_alive() }
+
+  world.herd.living_ids()[try tap.pick(bodies(world, ahead))]
 }
 
 fn Scene.draw(self, edit pass: RenderPass, shadows: Shadows, rings: [Ring]) {

@@ -24,3 +24,41 @@ test "a deer is tapped where its trunk is drawn, whether it runs, wades or lies 
 
   expect seen.size == 3
 }
+
+fn body_of(valley: World, id: Int) -> Vec2 {
+  deer = valley.herd.members[id]
+  limbs.seen(figure.middle(deer, feet_of(deer, valley, 0)))
+}
+
+test "a tap on a dead deer doesn't pick it, and one on any other picks that one" {
+  var valley = World.new(1)
+  world.starve(edit valley, [1, 77], 31)
+  for id in 0..84 {
+    picked = pick(Tap { at: body_of(valley, id), reach: 3 }, valley, 0)
+    expect (picked == id) == (id != 1 and id != 77)
+  }
+}
+
+// A deer's trunk, if it's drawn.
+fn trunk_of(valley: World, id: Int) -> Limb? {
+  deer = valley.herd.members[id]
+  solid_things(valley, 0, 0).first_where(limb => {
+    limb.to.radius > deer.kind.size * 0.5
+      and (limb.from.at.xy().mix(limb.to.at.xy(), 0.57) - deer.at).length() < 0.02
+  })
+}
+
+test "a dead deer lies down, and fades within 10 seconds" {
+  var valley = World.new(1)
+  world.starve(edit valley, [77], 30)
+  expect not valley.herd.members[77].is_alive()
+  trunks = List.filled_by(11, _ => {
+    trunk = trunk_of(valley, 77)
+    world.run_for(edit valley, 1)
+    trunk
+  })
+
+  expect (trunks[0]?.to.at.z else 0) > 1.5 and (trunks[2]?.to.at.z else 9) < 0.7
+  expect trunks[2]?.opacity == 1 and 0.3 < (trunks[6]?.opacity else 0) < 0.7
+  expect trunks[10] is none
+}
