@@ -20,11 +20,35 @@ pub data Square {
   drift: F32 = 0,
 }
 
-// `drift_year` is the year that the squares' drifts were worked out for.
-pub type Ground { pub readonly squares: Field<Square>, drift_year: Int = 0 }
+// A dead bull's antler. `square` is the index of the one at its middle, and `lowest` is the least
+// depth of snow there since it fell. It lies at that depth, and all that's above it is new.
+pub data Antler { at: Vec2, turn: Vec2, square: Int, lowest: Depth }
+
+const most_antlers = 30
+
+// `antlers` has the oldest first. `drift_year` is the year that the squares' drifts were worked out
+// for.
+pub type Ground {
+  pub readonly squares: Field<Square>,
+  pub readonly antlers: List<Antler> = [],
+  drift_year: Int = 0,
+}
   // Neither the weather, the deer nor the viewer can change the marks in a buried layer. What has
   // melted out sinks with the surface, and nothing else moves it up or down.
   claim every method { keeps_records(old @squares.cells, @squares.cells) }
+  // An antler is never above the surface. It sinks with that, and doesn't otherwise move or go,
+  // until a newer one takes its place.
+  claim @antlers.size <= 30
+  claim every antler in @antlers {
+    0 <= antler.square < @squares.cells.size
+      and antler.lowest <= @squares.cells[antler.square].snow.depth
+  }
+  claim every method except [drop_antler] {
+    @antlers.size == old @antlers.size and every k, was in old @antlers {
+      surface = @squares.cells[was.square].snow.depth
+      identical(@antlers[k], Antler { ..was, lowest: min(was.lowest, surface) })
+    }
+  }
 
 spec fn keeps_records(was: [Square], now: [Square]) -> Bool {
   now.size == was.size and every index, square in was {
@@ -106,6 +130,18 @@ pub fn Ground.soil(edit self, at: Vec2) {
   })
 }
 
+pub fn Ground.drop_antler(edit self, at: Vec2, turn: Vec2) {
+  // It lies on the surface, and the latest 29 of the others stay as they are.
+  claim @antlers.last() is some(new)
+    and identical(new.at, at)
+    and new.lowest == @squares.cells[new.square].snow.depth
+  claim identical(@antlers[..@antlers.size - 1], (old @antlers)[max(old @antlers.size - 29, 0)..])
+
+  if @antlers.size == most_antlers { @antlers.remove(0) }
+  square = @squares.index_at(at)
+  @antlers.push(Antler { at, turn, square, lowest: @squares.cells[square].snow.depth })
+}
+
 // Places all over the map, close enough together that a deer needn't consider any others.
 pub fn Ground.landmarks(self) -> List<Vec2> { Field.filled_by(4, at => at).cells }
 
@@ -140,6 +176,10 @@ pub fn Ground.step(edit self, air: Air, season: Season, seconds: F32) {
     edit square = @squares.cells[index]
     if season.snowfall > 0 { square.gather_snow(season.snowfall * seconds) }
     if square.snow.depth > 0 { square.melt(weather, season, seconds) } else { square.grow(seconds) }
+  }
+
+  for edit antler in @antlers {
+    antler.lowest = min(antler.lowest, @squares.cells[antler.square].snow.depth)
   }
 }
 

@@ -90,7 +90,7 @@ pub spec fn matches(members: [Deer], bodies: [Body]) -> Bool {
 }
 
 // A step passes for each deer, and those that have starved for long enough die.
-pub fn Herd.age(edit self, edit ledger: Ledger, time: F64) {
+pub fn Herd.age(edit self, edit ledger: Ledger, edit ground: Ground, time: F64) {
   proved require matches(@members, ledger.deer)
   claim @members.size == old @members.size and matches(@members, ledger.deer)
   claim ledger.flies == old ledger.flies
@@ -100,7 +100,10 @@ pub fn Herd.age(edit self, edit ledger: Ledger, time: F64) {
   for id in 0..@members.size {
     if not @members[id].is_alive() { continue }
     ledger.age(id)
-    if not ledger.deer[id].is_alive() { @members[id].die(time) }
+    if ledger.deer[id].is_alive() { continue }
+    edit deer = @members[id]
+    deer.die(time)
+    if deer.kind == :bull { ground.drop_antler(deer.at, deer.facing) }
   }
 }
 

@@ -85,7 +85,7 @@ test "with no snow in reach the herd presses together, which shields it and spoi
 // Takes all that a deer has, and lets 30 seconds pass in which nothing else happens.
 fn Valley.starve(edit self, id: Size) {
   _ = @ledger.nourish(id, 0, body.full)
-  for _ in 0..900 { @herd.age(edit @ledger, 0.0) }
+  for _ in 0..900 { @herd.age(edit @ledger, edit @ground, 0.0) }
 }
 
 // A calf that has just picked a mouthful near its mother has its goal 2.5 m from her.
@@ -117,4 +117,10 @@ test "the dead neither crowd nor push the living" {
   valley.run_for(5)
   moved.run_for(5)
   expect valley.herd.living() == moved.herd.living()
+}
+
+test "a bull leaves an antler where he dies, and a cow or a calf leaves none" {
+  var valley = Valley.new(vec2(84, 50))
+  for id in [Size(1), 2, 77] { valley.starve(id) }
+  expect valley.ground.antlers.map(antler => antler.at) == [valley.herd.members[77].at]
 }

@@ -108,7 +108,7 @@ pub fn World.step(edit self) {
   @steps += 1
   @time += step_seconds
   @season = Season.at(@time)
-  @herd.age(edit @ledger, @time)
+  @herd.age(edit @ledger, edit @ground, @time)
   @air.move_clouds(@season, F32(step_seconds))
   slow_seconds = F32(step_seconds) * slow_steps
   if @steps % slow_steps == 0 { @air.step(@ground, @season, slow_seconds) }

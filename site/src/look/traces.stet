@@ -1,4 +1,4 @@
-// What visitors leave in the snow: today's hoofprints, and antlers and arrows from long ago.
+// What visitors leave in the snow: hoofprints, dead bulls' antlers, and relics from long ago.
 import gpu
 import graphics { RenderPass }
 import shading { Quad, Rgb, Vec2, Vec3, direction, random, rgb, smoothstep, srgb, vec2 }
@@ -49,6 +49,7 @@ const arrow = [
 ]
 
 // A hollow has a relic in each of its lower layers, and in the big ones, one is a hunter's arrow.
+// The antlers of the herd's own bulls come after those.
 pub fn add_relics(edit limbs: List<Limb>, ground: Ground) {
   for index, hollow in land.hollows {
     for layer in 0..(hollow.layers * 0.6).to_int_clamped() {
@@ -61,6 +62,12 @@ pub fn add_relics(edit limbs: List<Limb>, ground: Ground) {
       for stroke in strokes { limbs.push(stroke.limb(at, direction(F32(seed)), showing)) }
     }
   }
+
+  for antler in ground.antlers {
+    showing = share_uncovered(ground.squares.cells[antler.square].snow.depth - antler.lowest)
+    if showing == 0 { continue }
+    for stroke in shed_antler { limbs.push(stroke.limb(antler.at, antler.turn, showing)) }
+  }
 }
 
 // This much new snow hides a relic wholly.
@@ -71,10 +78,15 @@ const hiding_depth = snow.layer_depth / 5
 fn share_showing(column: Column, layer: Int) -> F32 {
   claim if (column.depth - column.lowest) * 5 >= snow.layer_depth { result == 0 }
 
-  new_snow = column.depth - column.lowest
-  if new_snow >= hiding_depth { return 0 }
-  melted_out = smoothstep(0.9, 0.5, F32(column.lowest) / snow.layer_depth - F32(layer))
-  melted_out * smoothstep(hiding_depth, 0, F32(new_snow))
+  uncovered = share_uncovered(column.depth - column.lowest)
+  if uncovered == 0 { return 0 }
+  smoothstep(0.9, 0.5, F32(column.lowest) / snow.layer_depth - F32(layer)) * uncovered
+}
+
+fn share_uncovered(new_snow: Int) -> F32 {
+  claim if new_snow * 5 >= snow.layer_depth { result == 0 }
+
+  if new_snow >= hiding_depth { 0 } else { smoothstep(hiding_depth, 0, F32(new_snow)) }
 }
 
 fn Stroke.limb(self, at: Vec2, turn: Vec2, showing: F32) -> Limb {

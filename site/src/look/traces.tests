@@ -144,3 +144,55 @@ test "in any weather, just the relics that have melted out and aren't under new 
     expect rest.size == 0
   }
 }
+
+// ## Dead bulls' antlers
+
+// The middle of a square of bare pasture, far from any old relic.
+const grave = vec2(90.5, 58.5)
+
+fn paint(edit ground: Ground, layers: F32) {
+  goal = ground.squares.at(grave).layers() + layers
+  while ground.squares.at(grave).layers() < goal { ground.heap_snow(grave, 8, 0.01) }
+}
+
+fn melt(edit ground: Ground, layers: F32) {
+  summer = Season.at(150.0)
+  air = Air.new(ground, summer)
+  goal = ground.squares.at(grave).layers() - layers
+  while ground.squares.at(grave).layers() > goal { ground.step(air, summer, 1) }
+}
+
+test "a bull's antler lies on top of painted snow, and sinks, is buried and shows again" {
+  var ground = Ground.new()
+  expect ground.squares.at(grave).layers() == 0
+  paint(edit ground, 2)
+  ground.drop_antler(grave, direction(1))
+  antler = drawn_near(ground, grave)
+  expect antler == shed_antler.map(stroke => stroke.limb(grave, direction(1), 1))
+
+  paint(edit ground, 0.25)
+  expect drawn_near(ground, grave).is_empty()
+  melt(edit ground, 0.27)
+  expect drawn_near(ground, grave) == antler
+  melt(edit ground, 1)
+  expect drawn_near(ground, grave) == antler
+  paint(edit ground, 0.25)
+  expect drawn_near(ground, grave).is_empty()
+
+  // The next one to fall there lies on the new snow, and doesn't bring the first to light.
+  ground.drop_antler(grave, direction(2))
+  expect drawn_near(ground, grave) == shed_antler.map(stroke => stroke.limb(grave, direction(2), 1))
+}
+
+test "the 31st antler takes the place of the first, and the old relics all stay" {
+  var ground = Ground.new()
+  old_relics = drawn(ground)
+  places = List.filled_by(32, k => vec2(3 + F32(k) * 4.9, 55))
+  for count in 1..=32 {
+    ground.drop_antler(places[count - 1], direction(0))
+    latest = places[max(count - 30, 0)..count]
+    expect drawn(ground)
+      == old_relics
+        + latest.flat_map(at => shed_antler.map(stroke => stroke.limb(at, direction(0), 1)))
+  }
+}
