@@ -88,6 +88,14 @@ pub spec fn has_same_past(was: Body, now: Body) -> Bool {
     and now.urge == was.urge
 }
 
+pub spec fn is_newborn(body: Body) -> Bool {
+  body.bites == 0
+    and body.blood_lost == 0
+    and body.sting == 0
+    and body.urge == :graze
+    and body.steps_starved == 0
+}
+
 pub fn Body.new(energy: Energy) -> Body {
   claim result.energy == energy and result.bites == 0 and result.blood_lost == 0
   claim result.sting == 0 and result.urge == :graze and result.steps_starved == 0
@@ -164,4 +172,14 @@ pub fn Body.age(edit self) {
   if not @is_starving() { return }
   @steps_starved += 1
   if @steps_starved == steps_to_die { @energy = 0 }
+}
+
+// Returns the newborn, which takes half of her energy, rounded down, and nothing else of hers.
+pub fn Body.bear(edit self) -> Body {
+  claim identical(result, Body { energy: old @energy / 2 })
+  claim identical(self, Body { ..old self, energy: old @energy - result.energy })
+
+  calf = Body.new(@energy / 2)
+  @energy -= calf.energy
+  calf
 }

@@ -14,8 +14,8 @@ pub type Activity = grazing | huddling | fleeing | cooling
 
 // `crowd` counts the neighbors that are pressed close. `stride` is the angle that the legs have
 // reached in their cycle. `head_down`, `lying` and `flinch` run from 0 to 1, and so does `quirk`,
-// which is fixed at birth and keeps the deer from all looking and acting alike. `died_at` is the
-// world's time.
+// which is fixed at birth and keeps the deer from all looking and acting alike. `mother` is an id, which
+// the grown deer of the first herd lack. `died_at` is the world's time.
 pub data Deer {
   kind: Kind,
   quirk: F32,
@@ -30,6 +30,8 @@ pub data Deer {
   lying: F32 = 0,
   flinch: F32 = 0,
   seconds_still: F32 = 0,
+  mother: Int? = none,
+  is_in_calf: Bool = false,
   died_at: F64? = none,
 }
 
@@ -38,13 +40,15 @@ pub data Neighbors { push: Vec2, flow: Vec2, crowd: F32 }
 
 const sight: F32 = 7
 
-pub fn Deer.new(kind: Kind, quirk: F32, at: Vec2) -> Deer {
-  Deer { kind, quirk, at, goal: at, facing: direction(quirk * 40), head_down: 1 }
+pub fn Deer.new(kind: Kind, quirk: F32, at: Vec2, mother: Int? = none) -> Deer {
+  Deer { kind, quirk, at, goal: at, facing: direction(quirk * 40), head_down: 1, mother }
 }
 
 pub fn Deer.is_alive(self) -> Bool { @died_at is none }
 
-pub fn Deer.die(edit self, time: F64) { (@died_at, @velocity) = (time, Vec2.zero()) }
+pub fn Deer.die(edit self, time: F64) {
+  (@died_at, @velocity, @is_in_calf) = (time, Vec2.zero(), false)
+}
 
 table personal_space(activity: Activity) -> F32 {
   :grazing  => 4.4

@@ -38,7 +38,7 @@ pub type Ledger {
   claim every method except [bite, nourish] {
     every k, was in old @deer { k < @deer.size and body.has_same_past(was, @deer[k]) }
   }
-  claim every method except [bite, nourish, age] {
+  claim every method except [bite, nourish, age, bear] {
     every k, was in old @deer { k < @deer.size and identical(@deer[k], was) }
   }
   // Nothing more ever happens to the dead.
@@ -60,6 +60,24 @@ pub fn Ledger.new(fly_places: Size) -> Ledger {
 pub fn Ledger.add_deer(edit self, energy: Energy) {
   @deer.push(Body.new(energy))
   @supplied += energy
+}
+
+// The newborn takes the next place. What it has, its mother has lost.
+pub fn Ledger.bear(edit self, mother: Size) {
+  require mother < @deer.size, @deer[mother].is_alive()
+  spec was = old @deer[mother]
+  spec calf = old @deer.size
+
+  claim @deer.size == calf + 1 and body.is_newborn(@deer[calf])
+  claim @deer[calf].energy == was.energy / 2
+  claim @deer[mother].energy == was.energy - @deer[calf].energy
+  claim @deer[mother].steps_starved == was.steps_starved
+  claim every k, other in old @deer { k == mother or identical(@deer[k], other) }
+  claim @flies == old @flies and @eggs == old @eggs
+  claim @supplied == old @supplied and @burned == old @burned
+
+  newborn = @deer[mother].bear()
+  @deer.push(newborn)
 }
 
 // Returns how much the fly drank, which is less than a whole bite if it's nearly full or the deer

@@ -8,7 +8,10 @@ import ./energy { Ledger }
 import ./field
 import ./ground { Ground }
 
+// The herd opens with this many deer, and calving stops when it has the most.
 pub const head_count = 84
+const most_deer = 140
+const breeding_energy = 7_000
 
 // Each deer eats, breathes and thinks once in this many steps, which is twice a second.
 const steps_per_thought = 15
@@ -41,7 +44,8 @@ pub fn Herd.new(edit ledger: Ledger, pasture: Vec2, seed: Int) -> Herd {
   var rng = random.new(seed), members = List<Deer>()
   for id in 0..head_count {
     offset = sunflower(id, head_count) * vec2(23, 15)
-    members.push(Deer.new(kind_of(id), F32(rng.float()), pasture + offset))
+    mother = if kind_of(id) == :calf { some(id - 1) } else { none }
+    members.push(Deer.new(kind_of(id), F32(rng.float()), pasture + offset, mother: mother))
     ledger.add_deer(rng.between(6_800, 8_000))
   }
 
@@ -54,6 +58,7 @@ fn sunflower(index: Int, count: Int) -> Vec2 {
   direction(F32(index) * 2.4) * ((F32(index) + 0.5) / F32(count)).sqrt()
 }
 
+// In the first herd, each calf comes just after its mother.
 fn kind_of(id: Int) -> Kind {
   match id % 7 {
     0 => :bull
@@ -104,6 +109,55 @@ pub fn Herd.age(edit self, edit ledger: Ledger, edit ground: Ground, time: F64) 
     edit deer = @members[id]
     deer.die(time)
     if deer.kind == :bull { ground.drop_antler(deer.at, deer.facing) }
+  }
+}
+
+// As winter begins, the cows that are fat enough are in calf.
+pub fn Herd.conceive(edit self, ledger: Ledger) {
+  proved require matches(@members, ledger.deer)
+  claim @members.size == old @members.size
+  claim every id, was in old @members {
+    is_in_calf = was.is_alive() and was.kind == :cow and ledger.deer[id].energy >= 7_000
+    identical(@members[id], Deer { ..was, is_in_calf })
+  }
+
+  for id in 0..@members.size {
+    edit deer = @members[id]
+    deer.is_in_calf = deer.kind == :cow and ledger.deer[id].energy >= breeding_energy
+  }
+}
+
+// As early summer begins, last year's calves grow up.
+pub fn Herd.grow_up(edit self) {
+  claim @members.size == old @members.size
+  claim every id, was in old @members {
+    number = id + 1
+    grown = if number % 4 == 0 { Kind.bull } else { Kind.cow }
+    kind = if was.is_alive() and was.kind == :calf { grown } else { was.kind }
+    identical(@members[id], Deer { ..was, kind })
+  }
+
+  for id in 0..@members.size {
+    edit deer = @members[id]
+    if deer.is_alive() and deer.kind == :calf {
+      deer.kind = if (id + 1) % 4 == 0 { :bull } else { :cow }
+    }
+  }
+}
+
+// Then each cow in calf bears one, lowest number first, while the herd has room.
+pub fn Herd.calve(edit self, edit ledger: Ledger) {
+  proved require matches(@members, ledger.deer)
+  claim @members.size >= old @members.size and matches(@members, ledger.deer)
+
+  var room = most_deer - @members.count(deer => deer.is_alive())
+  for id in 0..@members.size {
+    if not replace(edit @members[id].is_in_calf, false) or room == 0 { continue }
+    (mother, quirk) = (@members[id], F32(@rng.float()))
+    beside = field.inside(mother.at + mother.facing.perpendicular() * 1.5, 3)
+    @members.push(Deer.new(:calf, quirk, beside, mother: id))
+    ledger.bear(id)
+    room -= 1
   }
 }
 
@@ -220,7 +274,7 @@ fn Herd.plan(edit self, id: Int, body: Body, ground: Ground) {
 }
 
 // A deer that's far from the pasture heads for it. Once there it tries a few places ahead of it,
-// and a calf tries those beside its mother, who comes just before it in the herd.
+// and a calf tries those beside its mother.
 fn Herd.next_mouthful(edit self, id: Int, ground: Ground) -> Vec2 {
   deer = @members[id]
   is_barren = ground.squares.at(deer.at).food() < 0.1
@@ -228,13 +282,18 @@ fn Herd.next_mouthful(edit self, id: Int, ground: Ground) -> Vec2 {
     return @pasture + direction(deer.quirk * 90) * (pasture_radius * 0.5)
   }
 
-  is_with_mother =
-    deer.kind == :calf and @members[id - 1].is_alive() and @members[id - 1].activity == :grazing
-  near = if is_with_mother { @members[id - 1].at } else { deer.at + deer.facing * 2 }
+  near = @grazing_mother_of(deer) else (deer.at + deer.facing * 2)
   places = List.filled_by(4, _ => near + direction(F32(@rng.float()) * 7) * 2.5)
   places.max_by(at => {
     ground.squares.at(at).food() - max((at - @pasture).length() - pasture_radius, 0) * 0.2
   }) else near
+}
+
+// Where a calf's mother is, if she's alive and at her food.
+fn Herd.grazing_mother_of(self, deer: Deer) -> Vec2? {
+  if deer.kind != :calf { return none }
+  mother = @members[try deer.mother]
+  if mother.is_alive() and mother.activity == :grazing { mother.at } else { none }
 }
 
 // The worse the sting, and the more of the others that have gone, the farther a deer will run for

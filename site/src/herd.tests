@@ -88,12 +88,14 @@ fn Valley.starve(edit self, id: Size) {
   for _ in 0..900 { @herd.age(edit @ledger, edit @ground, 0.0) }
 }
 
-// A calf that has just picked a mouthful near its mother has its goal 2.5 m from her.
+// A deer may be near its mother by chance, but one that follows her picks a mouthful that's exactly
+// 2.5 m from her.
 fn Valley.seconds_beside(edit self, calf: Int, mother: Int, seconds: u8) -> Int {
   var beside = 0
   for _ in 0..seconds {
     @run_for(1)
-    if (@herd.members[calf].goal - @herd.members[mother].at).length() < 3.5 { beside += 1 }
+    mouthful = @herd.next_mouthful(calf, @ground)
+    if ((mouthful - @herd.members[mother].at).length() - 2.5).abs() < 0.0001 { beside += 1 }
   }
 
   beside
@@ -102,9 +104,9 @@ fn Valley.seconds_beside(edit self, calf: Int, mother: Int, seconds: u8) -> Int 
 test "a calf grazes beside its mother, and with the herd once she's dead" {
   set_time_limit(120s)
   var valley = Valley.new(vec2(84, 50))
-  expect valley.seconds_beside(2, 1, 20) >= 18
+  expect valley.seconds_beside(2, 1, 20) == 20
   valley.starve(1)
-  expect valley.seconds_beside(2, 1, 60) < 20
+  expect valley.seconds_beside(2, 1, 60) == 0
   expect valley.herd.members[2].activity == :grazing and valley.ledger.deer[2].energy > 7_000
   expect (valley.herd.members[2].at - valley.herd.pasture).length() < pasture_radius + 4
 }
@@ -123,4 +125,93 @@ test "a bull leaves an antler where he dies, and a cow or a calf leaves none" {
   var valley = Valley.new(vec2(84, 50))
   for id in [Size(1), 2, 77] { valley.starve(id) }
   expect valley.ground.antlers.map(antler => antler.at) == [valley.herd.members[77].at]
+}
+
+// ## Births
+
+fn Valley.set_energy(edit self, id: Size, energy: body.Energy) {
+  has = @ledger.deer[id].energy
+  _ = @ledger.nourish(id, max(energy - has, 0), max(has - energy, 0))
+}
+
+// Winter begins, with just these deer fat.
+fn Valley.conceive(edit self, fat: [Int]) {
+  for id in @herd.living_ids() {
+    @set_energy(id, if fat.has(id) { 9_000 } else { 5_000 })
+  }
+
+  @herd.conceive(@ledger)
+}
+
+fn Valley.calve(edit self) {
+  @herd.grow_up()
+  @herd.calve(edit @ledger)
+}
+
+fn Valley.in_calf(self) -> List<Int> {
+  List.filled_by(@herd.members.size, id => id).filter(id => @herd.members[id].is_in_calf)
+}
+
+fn Valley.cows(self) -> List<Int> {
+  @herd.living_ids().filter(id => @herd.members[id].kind == :cow)
+}
+
+test "a cow with 7,000 is in calf, and her calf takes half of what she has by summer" {
+  var valley = Valley.new(vec2(84, 50))
+  valley.conceive([0, 2])
+  valley.bite(3, 4)
+  valley.set_energy(1, 6_999)
+  valley.set_energy(3, 7_000)
+  valley.herd.conceive(valley.ledger)
+  expect valley.in_calf() == [3]
+
+  valley.set_energy(3, 5_001)
+  valley.calve()
+  (calf, newborn) = (valley.herd.members[84], valley.ledger.deer[84])
+  expect valley.herd.members.size == 85 and calf.kind == :calf and calf.mother == 3
+  expect valley.ledger.deer[3].energy == 2_501 and valley.ledger.deer[3].bites == 4
+  expect newborn.energy == 2_500 and newborn.bites == 0 and newborn.sting == 0
+  expect valley.in_calf().is_empty()
+  expect 1 < (calf.at - valley.herd.members[3].at).length() < 2
+  expect valley.seconds_beside(84, 3, 20) == 20
+}
+
+test "calves grow up with what they had, and bear nothing that year" {
+  var valley = Valley.new(vec2(84, 50))
+  valley.conceive([2, 19])
+  valley.bite(2, 3)
+  valley.starve(5)
+  bodies = valley.ledger.deer
+  valley.calve()
+  expect [2, 19, 5].map(id => valley.herd.members[id].kind) == [:cow, :bull, :calf]
+  expect valley.ledger.deer == bodies and valley.herd.living().all(deer => deer.kind != :calf)
+  expect valley.seconds_beside(2, 1, 60) == 0
+}
+
+test "calving stops at 140 deer, with the lowest numbers first" {
+  var valley = Valley.new(vec2(84, 50))
+  for count in [48, 7] {
+    valley.conceive(valley.cows()[..count])
+    valley.calve()
+  }
+
+  valley.starve(0)
+  expect valley.herd.living().size == 138
+  valley.conceive([1, 3, 4])
+  valley.calve()
+  expect valley.herd.members[139..].map(calf => calf.mother) == [1, 3]
+  expect valley.ledger.deer[4].energy == 9_000 and valley.in_calf().is_empty()
+
+  // Room that comes later is too late for her.
+  valley.starve(7)
+  valley.calve()
+  expect valley.herd.living().size == 139
+}
+
+test "a cow in calf that dies in the winter bears nothing" {
+  var valley = Valley.new(vec2(84, 50))
+  valley.conceive([1, 3])
+  valley.starve(1)
+  valley.calve()
+  expect valley.herd.members[84..].map(calf => calf.mother) == [3]
 }

@@ -10,8 +10,16 @@ pub data HerdCount { grazing: Int, huddling: Int, fleeing: Int, cooling: Int }
 // `hunting` and `fed` flies are in the air, and the others are on the ground.
 pub data FlyCount { hunting: Int, fed: Int, waiting: Int, chilled: Int }
 
-// `died_in` is a year.
-pub data Portrait { id: Int, kind: Kind, activity: Activity, body: Body, died_in: Int? }
+// `mother` is an id, and `died_in` is a year.
+pub data Portrait {
+  id: Int,
+  kind: Kind,
+  activity: Activity,
+  body: Body,
+  mother: Int?,
+  is_in_calf: Bool,
+  died_in: Int?,
+}
 
 // `celsius` is the average of the air that the deer stand in, if there are any.
 pub data Report {
@@ -72,6 +80,8 @@ fn portrait(world: World, id: Int) -> Portrait {
     kind: deer.kind,
     activity: deer.activity,
     body: world.ledger.deer[id],
+    mother: deer.mother,
+    is_in_calf: deer.is_in_calf,
     died_in: deer.died_at.map(time => Season.at(time).year),
   }
 }
@@ -128,10 +138,14 @@ pub fn Portrait.verdict(self) -> Text {
   }
 }
 
-// What else there is to say of it while it lives.
+// What else there is to say of it.
 pub fn Portrait.notes(self) -> List<Text> {
   var notes = List<Text>()
-  if @died_in is not none { return notes }
-  if @body.is_starving() { notes.push("Starving: {@body.seconds_left()} s left") }
+  if @kind == :calf and @mother is some(mother) { notes.push("Calf of Cow {mother + 1}") }
+  if @is_in_calf { notes.push("In calf") }
+  if @died_in is none and @body.is_starving() {
+    notes.push("Starving: {@body.seconds_left()} s left")
+  }
+
   notes
 }

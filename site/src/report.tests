@@ -62,6 +62,7 @@ test "a starving deer is counted, and its card counts down its seconds" {
   summary = Report.of(valley, none)
   expect summary.deer == 84 and summary.starving == 2
   expect card(valley, 1) == ["Starving: 10 s left", "Too hungry to care about bites."]
+  expect card(valley, 5)[..2] == ["Calf of Cow 5", "Starving: 10 s left"]
 
   world.set_energy(edit valley, 1, 1_001)
   expect Report.of(valley, none).starving == 1 and card(valley, 1).size == 1
@@ -91,7 +92,23 @@ test "a card stays with its own deer through deaths, and the totals of energy ne
   }
 
   world.run_for(edit valley, 240)
-  expect valley.season.year == 2 and card(valley, 77) == ["Starved in year 1."]
+  expect valley.herd.members.size > 84 and card(valley, 77) == ["Starved in year 1."]
   world.starve(edit valley, [0], 31)
   expect card(valley, 0) == ["Starved in year 2."]
+}
+
+test "a cow's card says that she's in calf from winter until she bears, and her calf's names her" {
+  set_time_limit(120s)
+  var valley = World.new(1)
+  world.run_for(edit valley, 213)
+  world.set_energy(edit valley, 1, 9_000)
+  expect card(valley, 1).size == 1
+  for seconds in [u16(1), 81] {
+    world.run_for(edit valley, seconds)
+    expect card(valley, 1)[0] == "In calf" and card(valley, 2)[0] == "Calf of Cow 2"
+  }
+
+  world.run_for(edit valley, 2)
+  expect card(valley, 1).size == 1 and card(valley, 84)[0] == "Calf of Cow 2"
+  expect card(valley, 2).size == 1 and Report.of(valley, 2).followed?.kind == :cow
 }

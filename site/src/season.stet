@@ -71,6 +71,11 @@ pub fn Season.stage(self) -> Stage {
   if @progress < 0.87 { :late_summer } else { :winter }
 }
 
+// Whether a stage has begun since the `last` step.
+pub fn Season.begins(self, stage: Stage, last: Season) -> Bool {
+  @stage() == stage and last.stage() != stage
+}
+
 // Each winter blows from its own quarter, so it leaves one side of the old snow thinly covered.
 pub fn Season.lee(self) -> Vec2 { direction(F32(@year) * 2.4) * vec2(7, 4) }
 

@@ -52,7 +52,7 @@ pub fn World.new(seed: Int) -> World {
 }
 
 pub fn World.step(edit self) {
-  claim @ledger.deer.size == old @ledger.deer.size
+  claim @ledger.deer.size >= old @ledger.deer.size
 
   // A deer whose turn it is forgets a little and chooses, and then any deer may be bitten. That's
   // all that ever changes a sting or a choice.
@@ -107,8 +107,14 @@ pub fn World.step(edit self) {
 
   @steps += 1
   @time += step_seconds
-  @season = Season.at(@time)
+  last = replace(edit @season, Season.at(@time))
   @herd.age(edit @ledger, edit @ground, @time)
+  if @season.begins(:winter, last) { @herd.conceive(@ledger) }
+  if @season.begins(:early_summer, last) {
+    @herd.grow_up()
+    @herd.calve(edit @ledger)
+  }
+
   @air.move_clouds(@season, F32(step_seconds))
   slow_seconds = F32(step_seconds) * slow_steps
   if @steps % slow_steps == 0 { @air.step(@ground, @season, slow_seconds) }

@@ -264,9 +264,8 @@ test "the same holds in every season of two years, with and without handling" {
 }
 
 fn expect_lawful_step(flies: [Fly], ledger: Ledger, world: World) {
-  bitten = List
-    .filled_by(ledger.deer.size, id => id)
-    .filter(id => world.ledger.deer[id].bites > ledger.deer[id].bites)
+  bitten =
+    List.filled_by(world.ledger.deer.size, id => id).filter(id => new_bites(id, ledger, world) > 0)
   for id, deer in world.herd.members {
     expect (deer.activity == :grazing) == (world.ledger.deer[id].urge == :graze)
   }
@@ -297,9 +296,13 @@ fn expect_lawful_step(flies: [Fly], ledger: Ledger, world: World) {
   for id in bitten {
     deer = world.herd.members[id]
     expect deer.flinch == 1
-    expect biters.count(at => (deer.at - at).length() < 2)
-      >= world.ledger.deer[id].bites - ledger.deer[id].bites
+    expect biters.count(at => (deer.at - at).length() < 2) >= new_bites(id, ledger, world)
   }
+}
+
+// A deer that was born in this step isn't in the ledger from `before` it.
+fn new_bites(id: Int, before: Ledger, world: World) -> Int {
+  world.ledger.deer[id].bites - (before.deer.get(id)?.bites else 0)
 }
 
 test "the flies die in winter and are back by summer, and most of the herd comes through fed" {
@@ -325,7 +328,7 @@ test "deer wade in a tarn, unless there's snow on it" {
   expect world.ground.wading_depth(tarn) == 0
 }
 
-// ## Losses
+// ## Losses and births
 
 // Sets a deer's energy, by a meal or an effort that the world didn't give it.
 pub fn set_energy(edit world: World, id: Size, energy: body.Energy) {
@@ -372,4 +375,31 @@ test "with no deer left, the seasons and the tools go on" {
   expect world.season.year == 2 and world.season.stage() == :early_summer
   expect bites(world) == total and world.herd.living().is_empty() and aloft(world).size > 0
   expect field.inside(world.herd.heart, 0) == world.herd.heart
+}
+
+test "cows are in calf from 213.2 seconds, and calves are born and grow up at 296, and only then" {
+  set_time_limit(120s)
+  var world = World.new(1), changes = List<Text>()
+  for step in 1..=400 * 30 {
+    (was, bodies) = (world.herd.members, world.ledger.deer)
+    world.step()
+    now = world.herd.members
+    seconds = (F64(step) / 30.0).to_fixed(1)
+    if now.count(deer => deer.is_in_calf) > was.count(deer => deer.is_in_calf) {
+      changes.push("in calf at {seconds}")
+      for id, deer in now {
+        expect deer.is_in_calf == (deer.kind == :cow and bodies[id].energy >= 7_000)
+      }
+    }
+
+    if now[2].kind != was[2].kind { changes.push("grown at {seconds}") }
+    if now.size > was.size {
+      changes.push("born at {seconds}")
+      expect now.size - was.size == was.count(deer => deer.is_in_calf)
+      expect now[2].kind == :cow and now[19].kind == :bull
+      expect now[84..].all(deer => deer.kind == :calf)
+    }
+  }
+
+  expect changes == ["in calf at 213.2", "grown at 296.0", "born at 296.0"]
 }
