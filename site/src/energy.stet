@@ -12,6 +12,9 @@ pub type FlyEnergy = Int where 0 <= it <= fly_capacity
 // that has had the place.
 pub data Belly { energy: FlyEnergy = 0, blood_drunk: Int = 0 }
 
+// `bites` counts all since the opening, and so does `dead`.
+pub data Census { bites: Int, living: Int, dead: Int }
+
 // The rule, for the claims of all that holds a ledger: a fly that was alive has gained no more than
 // it has drunk. The ledger alone would let a caller empty it, and then fill it again from an egg.
 pub spec fn gains_only_blood(was: Belly, now: Belly) -> Bool {
@@ -55,6 +58,11 @@ pub type Ledger {
 
 pub fn Ledger.new(fly_places: Size) -> Ledger {
   Ledger { deer: [], flies: List.filled(fly_places, Belly {}) }
+}
+
+pub fn Ledger.census(self) -> Census {
+  living = @deer.count(deer => deer.is_alive())
+  Census { bites: @deer.sum(deer => deer.bites), living, dead: @deer.size - living }
 }
 
 pub fn Ledger.add_deer(edit self, energy: Energy) {

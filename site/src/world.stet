@@ -2,6 +2,7 @@
 import shading { vec2 }
 import ./air { Air }
 import ./body
+import ./book { Book, Year }
 import ./energy { Ledger }
 import ./ground { Ground }
 import ./herd { Herd }
@@ -27,6 +28,7 @@ pub type World {
   pub readonly herd: Herd,
   pub readonly swarm: Swarm,
   pub readonly tracks: Tracks = Tracks.new(),
+  book: Book = Book.new(),
   steps: Int = 0,
 }
   claim herd.matches(@herd.members, @ledger.deer)
@@ -34,6 +36,8 @@ pub type World {
   claim every id, deer in @herd.members { herd.obeys(deer, @ledger.deer[id]) }
   // No tool feeds, starves or stings an animal by itself.
   claim every method except [step] { identical(@ledger, old @ledger) }
+  // A finished year never changes.
+  claim every method { book.keeps_rows(old @book.finished, @book.finished) }
   // Whatever happens, no fly's limit changes, and none takes off from air that's below it.
   claim every method {
     every id, was in old @swarm.flies {
@@ -83,6 +87,10 @@ pub fn World.step(edit self) {
       and (now.is_alive() or (now.energy == 0 and body.has_same_past(was, now)))
   }
 
+  // A row is finished just when the almanac's year turns, and as it then stood.
+  claim @book.finished
+    == if @season.year != old @season.year { old @years() } else { old @book.finished }
+
   claim @steps == old @steps + 1
 
   // A living fly gains energy only by biting, and one that's down neither bites nor moves.
@@ -108,6 +116,7 @@ pub fn World.step(edit self) {
   @steps += 1
   @time += step_seconds
   last = replace(edit @season, Season.at(@time))
+  if @season.year != last.year { @book.finish_year(@ledger.census()) }
   @herd.age(edit @ledger, edit @ground, @time)
   if @season.begins(:winter, last) { @herd.conceive(@ledger) }
   if @season.begins(:early_summer, last) {
@@ -122,6 +131,16 @@ pub fn World.step(edit self) {
   if @steps % slow_steps == 2 { @tracks.step(@herd.members, @ground, slow_seconds) }
   @herd.step(edit @ledger, edit @ground, edit @air, @steps, F32(step_seconds))
   @swarm.step(edit @ledger, edit @herd, @ground, @air, @steps, F32(step_seconds))
+}
+
+// Every year since the opening, with the current one last.
+pub fn World.years(self) -> List<Year> {
+  claim book.adds_up(result) and book.keeps_rows(@book.finished, result)
+  claim result.last()?.deer == @ledger.deer.count(deer => deer.is_alive())
+  claim result.sum(year => year.bites) == @ledger.deer.sum(deer => deer.bites)
+  claim result.sum(year => year.died) == @ledger.deer.count(deer => not deer.is_alive())
+
+  @book.years(@ledger.census())
 }
 
 // Applies a tool for the length of one step.

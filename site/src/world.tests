@@ -374,6 +374,10 @@ test "with no deer left, the seasons and the tools go on" {
   run_for(edit world, 50)
   expect world.season.year == 2 and world.season.stage() == :early_summer
   expect bites(world) == total and world.herd.living().is_empty() and aloft(world).size > 0
+  expect world.years() == [
+    Year { number: 1, bites: total, born: 0, died: 84, deer: 0 },
+    Year { number: 2, bites: 0, born: 0, died: 0, deer: 0 },
+  ]
   expect field.inside(world.herd.heart, 0) == world.herd.heart
 }
 
@@ -402,4 +406,37 @@ test "cows are in calf from 213.2 seconds, and calves are born and grow up at 29
   }
 
   expect changes == ["in calf at 213.2", "grown at 296.0", "born at 296.0"]
+}
+
+// The model counts what happens to each deer in each step, under the year that the almanac shows.
+test "the book agrees at every step with a plain tally of bites, births and deaths" {
+  set_time_limit(5m)
+  var world = World.new(1), tally = List<Year>()
+  tally.push(Year { number: 1, bites: 0, born: 0, died: 0, deer: 84 })
+  for step in 1..=625 * 30 {
+    // Some deer starve in each summer, and one across the turn of the year.
+    for (id, from) in [(Size(3), 20), (7, 240), (85, 400)] {
+      is_due = step > from * 30 and world.ledger.deer[id].is_alive()
+      if is_due { set_energy(edit world, id, 500) }
+    }
+
+    (was, ledger) = (world.herd.members, world.ledger)
+    world.step()
+    if world.season.year > tally.size {
+      expect (step - 260 * 30 - (tally.size - 1) * 360 * 30).abs() <= 1
+      tally.push(Year { number: world.season.year, bites: 0, born: 0, died: 0, deer: 0 })
+    }
+
+    edit year = tally[tally.size - 1]
+    for id, deer in world.herd.members {
+      year.bites += new_bites(id, ledger, world)
+      if id >= was.size { year.born += 1 }
+      if id < was.size and was[id].is_alive() and not deer.is_alive() { year.died += 1 }
+    }
+
+    year.deer = world.herd.living().size
+    expect world.years() == tally
+  }
+
+  expect tally.size == 3 and tally[0].died >= 1 and tally[1].died >= 2 and tally[1].born > 0
 }
