@@ -3,7 +3,7 @@ import random { Rng }
 import shading { Vec2, direction, vec2 }
 import ./air { Air }
 import ./body { Body }
-import ./deer { Deer, Kind }
+import ./deer { Activity, Deer, Kind }
 import ./energy { Ledger }
 import ./field
 import ./ground { Ground }
@@ -209,6 +209,14 @@ pub fn Herd.step(
   }
 }
 
+// The energy that a deer spends on each thought, besides what it spends on moving. These amounts
+// are what makes a summer with snow better for the herd than one without.
+table upkeep(activity: Activity) -> F32 {
+  :cooling             => 10
+  :grazing or :fleeing => 24
+  :huddling            => 60
+}
+
 // A deer can't eat on the run, and gets little when it's hemmed in or has its mind on flies.
 fn live(deer: Deer, id: Int, edit ledger: Ledger, edit ground: Ground, edit air: Air) {
   attention: F32 = if deer.speed() > 2 { 0 } else if deer.activity == :grazing { 1 } else { 0.25 }
@@ -216,7 +224,8 @@ fn live(deer: Deer, id: Int, edit ledger: Ledger, edit ground: Ground, edit air:
   muzzle = deer.at + deer.facing * deer.kind.size
   forage = ground.crop(muzzle, 0.11 * attention * appetite / (1 + deer.crowd * 0.4))
   food = (forage * energy_per_forage).to_int_clamped(0, body.full)
-  _ = ledger.nourish(id, food, (24 + deer.speed() * 2.5).to_int_clamped(0, body.full))
+  effort = (upkeep(deer.activity) + deer.speed() * 2.5).to_int_clamped(0, body.full)
+  _ = ledger.nourish(id, food, effort)
   ground.soil(deer.at)
   air.breathe(muzzle, 0.5 + deer.speed() * 0.06)
 }

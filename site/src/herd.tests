@@ -1,4 +1,3 @@
-import ./deer { Activity }
 import ./season { Season }
 import ./snow
 
@@ -63,7 +62,7 @@ test "a herd on the snow goes hungry, dirties it, and comes back to graze" {
   valley.run_for(12)
   energy_before = valley.energy()
   valley.run_for(8)
-  expect valley.count(:cooling) > 75 and valley.energy() < energy_before - 350
+  expect valley.count(:cooling) > 75 and 150 < energy_before - valley.energy() < 250
   expect valley.ground.squares.cells.sum(square => square.snow.dirt.sum(dirt => Int(dirt)))
     > dirt_before + 100_000
 
@@ -80,6 +79,18 @@ test "with no snow in reach the herd presses together, which shields it and spoi
   valley.run_for(8)
   expect valley.count(:huddling) > 60
   expect valley.exposure() < exposure_before / 2 and valley.energy() < energy_before - 240
+}
+
+test "with nothing to eat, cooling costs less than grazing, and huddling more" {
+  var valley = Valley.new(vec2(84, 50))
+  costs = [Activity.cooling, :grazing, :fleeing, :huddling].map(activity => {
+    before = valley.ledger.deer[0].energy
+    deer = Deer { ..Deer.new(:cow, 0, vec2(45, 25)), activity }
+    live(deer, 0, edit valley.ledger, edit valley.ground, edit valley.air)
+    before - valley.ledger.deer[0].energy
+  })
+
+  expect costs == [10, 24, 24, 60]
 }
 
 // Takes all that a deer has, and lets 30 seconds pass in which nothing else happens.

@@ -440,3 +440,48 @@ test "the book agrees at every step with a plain tally of bites, births and deat
 
   expect tally.size == 3 and tally[0].died >= 1 and tally[1].died >= 2 and tally[1].born > 0
 }
+
+// ## What the viewer's care comes to
+
+type Care = untouched | melted | fanned
+
+// The deepest snow in each block of the valley that has any.
+fn drifts(world: World) -> List<Vec2> {
+  squares = world.ground.squares
+  List.filled_by(40, k => vec2(F32(k % 8), F32(k / 8)) * 20).filter_map(corner => {
+    block = List.filled_by(400, k => corner + vec2(F32(k % 20), F32(k / 20)) + 0.5)
+    block.filter(at => squares.at(at).snow.depth > 0).max_by(at => squares.at(at).snow.depth)
+  })
+}
+
+// The Sun is held on the snow alone, since it would wake more flies if it were held everywhere.
+fn four_years(care: Care, seed: Int) -> List<Year> {
+  var world = World.new(seed), snowy = List<Vec2>()
+  while world.season.year < 5 {
+    is_summer = world.time.floor_mod(360.0) >= 100.0 and world.season.stage() != :winter
+    if care == :melted and is_summer {
+      if world.steps % 15 == 0 { snowy = drifts(world) }
+      for at in snowy { world.touch(Touch.new(:sun, at)) }
+      if world.time.floor_mod(360.0) > 140.0 and world.steps % 300 == 0 {
+        expect world.ground.snow_cover() == 0
+      }
+    }
+
+    if care == :fanned { world.touch(Touch.new(:breeze, world.herd.heart)) }
+    world.step()
+  }
+
+  world.years()[..4]
+}
+
+test "untouched, the herd lasts, and it dwindles without snow and grows in a breeze" {
+  set_time_limit(20m)
+  seed = each(1, 2)
+  untouched = four_years(:untouched, seed)
+  expect untouched.all(year => 60 <= year.deer <= 140)
+  expect untouched.sum(year => year.born) > 0 and untouched.sum(year => year.died) > 0
+
+  usual = untouched[2..].sum(year => year.deer)
+  expect four_years(:melted, seed)[2..].sum(year => year.deer) * 5 <= usual * 4
+  expect four_years(:fanned, seed)[2..].sum(year => year.deer) > usual
+}

@@ -51,8 +51,18 @@ test "each winter hides every relic, and an antler shows again when that snow ha
 
   for winter in 1..3 {
     run_until(edit world, 257.0 + F64(winter) * season.year_seconds)
-    expect drawn(world.ground).is_empty()
+
+    // Only a bull that has died in this winter may have left an antler on top of its snow.
+    late = world.herd.members.filter(deer => {
+      deer.kind == :bull and (deer.died_at else 0.0) > world.time - (257.0 - 213.2)
+    })
+
+    expect drawn(world.ground).all(limb => {
+      limb.from.color == old_bone and late.any(bull => (limb.from.at.xy() - bull.at).length() < 1.3)
+    })
   }
+
+  expect world.ground.antlers.size * shed_antler.size > drawn(world.ground).size
 }
 
 // Each relic's square and layer, in the order that they're drawn.
