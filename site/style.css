@@ -53,9 +53,24 @@ canvas:focus-visible { outline: none; }
 canvas.is-looking { cursor: grab; }
 .zoom { position: fixed; right: 6px; bottom: 6px; }
 
-.almanac, .deer { position: fixed; top: 12px; box-sizing: border-box; width: 236px; font-size: 12.5px; line-height: 1.4; }
-.almanac { left: 12px; pointer-events: none; }
-.deer { right: 12px; }
+.almanac, .deer, .years { box-sizing: border-box; width: 236px; font-size: 12.5px; line-height: 1.4; }
+.almanac { position: fixed; top: 12px; left: 12px; pointer-events: none; }
+
+/* The card and the book share the room above the toolbar, and the book scrolls in what's left. */
+.sheets {
+  position: fixed;
+  inset: 12px 12px 108px auto;
+  display: flex;
+  flex-direction: column;
+  align-items: end;
+  gap: 8px;
+  pointer-events: none;
+}
+.sheets .panel { pointer-events: auto; }
+.years { display: flex; flex-direction: column; width: 306px; min-height: 0; max-height: min(100%, 290px); padding: 8px; }
+.years .book { --row-background: transparent; min-height: 0; width: 100%; margin: 0; padding: 0; border: 0; background: none; }
+.years th, .years td { height: auto; padding: 5px 8px; font-variant-numeric: tabular-nums; }
+.years th { color: #b9c8d4; background: #1c2833; }
 .panel h1 { margin: 0; font: 500 21px/1.2 var(--font-heading); }
 .panel h2 { margin: 0; font: 600 13px/1.4 var(--font-sans); }
 .panel p { margin: 0; }
@@ -75,14 +90,32 @@ canvas.is-looking { cursor: grab; }
 .track { position: relative; display: grid; }
 .mark { position: absolute; inset-block: 1px; width: 2px; translate: -50%; border-radius: 1px; background: white; transition: left 0.25s linear; }
 
-@media (max-height: 480px) {
-  .figures { display: none; }
+/* Here the toolbar's labels would reach the zoom buttons. */
+@media (min-width: 768px) and (max-width: 799px) {
+  .zoom { bottom: 68px; }
 }
 
 @media (max-width: 720px) {
   .almanac { right: 12px; width: auto; padding: 8px 12px; }
   .panel h1 { font-size: 17px; }
   .panel .headline, .panel .verdict { min-height: 0; margin-top: 2px; font-size: 13px; }
-  .deer { top: auto; bottom: 122px; left: 12px; padding: 6px 12px 10px; }
+  .sheets { inset: 132px 12px 122px; flex-direction: column-reverse; align-items: start; }
+  .deer { padding: 6px 12px 10px; }
+  .years { max-width: 100%; }
   .zoom { display: none; }
+}
+
+@media (max-width: 355px) {
+  .toolbar .panel button { padding-inline: 11px; }
+  .toolbar hr { margin: 0; }
+}
+
+@media (max-height: 480px) {
+  .figures { display: none; }
+  .sheets { flex-direction: row-reverse; align-items: start; }
+  .deer { flex: none; }
+}
+
+@media (max-height: 480px) and (max-width: 720px) {
+  .sheets { inset: 110px 12px 100px; flex-direction: row; align-items: end; }
 }

@@ -14,6 +14,7 @@ import ./report { Report }
 import ./toolbar { Toolbar }
 import ./viewer
 import ./world { World, step_seconds }
+import ./years { Years }
 
 const most_pixels = 3_000_000
 
@@ -120,7 +121,10 @@ view Page() {
     } else {
       if @report is some(report) {
         <Almanac report={report}/>
-        if report.followed is some(deer) { <DeerCard deer={deer}/> }
+        <div class="sheets">
+          if report.followed is some(deer) { <DeerCard deer={deer}/> }
+          if years.is_open { <Years years={report.years}/> }
+        </div>
       }
       <Toolbar/>
       <Crosshair/>

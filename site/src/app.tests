@@ -513,7 +513,7 @@ test "holding P a little too long still pauses" {
 test "any shortcut acts once, however long it's held" {
   set_time_limit(5m)
   tab = open_valley()
-  for label in ["Snow", "Breeze", "Sun", "Follow", "Pause", "Fast forward"] {
+  for label in ["Snow", "Breeze", "Sun", "Follow", "Years", "Pause", "Fast forward"] {
     key = tab.attribute(label, "data-tip-keys")?.lower_ascii() else panic("it has no key")
     tab.key_down(key)
     for _ in 0..3 {
@@ -814,6 +814,109 @@ test "bury the pasture, and the followed deer's card counts down, and the herd i
   expect tab.texts(css(".deer")) == ["Bull 78 Starved in year 1."]
   tab.click("Stop following")
   expect followed(tab) is none
+
+  tab.press("y")
+  expect becomes_true(40s, () => rows(tab).size == 2)
+  expect rows(tab) == ["2 0 0 0 0", "1 {bites_so_far(tab).with_commas()} 0 84 0"]
+  expect tab.has_text(css(".date"), "Year 2 · Thaw")
+  expect tab.texts(css(".headline")) == ["The herd is gone. Reload to begin again."]
+}
+
+// ## The book of years
+
+fn rows(tab: BrowserTab) -> List<Text> { tab.texts(css(".years tbody tr")) }
+
+// Each bite takes 20, unless the deer has less than that.
+fn bites_so_far(tab: BrowserTab) -> Int {
+  blood = tab.texts(css(".blood"))[0].words().list()[3].replace(",", "").to_int()
+  (blood else panic("no total")) / 20
+}
+
+test "Y and the Years button open and close the book, and the valley runs on beside it" {
+  set_time_limit(5m)
+  tab = open_valley()
+  expect tab.count(css(".years")) == 0
+  tab.press("y")
+  expect tab.texts(css(".years th")) == ["Year", "Bites", "Born", "Died", "Deer"]
+  first = bites_so_far(tab)
+  expect rows(tab) == ["1 {first} 0 0 84"]
+
+  // The keys still work when the table has the focus.
+  tab.focus(css(".book"))
+  wait(3s)
+  expect bites_so_far(tab) > first and rows(tab) == ["1 {bites_so_far(tab)} 0 0 84"]
+  tab.press("y")
+  expect tab.count(css(".years")) == 0
+  tab.click("Years")
+  expect rows(tab).size == 1 and tab.attribute("Years", "aria-pressed") == "true"
+  tab.click("Years")
+  expect tab.count(css(".years")) == 0
+}
+
+fn expect_all_in_view(tab: BrowserTab, width: Int, height: Int) {
+  tab.resize(width, height)
+  wait(400ms)
+  parts = [".almanac", ".deer", ".years", ".hint", ".toolbar .panel", ".zoom"]
+  boxes = parts.filter(part => tab.is_visible(css(part))).map(part => tab.bounding_box(css(part)))
+  expect boxes.size >= 5 and tab.is_visible(css(".count"))
+  for k, box in boxes {
+    expect box.x >= 0 and box.x + box.width <= F64(width)
+    expect box.y >= 0 and box.y + box.height <= F64(height)
+    expect boxes[..k].all(other => not box.overlaps(other))
+  }
+
+  expect not tab.overflows_horizontally(css(".book"))
+}
+
+test "the book, a card, the count and every button are in view together, in any window" {
+  set_time_limit(5m)
+  tab = open_paused_to_follow(has_touch_screen: each(false, true))
+  click_at(tab, middle_of_trunk(World.new(1), 2) * 5)
+  expect followed(tab) == "Calf 3" and tab.texts(css(".note")) == ["Calf of Cow 2"]
+  tab.press("y")
+  for (width, height) in [(390, 844), (320, 640), (844, 390), (667, 375), (780, 600), (800, 500)] {
+    expect_all_in_view(tab, width, height)
+  }
+}
+
+fn bottom(tab: BrowserTab, target: Str) -> F64 {
+  box = tab.bounding_box(target)
+  box.y + box.height
+}
+
+test "on a phone, the book shows a second year on top, and a card stays on a calf that grows up" {
+  set_time_limit(20m)
+  tab = open_paused_to_follow(has_touch_screen: true)
+  click_at(tab, middle_of_trunk(World.new(1), 2) * 5)
+  expect followed(tab) == "Calf 3"
+  tab.resize(390, 844)
+  for label in ["Years", "Fast forward"] { tab.tap(label) }
+  wait(64s)
+  expect rows(tab).size == 1
+  wait(1500ms)
+  expect rows(tab).size == 2 and rows(tab)[0] == "2 0 0 0 84"
+  wait(9s)
+  expect followed(tab) == "Cow 3" and tab.count(css(".note")) == 0
+
+  // The world is the same on every run, so a second copy has the figures.
+  var valley = World.new(1)
+  world.run_for(edit valley, 297)
+  (first, second) = (valley.years()[0], valley.years()[1])
+  expect second.born > 0 and rows(tab)[0].ends_with(" {second.born} {second.died} {second.deer}")
+  expect rows(tab)[1] == "1 {first.bites.with_commas()} 0 {first.died} {first.deer}"
+  expect tab.has_text(css(".count"), "{second.deer} deer, ")
+
+  // In a window with room for just one row, a finger scrolls to the other.
+  tab.resize(390, 481)
+  wait(400ms)
+  book = tab.bounding_box(css(".book"))
+  oldest = css(".years tbody tr", text: rows(tab)[1])
+  expect bottom(tab, oldest) > book.y + book.height + 5.0
+  tab.finger_down(css(".book"), 100.0, book.height - 5.0)
+  tab.finger_move(css(".book"), 100.0, -60.0)
+  tab.finger_up()
+  wait(400ms)
+  expect bottom(tab, oldest) < book.y + book.height + 1.0
 }
 
 // ## The keyboard alone

@@ -109,9 +109,7 @@ pub fn Body.is_starving(self) -> Bool { @energy <= starving }
 pub fn Body.is_alive(self) -> Bool { @steps_starved < steps_to_die }
 
 // How long it can go on starving, rounded up.
-pub fn Body.seconds_left(self) -> Int {
-  (steps_to_die - @steps_starved).ceil_div(steps_per_second)
-}
+pub fn Body.seconds_left(self) -> Int { (steps_to_die - @steps_starved).ceil_div(steps_per_second) }
 
 // The sting at which it would change its mind. A starving deer bears any amount.
 pub fn Body.bearable(self) -> Energy? {

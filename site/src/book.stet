@@ -1,9 +1,11 @@
 // The book of years: what each one brought the herd.
+import fields
 import ./energy { Census }
 import ./herd
 
 // `bites`, `born` and `died` count this year alone, and `deer` is how many were alive at its end.
 pub data Year { number: Int, bites: Int, born: Int, died: Int, deer: Int }
+pub Year is fields.Fields
 
 // `finished` has the oldest year first, and `at_turn` is the census that the last of them ended on.
 pub type Book {

@@ -14,8 +14,8 @@ pub type Activity = grazing | huddling | fleeing | cooling
 
 // `crowd` counts the neighbors that are pressed close. `stride` is the angle that the legs have
 // reached in their cycle. `head_down`, `lying` and `flinch` run from 0 to 1, and so does `quirk`,
-// which is fixed at birth and keeps the deer from all looking and acting alike. `mother` is an id, which
-// the grown deer of the first herd lack. `died_at` is the world's time.
+// which is fixed at birth and keeps the deer from all looking and acting alike. `mother` is an id,
+// which the grown deer of the first herd lack. `died_at` is the world's time.
 pub data Deer {
   kind: Kind,
   quirk: F32,

@@ -1,5 +1,6 @@
 // The world summed up in a few figures, for the page to show.
 import ./body { Body }
+import ./book { Year }
 import ./deer { Activity, Deer, Kind }
 import ./herd
 import ./season { Season, Stage }
@@ -33,6 +34,7 @@ pub data Report {
   flies: FlyCount,
   blood_lost: Int,
   blood_drunk: Int,
+  years: List<Year>,
   followed: Portrait?,
 }
 
@@ -50,6 +52,7 @@ pub fn Report.of(world: World, followed: Int?) -> Report {
     flies: count_flies(world),
     blood_lost: world.ledger.deer.sum(deer => deer.blood_lost),
     blood_drunk: world.ledger.flies.sum(fly => fly.blood_drunk),
+    years: world.years(),
     followed: followed.map(id => portrait(world, id)),
   }
 }

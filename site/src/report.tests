@@ -11,6 +11,7 @@ fn report(stage: Stage, herd: HerdCount, hunting: Int) -> Report {
     flies,
     blood_lost: 0,
     blood_drunk: 0,
+    years: [],
     followed: none,
   }
 }

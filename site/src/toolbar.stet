@@ -5,12 +5,14 @@ import ./crosshair
 import ./pace
 import ./touch { Tool }
 import ./viewer
+import ./years
 
 table Control | label: Str     | keys: Str | icon: Drawing {
   snow        | "Snow"         | "1"       | icons.snowflake
   breeze      | "Breeze"       | "2"       | icons.wind
   sun         | "Sun"          | "3"       | icons.sun
   follow      | "Follow"       | "4"       | icons.binoculars
+  years       | "Years"        | "y"       | icons.book_open
   pause       | "Pause"        | "p"       | icons.pause
   hurry       | "Fast forward" | "f"       | icons.fast_forward
 }
@@ -33,6 +35,7 @@ fn run(control: Control) {
     :breeze => viewer.choose(:breeze)
     :sun => viewer.choose(:sun)
     :follow => viewer.choose(none)
+    :years => years.toggle()
     :pause => pace.toggle_pause()
     :hurry => pace.toggle_hurry()
   }
@@ -44,6 +47,7 @@ fn is_on(control: Control) -> Bool {
     :breeze => viewer.tool == :breeze
     :sun => viewer.tool == :sun
     :follow => viewer.tool is none
+    :years => years.is_open
     :pause => pace.is_paused
     :hurry => pace.is_hurried
   }
@@ -61,7 +65,7 @@ pub view Toolbar() {
     <p class="hint">{hint(viewer.tool)}</p>
     <div class="panel row" role="group" aria-label="Tools">
       for control in Control.all {
-        if control == :pause { <hr/> }
+        if control == :years { <hr/> }
         <button
           class="ghost"
           aria-label={control.label}
