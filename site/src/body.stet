@@ -88,6 +88,13 @@ pub spec fn has_same_past(was: Body, now: Body) -> Bool {
     and now.urge == was.urge
 }
 
+// Whether all that has happened to a deer is that it may have given some energy to a calf.
+pub spec fn has_only_given(was: Body, now: Body) -> Bool {
+  was.energy - was.energy / 2 <= now.energy <= was.energy
+    and now.steps_starved == was.steps_starved
+    and has_same_past(was, now)
+}
+
 pub spec fn is_newborn(body: Body) -> Bool {
   body.bites == 0
     and body.blood_lost == 0

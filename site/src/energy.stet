@@ -83,6 +83,7 @@ pub fn Ledger.bear(edit self, mother: Size) {
   claim every k, other in old @deer { k == mother or identical(@deer[k], other) }
   claim @flies == old @flies and @eggs == old @eggs
   claim @supplied == old @supplied and @burned == old @burned
+  claim @deer.sum(deer => deer.energy) == (old @deer).sum(deer => deer.energy)
 
   newborn = @deer[mother].bear()
   @deer.push(newborn)

@@ -8,7 +8,7 @@ import ./energy { Ledger }
 import ./field { Field }
 import ./fly { Fly }
 import ./ground { Ground }
-import ./herd { Herd }
+import ./herd { Herd, count_living }
 import ./wings
 
 pub const places = 4200
@@ -96,7 +96,9 @@ pub fn Swarm.step(
   // All that the swarm does to a deer is to bite it, and never while it stands on snow.
   claim ledger.deer.size == old ledger.deer.size
   claim every id, was in old ledger.deer { body.is_only_bitten(was, ledger.deer[id]) }
+  claim every id, was in old ledger.deer { was.is_alive() or identical(ledger.deer[id], was) }
   claim herd.members.size == old herd.members.size
+  claim count_living(herd.members) == count_living(old herd.members)
   claim every id, deer in old herd.members {
     identical(herd.members[id], Deer { ..deer, flinch: herd.members[id].flinch })
   }

@@ -32,6 +32,7 @@ pub type World {
   steps: Int = 0,
 }
   claim herd.matches(@herd.members, @ledger.deer)
+  claim herd.count_living(@herd.members) <= 140
   // A deer is grazing just when that's what it last chose.
   claim every id, deer in @herd.members { herd.obeys(deer, @ledger.deer[id]) }
   // No tool feeds, starves or stings an animal by itself.
@@ -85,6 +86,15 @@ pub fn World.step(edit self) {
     now.steps_starved == (if is_still_starving { min(was.steps_starved + 1, 900) } else { 0 })
       and now.is_alive() == (was.steps_starved < 899)
       and (now.is_alive() or (now.energy == 0 and body.has_same_past(was, now)))
+  }
+
+  // Calves come only as early summer begins. Each has felt just its own bites, and none on snow.
+  claim @ledger.deer.size == old @ledger.deer.size or @season.begins(:early_summer, old @season)
+  claim every id in (old @ledger.deer.size)..@ledger.deer.size {
+    calf = @ledger.deer[id]
+    calf.sting == body.stung(0, calf.bites)
+      and calf.urge == :graze
+      and (calf.bites == 0 or not @ground.is_white(@herd.members[id].at))
   }
 
   // A row is finished just when the almanac's year turns, and as it then stood.
