@@ -81,7 +81,7 @@ pub fn Deer.sense(self, herd: [Deer], living: [Int]) -> Neighbors {
 pub fn Deer.exposure(self) -> F32 { mix(1, 0.06, smoothstep(0.5, 4.5, @crowd)) }
 
 // Whether it has left the pasture for the snow.
-pub fn Deer.is_away(self) -> Bool { @activity is :fleeing | :cooling and @is_alive() }
+pub fn Deer.is_away(self) -> Bool { @activity is :fleeing | :cooling }
 
 pub fn Deer.speed(self) -> F32 { @velocity.length() }
 

@@ -240,6 +240,7 @@ pub fn Herd.step(
     @choose_pasture(ground)
   }
 
+  // Each deer looks only at these, so a long history doesn't slow it down.
   living = @living_ids()
   for id in 0..@members.size {
     invariant every k, was in old ledger.deer {
@@ -253,7 +254,7 @@ pub fn Herd.step(
     if not @members[id].is_alive() { continue }
     if (step + id) % steps_per_thought == 0 {
       live(@members[id], id, edit ledger, edit ground, edit air)
-      @plan(id, ledger.deer[id], ground)
+      @plan(id, ledger.deer[id], ground, living)
     }
 
     neighbors = @members[id].sense(@members, living)
@@ -283,8 +284,9 @@ fn live(deer: Deer, id: Int, edit ledger: Ledger, edit ground: Ground, edit air:
 }
 
 fn Herd.find_refuges(edit self, ground: Ground) {
+  away = @living().filter(deer => deer.is_away())
   @refuges = ground.refuges().map(at => {
-    occupants = @members.count(deer => deer.is_away() and (deer.goal - at).length_squared() < 25)
+    occupants = away.count(deer => (deer.goal - at).length_squared() < 25)
     Refuge { at, appeal: min(ground.squares.at(at).layers(), 3) * 2 - F32(occupants) * 1.3 }
   })
 }
@@ -324,12 +326,12 @@ fn pasture_worth(at: Vec2, from: Vec2, ground: Ground) -> F32 {
   food / 12 - (at - from).length() * 0.0015 - (at - field.size / 2).length() * 0.004
 }
 
-fn Herd.plan(edit self, id: Int, body: Body, ground: Ground) {
+fn Herd.plan(edit self, id: Int, body: Body, ground: Ground, living: [Int]) {
   require 0 <= id < @members.size
   claim @members.size == old @members.size and obeys(@members[id], body)
   claim every k, other in old @members { k == id or identical(@members[k], other) }
 
-  if body.urge == :shelter { return @plan_shelter(id, body, ground) }
+  if body.urge == :shelter { return @plan_shelter(id, body, ground, living) }
   goal = @next_mouthful(id, ground)
   (@members[id].activity, @members[id].goal) = (:grazing, goal)
 }
@@ -359,18 +361,18 @@ fn Herd.grazing_mother_of(self, deer: Deer) -> Vec2? {
 
 // The worse the sting, and the more of the others that have gone, the farther a deer will run for
 // snow. With none in reach, it presses into the middle of the herd.
-fn Herd.plan_shelter(edit self, id: Int, body: Body, ground: Ground) {
+fn Herd.plan_shelter(edit self, id: Int, body: Body, ground: Ground, living: [Int]) {
   deer = @members[id]
   if ground.is_white(deer.at) and deer.is_away() and ground.is_refuge(deer.goal) {
     @members[id].activity = :cooling
     return
   }
 
-  gone =
-    F32(@members.count(other => other.is_away())) / F32(@members.count(other => other.is_alive()))
+  leaders = living.filter(other => @members[other].is_away()).map(other => @members[other])
+  gone = F32(leaders.size) / F32(living.size)
   resolve: F32 = if deer.is_away() { 35 } else { 2 }
   reach = resolve + F32(body.sting) / 150 + gone * 38
-  if @refuge_for(deer) is some(refuge) and (refuge - deer.at).length() < reach {
+  if @refuge_for(deer, leaders) is some(refuge) and (refuge - deer.at).length() < reach {
     (@members[id].activity, @members[id].goal) = (:fleeing, refuge)
   } else {
     (@members[id].activity, @members[id].goal) = (:huddling, @center)
@@ -379,8 +381,7 @@ fn Herd.plan_shelter(edit self, id: Int, body: Body, ground: Ground) {
 
 // Deer like snow that's near both them and any who have gone before. Each has its own tastes too,
 // which spreads them over a patch.
-fn Herd.refuge_for(self, deer: Deer) -> Vec2? {
-  leaders = @members.filter(other => other.is_away())
+fn Herd.refuge_for(self, deer: Deer, leaders: [Deer]) -> Vec2? {
   company = if leaders.is_empty() { deer.at } else { middle_of(leaders) }
   best = try @refuges.min_by(refuge => {
     taste =
