@@ -16,6 +16,7 @@ pub type Book {
   claim @at_turn.living == deer_before(@finished, @finished.size)
   claim @at_turn.bites == @finished.sum(year => year.bites)
   claim @at_turn.dead == @finished.sum(year => year.died)
+  claim @at_turn.living + @at_turn.dead == 84 + @finished.sum(year => year.born)
   // A finished row never changes.
   claim every method { keeps_rows(old @finished, @finished) }
 
@@ -54,6 +55,7 @@ pub fn Book.years(self, now: Census) -> List<Year> {
   claim result[@finished.size].deer == now.living
   claim result.sum(year => year.bites) == now.bites
   claim result.sum(year => year.died) == now.dead
+  claim result.sum(year => year.born) == now.living + now.dead - 84
 
   @finished + [@current(now)]
 }

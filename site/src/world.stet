@@ -47,6 +47,8 @@ pub type World {
   }
 
 pub fn World.new(seed: Int) -> World {
+  claim result.ledger.deer.size == 84 and result.book.finished.is_empty()
+
   time = season.opening_time
   (now, ground) = (Season.at(time), Ground.new())
   air = Air.new(ground, now)
@@ -149,6 +151,7 @@ pub fn World.years(self) -> List<Year> {
   claim result.last()?.deer == @ledger.deer.count(deer => deer.is_alive())
   claim result.sum(year => year.bites) == @ledger.deer.sum(deer => deer.bites)
   claim result.sum(year => year.died) == @ledger.deer.count(deer => not deer.is_alive())
+  claim result.sum(year => year.born) == @ledger.deer.size - 84
 
   @book.years(@ledger.census())
 }
