@@ -828,6 +828,7 @@ test "bury the pasture, and the followed deer's card counts down, and the herd i
   expect 8 <= left <= 12 and tab.count(css(".mark")) == 0
   skip_ahead(tab, 1m)
   expect seconds_left(tab) == left and row(tab, 80, 50, 14).any(is_ring)
+  expect tab.texts(css(".headline")) == ["Hunger is thinning the herd."]
 
   tab.press("f")
   wait(1s * (left - 1))

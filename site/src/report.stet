@@ -92,6 +92,7 @@ fn portrait(world: World, id: Int) -> Portrait {
 // The most notable thing that's happening, in a sentence.
 pub fn Report.headline(self) -> Str {
   if @deer == 0 { return "The herd is gone. Reload to begin again." }
+  if @starving * 5 >= @deer { return "Hunger is thinning the herd." }
   is_quiet = @flies.hunting < 500
   if @stage == :winter {
     return "Winter kills the flies, and seals this summer's marks in the snow."

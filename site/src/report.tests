@@ -52,6 +52,33 @@ test "the headline goes by shares of the herd, whatever its size, until it's gon
     == "The herd is gone. Reload to begin again."
 }
 
+test "the headline tells of hunger once a fifth of the herd is starving, whatever else goes on" {
+  calm = HerdCount { grazing: 100, huddling: 0, fleeing: 0, cooling: 0 }
+  doing = each(
+    calm,
+    HerdCount { ..calm, grazing: 20, huddling: 80 },
+    HerdCount { ..calm, grazing: 20, fleeing: 80 },
+    HerdCount { ..calm, grazing: 20, cooling: 80 },
+  )
+
+  fed = Report { ..report(each(Stage.all), doing, each(20, 900)), deer: 100 }
+  expect Report { ..fed, starving: 20 }.headline() == "Hunger is thinning the herd."
+  expect Report { ..fed, starving: 19 }.headline() == fed.headline()
+  expect not fed.headline().starts_with("Hunger")
+}
+
+test "the last deer starves under the headline of hunger, and then the herd is gone" {
+  set_time_limit(120s)
+  var valley = World.new(1)
+  world.starve(edit valley, List.filled_by(83, id => Size(id)), 31)
+  expect Report.of(valley, none).deer == 1
+  expect not Report.of(valley, none).headline().starts_with("Hunger")
+  world.starve(edit valley, [83], 1)
+  expect Report.of(valley, none).headline() == "Hunger is thinning the herd."
+  world.starve(edit valley, [83], 30)
+  expect Report.of(valley, none).headline() == "The herd is gone. Reload to begin again."
+}
+
 fn card(valley: World, id: Int) -> List<Text> {
   deer = Report.of(valley, id).followed else panic("no card")
   deer.notes() + [deer.verdict()]
