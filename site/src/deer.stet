@@ -85,6 +85,9 @@ pub fn Deer.is_away(self) -> Bool { @activity is :fleeing | :cooling }
 
 pub fn Deer.speed(self) -> F32 { @velocity.length() }
 
+// Where it will be in a second, if it keeps on. A calf makes for there, so that it doesn't trail.
+pub fn Deer.next_place(self) -> Vec2 { @at + @velocity }
+
 // A deer ambles to a goal that's near, and runs to one that's far.
 fn Deer.pace(self, distance: F32) -> F32 {
   match @activity {

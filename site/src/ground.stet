@@ -154,6 +154,11 @@ pub fn Ground.is_refuge(self, at: Vec2) -> Bool {
   }
 }
 
+pub fn Ground.meadows(self) -> List<Vec2> { @landmarks().filter(at => @is_meadow(at)) }
+
+// Whether there's enough food at a place for a deer to fatten on.
+pub fn Ground.is_meadow(self, at: Vec2) -> Bool { @squares.at(at).food() >= 0.25 }
+
 // The share of the valley that's under snow.
 pub fn Ground.snow_cover(self) -> F32 {
   F32(@squares.cells.count(square => square.whiteness() > 0.5)) / F32(@squares.cells.size)

@@ -22,13 +22,14 @@ const energy_per_forage: F32 = 720
 // A deer's id is its place in `members` and in the ledger, and is one less than its number. The
 // dead keep theirs, so no id ever comes to mean another deer. `center` is the middle of those that
 // aren't on snow or making for it, and `heart` is the middle of the biggest band, wherever that is.
-// `refuges` are places that are well inside the snow.
+// `refuges` are places that are well inside the snow, and `meadows` are those with good grazing.
 pub type Herd {
   pub readonly members: List<Deer>,
   center: Vec2,
   pub readonly heart: Vec2,
   pasture: Vec2,
   refuges: List<Refuge> = [],
+  meadows: List<Vec2> = [],
   rng: Rng,
 }
 
@@ -236,6 +237,7 @@ pub fn Herd.step(
 
   if step % steps_per_survey == 1 {
     @find_refuges(ground)
+    @meadows = ground.meadows()
     @find_middles()
     @choose_pasture(ground)
   }
@@ -332,12 +334,16 @@ fn Herd.plan(edit self, id: Int, body: Body, ground: Ground, living: [Int]) {
   claim every k, other in old @members { k == id or identical(@members[k], other) }
 
   if body.urge == :shelter { return @plan_shelter(id, body, ground, living) }
-  goal = @next_mouthful(id, ground)
+  goal = if @mother_to_follow(@members[id]) is some(mother) {
+    @mouthful_near(mother, ground)
+  } else {
+    @next_mouthful(id, ground)
+  }
+
   (@members[id].activity, @members[id].goal) = (:grazing, goal)
 }
 
-// A deer that's far from the pasture heads for it. Once there it tries a few places ahead of it,
-// and a calf tries those beside its mother.
+// A deer that's far from the pasture heads for it. Once there it tries a few places ahead of it.
 fn Herd.next_mouthful(edit self, id: Int, ground: Ground) -> Vec2 {
   deer = @members[id]
   is_barren = ground.squares.at(deer.at).food() < 0.1
@@ -345,18 +351,30 @@ fn Herd.next_mouthful(edit self, id: Int, ground: Ground) -> Vec2 {
     return @pasture + direction(deer.quirk * 90) * (pasture_radius * 0.5)
   }
 
-  near = @grazing_mother_of(deer) else (deer.at + deer.facing * 2)
-  places = List.filled_by(4, _ => near + direction(F32(@rng.float()) * 7) * 2.5)
-  places.max_by(at => {
+  near = deer.at + deer.facing * 2
+  @places_around(near).max_by(at => {
     ground.squares.at(at).food() - max((at - @pasture).length() - pasture_radius, 0) * 0.2
   }) else near
 }
 
-// Where a calf's mother is, if she's alive and at her food.
-fn Herd.grazing_mother_of(self, deer: Deer) -> Vec2? {
+fn Herd.places_around(edit self, near: Vec2) -> List<Vec2> {
+  List.filled_by(4, _ => near + direction(F32(@rng.float()) * 7) * 2.5)
+}
+
+// The id of a calf's mother, while she's alive.
+fn Herd.mother_to_follow(self, deer: Deer) -> Int? {
   if deer.kind != :calf { return none }
-  mother = @members[try deer.mother]
-  if mother.is_alive() and mother.activity == :grazing { mother.at } else { none }
+  mother = try deer.mother
+  if @members[mother].is_alive() { mother } else { none }
+}
+
+// A calf tries a few places beside its mother. If she's sheltering where there's little to eat, it
+// would starve there, so it takes the meadow that's nearest to her.
+fn Herd.mouthful_near(edit self, mother: Int, ground: Ground) -> Vec2 {
+  near = @members[mother].next_place()
+  beside = @places_around(near).max_by(at => ground.squares.at(at).food()) else near
+  if @members[mother].activity == :grazing or ground.is_meadow(beside) { return beside }
+  @meadows.min_by(at => (at - near).length_squared()) else beside
 }
 
 // The worse the sting, and the more of the others that have gone, the farther a deer will run for

@@ -11,11 +11,13 @@ fn Valley.new(pasture: Vec2) -> Valley {
   Valley { herd, ledger, air: Air.new(ground, Season.at(150.0)), ground }
 }
 
+fn Valley.step(edit self) {
+  @steps += 1
+  @herd.step(edit @ledger, edit @ground, edit @air, @steps, 1.0 / 30.0)
+}
+
 fn Valley.run_for(edit self, seconds: u8) {
-  for _ in 0..Int(seconds) * 30 {
-    @steps += 1
-    @herd.step(edit @ledger, edit @ground, edit @air, @steps, 1.0 / 30.0)
-  }
+  for _ in 0..Int(seconds) * 30 { @step() }
 }
 
 fn Valley.bite(edit self, deer: Size, times: u8) {
@@ -100,13 +102,14 @@ fn Valley.starve(edit self, id: Size) {
 }
 
 // A deer may be near its mother by chance, but one that follows her picks a mouthful that's exactly
-// 2.5 m from her.
+// 2.5 m from where she'll be in a second.
 fn Valley.seconds_beside(edit self, calf: Int, mother: Int, seconds: u8) -> Int {
   var beside = 0
   for _ in 0..seconds {
     @run_for(1)
-    mouthful = @herd.next_mouthful(calf, @ground)
-    if ((mouthful - @herd.members[mother].at).length() - 2.5).abs() < 0.0001 { beside += 1 }
+    @herd.plan(calf, @ledger.deer[calf], @ground, @herd.living_ids())
+    (mouthful, her) = (@herd.members[calf].goal, @herd.members[mother])
+    if ((mouthful - her.at - her.velocity).length() - 2.5).abs() < 0.0001 { beside += 1 }
   }
 
   beside
@@ -225,4 +228,90 @@ test "a cow in calf that dies in the winter bears nothing" {
   valley.starve(1)
   valley.calve()
   expect valley.herd.members[84..].map(calf => calf.mother) == [3]
+}
+
+// ## Calves and their mothers
+
+// These are ids, so they're Cow 2 and Calf 3.
+const cow = 1
+const her_calf = 2
+
+fn Valley.place(edit self, id: Int, at: Vec2) {
+  edit deer = @herd.members[id]
+  (deer.at, deer.goal, deer.velocity) = (at, at, Vec2.zero())
+}
+
+fn Valley.gap(self, one: Int, other: Int) -> F32 {
+  (@herd.members[one].at - @herd.members[other].at).length()
+}
+
+fn Valley.activities(self, ids: [Int]) -> List<Activity> {
+  ids.map(id => @herd.members[id].activity)
+}
+
+// Leaves these deer well fed, with a full sting.
+fn Valley.torment(edit self, ids: [Int]) {
+  for id in ids {
+    @set_energy(id, body.full)
+    @bite(id, 20)
+  }
+}
+
+// Runs the valley, and returns the greatest speed at which a deer's place changed in any step.
+fn Valley.top_speed(edit self, id: Int, seconds: u8) -> F32 {
+  var top: F32 = 0
+  for _ in 0..Int(seconds) * 30 {
+    from = @herd.members[id].at
+    @step()
+    top = max(top, (@herd.members[id].at - from).length() * 30)
+  }
+
+  top
+}
+
+test "a calf that's parted from its grazing mother goes back to her on foot" {
+  var valley = Valley.new(vec2(84, 50))
+  valley.place(cow, vec2(100, 50))
+  valley.place(her_calf, vec2(60, 50))
+  expect valley.top_speed(her_calf, 20) < 6
+  expect valley.gap(cow, her_calf) < 6
+  expect valley.activities([cow, her_calf]) == [:grazing, :grazing]
+}
+
+test "a hungry calf whose mother stays on the snow feeds at its edge, as near to her as it can" {
+  set_time_limit(120s)
+  var valley = Valley.new(vec2(84, 50))
+  valley.place(cow, each(vec2(66, 34), vec2(104, 30), vec2(110, 70)))
+  valley.set_energy(her_calf, 1_000)
+  for _ in 0..12 {
+    valley.torment([cow])
+    valley.run_for(5)
+  }
+
+  expect valley.activities([cow, her_calf]) == [:cooling, :grazing]
+  expect valley.ledger.deer[her_calf].energy > 3_000
+
+  // No square with good food is much nearer to her than the calf is.
+  (squares, at) = (valley.ground.squares, valley.herd.members[cow].at)
+  expect every index, square in squares.cells {
+    square.food() < 0.4 or (squares.center(index) - at).length() > valley.gap(cow, her_calf) - 5
+  }
+}
+
+test "a calf leaves its dead mother for the herd, and takes up with no other cow" {
+  set_time_limit(120s)
+  var valley = Valley.new(vec2(84, 50))
+  valley.place(cow, vec2(20, 50))
+  valley.place(her_calf, vec2(22, 50))
+  valley.starve(cow)
+
+  // It does just what a deer that never had a mother would do in its place.
+  var stranger = copy valley
+  stranger.herd.members[her_calf].mother = none
+  valley.run_for(40)
+  stranger.run_for(40)
+  calf = valley.herd.members[her_calf]
+  expect calf.activity == :grazing and (calf.at - valley.herd.heart).length() < pasture_radius + 4
+  expect valley.gap(cow, her_calf) > 40 and calf.mother == cow
+  expect calf.at == stranger.herd.members[her_calf].at
 }
