@@ -19,6 +19,9 @@ const steps_per_survey = 30
 const pasture_radius: F32 = 18
 const energy_per_forage: F32 = 720
 
+// A calf that's on snow this close to its mother has reached her.
+const beside_mother: F32 = 6
+
 // A deer's id is its place in `members` and in the ledger, and is one less than its number. The
 // dead keep theirs, so no id ever comes to mean another deer. `center` is the middle of those that
 // aren't on snow or making for it, and `heart` is the middle of the biggest band, wherever that is.
@@ -333,13 +336,9 @@ fn Herd.plan(edit self, id: Int, body: Body, ground: Ground, living: [Int]) {
   claim @members.size == old @members.size and obeys(@members[id], body)
   claim every k, other in old @members { k == id or identical(@members[k], other) }
 
+  if @mother_to_follow(@members[id]) is some(mother) { return @follow(id, mother, body, ground) }
   if body.urge == :shelter { return @plan_shelter(id, body, ground, living) }
-  goal = if @mother_to_follow(@members[id]) is some(mother) {
-    @mouthful_near(mother, ground)
-  } else {
-    @next_mouthful(id, ground)
-  }
-
+  goal = @next_mouthful(id, ground)
   (@members[id].activity, @members[id].goal) = (:grazing, goal)
 }
 
@@ -366,6 +365,25 @@ fn Herd.mother_to_follow(self, deer: Deer) -> Int? {
   if deer.kind != :calf { return none }
   mother = try deer.mother
   if @members[mother].is_alive() { mother } else { none }
+}
+
+// A calf's own body says whether it wants food or shelter, and its mother says where.
+fn Herd.follow(edit self, id: Int, mother: Int, body: Body, ground: Ground) {
+  (activity, goal) = if body.urge == :graze {
+    (Activity.grazing, @mouthful_near(mother, ground))
+  } else {
+    (shelter_with(@members[id], @members[mother], ground), @members[mother].next_place())
+  }
+
+  (@members[id].activity, @members[id].goal) = (activity, goal)
+}
+
+// A calf stops on no snow but its mother's. If she isn't on any or making for it, the calf presses
+// against her.
+fn shelter_with(calf: Deer, mother: Deer, ground: Ground) -> Activity {
+  has_reached_her = mother.activity != :fleeing and (mother.at - calf.at).length() < beside_mother
+  if has_reached_her and ground.is_white(calf.at) { return :cooling }
+  if mother.is_away() { :fleeing } else { :huddling }
 }
 
 // A calf tries a few places beside its mother. If she's sheltering where there's little to eat, it

@@ -257,6 +257,14 @@ fn Valley.torment(edit self, ids: [Int]) {
   }
 }
 
+// Torments them every five seconds.
+fn Valley.torment_for(edit self, seconds: u8, ids: [Int]) {
+  for _ in 0..seconds / 5 {
+    @torment(ids)
+    @run_for(5)
+  }
+}
+
 // Runs the valley, and returns the greatest speed at which a deer's place changed in any step.
 fn Valley.top_speed(edit self, id: Int, seconds: u8) -> F32 {
   var top: F32 = 0
@@ -283,11 +291,7 @@ test "a hungry calf whose mother stays on the snow feeds at its edge, as near to
   var valley = Valley.new(vec2(84, 50))
   valley.place(cow, each(vec2(66, 34), vec2(104, 30), vec2(110, 70)))
   valley.set_energy(her_calf, 1_000)
-  for _ in 0..12 {
-    valley.torment([cow])
-    valley.run_for(5)
-  }
-
+  valley.torment_for(60, [cow])
   expect valley.activities([cow, her_calf]) == [:cooling, :grazing]
   expect valley.ledger.deer[her_calf].energy > 3_000
 
@@ -314,4 +318,99 @@ test "a calf leaves its dead mother for the herd, and takes up with no other cow
   expect calf.activity == :grazing and (calf.at - valley.herd.heart).length() < pasture_radius + 4
   expect valley.gap(cow, her_calf) > 40 and calf.mother == cow
   expect calf.at == stranger.herd.members[her_calf].at
+}
+
+// The big island in the west is nearer to the first, and the northern one to the second.
+fn Valley.part_and_torment(edit self, first: Int, second: Int) {
+  @place(first, vec2(66, 34))
+  @place(second, vec2(94, 32))
+  @torment_for(20, [first, second])
+  expect @activities([first, second]) == [:cooling, :cooling]
+  expect @is_on_island(first, vec2(44, 25))
+}
+
+// Whether there's snow all the way from a deer to a place.
+fn Valley.is_on_island(self, id: Int, middle: Vec2) -> Bool {
+  every k in 0..=40 {
+    @ground.is_white(@herd.members[id].at.mix(middle, F32(k) / 40))
+  }
+}
+
+test "a calf takes its mother's island, though another is nearer" {
+  var valley = Valley.new(vec2(84, 50))
+  valley.part_and_torment(cow, her_calf)
+  expect valley.is_on_island(her_calf, vec2(44, 25)) and valley.gap(cow, her_calf) < 8
+}
+
+test "a calf that's on other snow leaves it for its mother's, no faster than any deer runs" {
+  var valley = Valley.new(vec2(84, 50))
+  valley.place(cow, vec2(44, 25))
+  valley.place(her_calf, vec2(125, 76))
+  for _ in 0..4 {
+    valley.torment([cow, her_calf])
+    expect valley.top_speed(her_calf, 5) < 7.2 * 1.1
+  }
+
+  expect valley.activities([cow, her_calf]) == [:cooling, :cooling]
+  expect valley.gap(cow, her_calf) < 6
+}
+
+test "with no snow, a calf huddles beside its mother" {
+  var valley = Valley.new(vec2(84, 50))
+  for _ in 0..snow.layer_count { valley.ground.step(valley.air, Season.at(150.0), 90) }
+  expect valley.ground.snow_cover() == 0
+  valley.place(her_calf, vec2(64, 58))
+  for _ in 0..2 {
+    valley.torment(valley.herd.living_ids())
+    valley.run_for(10)
+  }
+
+  expect valley.activities([cow, her_calf]) == [:huddling, :huddling]
+  expect valley.gap(cow, her_calf) < 6
+}
+
+test "a bitten calf whose mother grazes on presses against her, and doesn't leave for the snow" {
+  var valley = Valley.new(vec2(84, 50))
+  valley.place(her_calf, vec2(94, 32))
+  valley.torment_for(20, [her_calf])
+  expect valley.activities([cow, her_calf]) == [:grazing, :huddling]
+  expect valley.gap(cow, her_calf) < 4
+}
+
+test "a calf picks its own snow once it has grown up, or its mother has died" {
+  set_time_limit(120s)
+  var valley = Valley.new(vec2(84, 50))
+  if each(true, false) {
+    valley.calve()
+    valley.part_and_torment(cow, her_calf)
+  } else {
+    valley.starve(cow)
+    valley.part_and_torment(3, her_calf)
+  }
+
+  expect valley.is_on_island(her_calf, vec2(104, 17))
+}
+
+test "a newborn takes its mother's island" {
+  var valley = Valley.new(vec2(84, 50))
+  valley.conceive([cow])
+  valley.calve()
+  valley.part_and_torment(cow, 84)
+  expect valley.is_on_island(84, vec2(44, 25)) and valley.gap(cow, 84) < 8
+}
+
+// The calf is held far away, and is hers in one valley and another cow's in the other.
+test "a mother neither waits for her calf nor goes back for it" {
+  var hers = Valley.new(vec2(84, 50)), others = Valley.new(vec2(84, 50))
+  others.herd.members[her_calf].mother = 3
+  bitten = each([cow, 3], [her_calf, 0])
+  hers.torment(bitten)
+  others.torment(bitten)
+  for _ in 0..15 * 30 {
+    hers.place(her_calf, vec2(150, 90))
+    others.place(her_calf, vec2(150, 90))
+    hers.step()
+    others.step()
+    expect hers.herd.members[cow] == others.herd.members[cow]
+  }
 }

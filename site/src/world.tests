@@ -441,6 +441,33 @@ test "the book agrees at every step with a plain tally of bites, births and deat
   expect tally.size == 3 and tally[0].died >= 1 and tally[1].died >= 2 and tally[1].born > 0
 }
 
+// How far each living calf is from its living mother, at each second of a year's summer.
+fn gaps_in_summer(edit world: World, year: Int) -> List<F32> {
+  while world.season.year < year or world.season.stage() == :thaw { world.step() }
+  var gaps = List<F32>()
+  while world.season.stage() != :winter {
+    for calf in world.herd.living().filter(deer => deer.kind == :calf) {
+      mother = world.herd.members[calf.mother else panic("a calf has no mother")]
+      if mother.is_alive() { gaps.push((calf.at - mother.at).length()) }
+    }
+
+    run_for(edit world, 1)
+  }
+
+  gaps
+}
+
+test "untouched, calves keep near their mothers through each of the first three summers" {
+  set_time_limit(10m)
+  var world = World.new(each(1, 2))
+  for year in 1..=3 {
+    gaps = gaps_in_summer(edit world, year)
+    expect gaps.size > 1_000
+    expect gaps.count(gap => gap <= 10) * 100 >= gaps.size * 75
+    expect gaps.count(gap => gap > 20) * 100 <= gaps.size * 5
+  }
+}
+
 // ## What the viewer's care comes to
 
 type Care = untouched | melted | fanned
