@@ -35,6 +35,10 @@ pub type Herd {
   meadows: List<Vec2> = [],
   rng: Rng,
 }
+  // No deer ever takes another for its mother.
+  claim every method {
+    every id, was in old @members { id < @members.size and @members[id].mother == was.mother }
+  }
 
 // Deep snow has more appeal than thin, and an empty place more than a crowded one.
 data Refuge { at: Vec2, appeal: F32 }
@@ -331,10 +335,36 @@ fn pasture_worth(at: Vec2, from: Vec2, ground: Ground) -> F32 {
   food / 12 - (at - from).length() * 0.0015 - (at - field.size / 2).length() * 0.004
 }
 
+// Whether a deer is a calf, and another is its own living mother.
+spec fn is_calf_of(members: [Deer], id: Int, mother: Int) -> Bool {
+  members[id].kind == :calf
+    and members[id].mother == mother
+    and 0 <= mother < members.size
+    and members[mother].is_alive()
+}
+
 fn Herd.plan(edit self, id: Int, body: Body, ground: Ground, living: [Int]) {
   require 0 <= id < @members.size
   claim @members.size == old @members.size and obeys(@members[id], body)
   claim every k, other in old @members { k == id or identical(@members[k], other) }
+
+  // A plan moves no deer, so a calf has to walk to its mother.
+  claim identical(@members[id], Deer {
+    ..(old @members)[id],
+    activity: @members[id].activity,
+    goal: @members[id].goal,
+  })
+
+  // A calf that wants shelter makes for its mother. If she has left for the snow, so has it, and
+  // it stops on none that's far from her.
+  claim every k, mother in old @members {
+    now = @members[id]
+    if is_calf_of(old @members, id, k) and body.urge == :shelter {
+      identical(now.goal, mother.at + mother.velocity)
+        and (now.is_away() or not mother.is_away())
+        and (now.activity != :cooling or (mother.at - now.at).length() < 6)
+    }
+  }
 
   if @mother_to_follow(@members[id]) is some(mother) { return @follow(id, mother, body, ground) }
   if body.urge == :shelter { return @plan_shelter(id, body, ground, living) }
@@ -369,6 +399,9 @@ fn Herd.mother_to_follow(self, deer: Deer) -> Int? {
 
 // A calf's own body says whether it wants food or shelter, and its mother says where.
 fn Herd.follow(edit self, id: Int, mother: Int, body: Body, ground: Ground) {
+  // Only a calf keeps with another deer, and only with its own living mother.
+  proved require 0 <= id < @members.size, is_calf_of(@members, id, mother)
+
   (activity, goal) = if body.urge == :graze {
     (Activity.grazing, @mouthful_near(mother, ground))
   } else {

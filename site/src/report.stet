@@ -91,6 +91,12 @@ fn portrait(world: World, id: Int) -> Portrait {
 
 // The most notable thing that's happening, in a sentence.
 pub fn Report.headline(self) -> Str {
+  claim if @deer > 0 {
+    (result == "Hunger is thinning the herd.") == (@starving * 100 >= @deer * 20)
+  }
+
+  claim (result == "The herd is gone. Reload to begin again.") == (@deer == 0)
+
   if @deer == 0 { return "The herd is gone. Reload to begin again." }
   if @starving * 5 >= @deer { return "Hunger is thinning the herd." }
   is_quiet = @flies.hunting < 500
