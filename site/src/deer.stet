@@ -57,6 +57,11 @@ table personal_space(activity: Activity) -> F32 {
   :cooling  => 3.1
 }
 
+// It moves away from a deer that's any closer than this.
+fn Deer.space_from(self, other: Deer) -> F32 {
+  personal_space(@activity) * (@kind.size + other.kind.size) / 2
+}
+
 // `living` has the places in the herd that count.
 pub fn Deer.sense(self, herd: [Deer], living: [Int]) -> Neighbors {
   var push = Vec2.zero(), flow = @velocity, seen: F32 = 1, crowd: F32 = 0
@@ -65,8 +70,7 @@ pub fn Deer.sense(self, herd: [Deer], living: [Int]) -> Neighbors {
     away = @at - other.at
     if away.length_squared() > sight * sight or away.length_squared() == 0 { continue }
     distance = away.length()
-    space = personal_space(@activity) * (@kind.size + other.kind.size) / 2
-    push += away * (saturate(1 - distance / space) / distance)
+    push += away * (saturate(1 - distance / @space_from(other)) / distance)
     crowd += smoothstep(3.6, 2.3, distance)
     if other.activity == @activity {
       flow += other.velocity
@@ -87,6 +91,12 @@ pub fn Deer.speed(self) -> F32 { @velocity.length() }
 
 // Where it will be in a second, if it keeps on. A calf makes for there, so that it doesn't trail.
 pub fn Deer.next_place(self) -> Vec2 { @at + @velocity }
+
+// Where her calf can shelter. It leaves her room while she grazes, or it would drive her along.
+pub fn Deer.place_for(self, calf: Deer) -> Vec2 {
+  if @activity != :grazing { return @next_place() }
+  @next_place() + (calf.at - @at).normalize_or_zero() * @space_from(calf)
+}
 
 // A deer ambles to a goal that's near, and runs to one that's far.
 fn Deer.pace(self, distance: F32) -> F32 {

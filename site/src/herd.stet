@@ -355,12 +355,12 @@ fn Herd.plan(edit self, id: Int, body: Body, ground: Ground, living: [Int]) {
     goal: @members[id].goal,
   })
 
-  // A calf that wants shelter makes for its mother. If she has left for the snow, so has it, and
-  // it stops on none that's far from her.
+  // When both want shelter, a calf makes for its mother. If she has left for the snow, so has it,
+  // and it stops on none that's far from her.
   claim every k, mother in old @members {
     now = @members[id]
     if is_calf_of(old @members, id, k) and body.urge == :shelter {
-      identical(now.goal, mother.at + mother.velocity)
+      (mother.activity == :grazing or identical(now.goal, mother.at + mother.velocity))
         and (now.is_away() or not mother.is_away())
         and (now.activity != :cooling or (mother.at - now.at).length() < 6)
     }
@@ -405,14 +405,14 @@ fn Herd.follow(edit self, id: Int, mother: Int, body: Body, ground: Ground) {
   (activity, goal) = if body.urge == :graze {
     (Activity.grazing, @mouthful_near(mother, ground))
   } else {
-    (shelter_with(@members[id], @members[mother], ground), @members[mother].next_place())
+    (shelter_with(@members[id], @members[mother], ground), @members[mother].place_for(@members[id]))
   }
 
   (@members[id].activity, @members[id].goal) = (activity, goal)
 }
 
-// A calf stops on no snow but its mother's. If she isn't on any or making for it, the calf presses
-// against her.
+// A calf stops on no snow but its mother's. If she isn't on any or making for it, the calf huddles
+// by her.
 fn shelter_with(calf: Deer, mother: Deer, ground: Ground) -> Activity {
   has_reached_her = mother.activity != :fleeing and (mother.at - calf.at).length() < beside_mother
   if has_reached_her and ground.is_white(calf.at) { return :cooling }

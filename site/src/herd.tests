@@ -369,12 +369,31 @@ test "with no snow, a calf huddles beside its mother" {
   expect valley.gap(cow, her_calf) < 6
 }
 
-test "a bitten calf whose mother grazes on presses against her, and doesn't leave for the snow" {
+test "a bitten calf whose mother grazes on stays at her side, and doesn't leave for the snow" {
   var valley = Valley.new(vec2(84, 50))
   valley.place(her_calf, vec2(94, 32))
   valley.torment_for(20, [her_calf])
   expect valley.activities([cow, her_calf]) == [:grazing, :huddling]
-  expect valley.gap(cow, her_calf) < 4
+  expect valley.gap(cow, her_calf) < 6
+}
+
+// Deer that are too close push each other away. One cow's luck with the forage varies by a fifth,
+// so this adds up eight.
+test "a bitten calf doesn't drive its mother off her food" {
+  set_time_limit(120s)
+  var with_calf = 0, without = 0
+  for mother in [1, 4, 8, 11, 15, 18, 50, 78] {
+    var followed = Valley.new(vec2(84, 50))
+    followed.set_energy(mother, 1_500)
+    var alone = copy followed
+    alone.herd.members[mother + 1].mother = none
+    followed.torment_for(25, [mother + 1])
+    alone.torment_for(25, [mother + 1])
+    with_calf += followed.ledger.deer[mother].energy
+    without += alone.ledger.deer[mother].energy
+  }
+
+  expect with_calf > without * 9 / 10
 }
 
 test "a calf picks its own snow once it has grown up, or its mother has died" {
