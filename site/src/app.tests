@@ -926,7 +926,8 @@ test "on a phone, the book shows a second year on top, and a card stays on a cal
   wait(64s)
   expect rows(tab).size == 1
   wait(1500ms)
-  expect rows(tab).size == 2 and rows(tab)[0] == "2 0 0 0 84"
+  expect rows(tab).size == 2
+  at_turn = rows(tab)[0]
   wait(9s)
   expect followed(tab) == "Cow 3" and tab.count(css(".note")) == 0
 
@@ -934,6 +935,7 @@ test "on a phone, the book shows a second year on top, and a card stays on a cal
   var valley = World.new(1)
   world.run_for(edit valley, 297)
   (first, second) = (valley.years()[0], valley.years()[1])
+  expect at_turn == "2 0 0 0 {first.deer}"
   expect second.born > 0 and rows(tab)[0].ends_with(" {second.born} {second.died} {second.deer}")
   expect rows(tab)[1] == "1 {first.bites.with_commas()} 0 {first.died} {first.deer}"
   expect tab.has_text(css(".count"), "{second.deer} deer, ")
