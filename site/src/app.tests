@@ -786,11 +786,12 @@ fn seconds_left(tab: BrowserTab) -> Int? {
   (try (try note.strip_prefix("Starving: ")).strip_suffix(" s left")).to_int()
 }
 
-// The colors around the middle of the window, where the camera has had the followed deer.
+// The colors around the middle of the window, where the camera has had the followed deer. It takes
+// every pixel, since an antler is thin enough to lie between any that are skipped.
 fn around_middle(tab: BrowserTab) -> List<TestColor> {
   List.filled_by(
-    15 * 11,
-    k => color(tab, 80.0 + F64(k % 15 - 7) * 0.8, 50.0 + F64(k / 15 - 5) * 0.8),
+    57 * 41,
+    k => color(tab, 80.0 + F64(k % 57 - 28) / scale, 50.0 + F64(k / 57 - 20) / scale),
   )
 }
 
@@ -808,7 +809,7 @@ fn expect_camera_to_stay(tab: BrowserTab) {
 fn expect_antler_until_painted(tab: BrowserTab) {
   tab.press("p")
   skip_ahead(tab, 100ms)
-  expect around_middle(tab).count(seen => yellowness(seen) > 25) > 5
+  expect around_middle(tab).count(seen => yellowness(seen) > 25) > 40
   hold(tab, 80, 50, 200ms)
   expect around_middle(tab).all(seen => yellowness(seen) < 0)
 }
