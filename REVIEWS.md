@@ -21,3 +21,25 @@ Two small bugs, both in the page. No proved rule broke.
 - **Should a hungry calf leave its mother's island?** README.md says that it does, and the ticket that it takes the island that she takes. Untouched, through four summers, a calf is grazing for 32% of the time that its mother is cooling. Calf 106 was over 10 m from its cooling mother for 21 s on end, up to 539 s.
 - **Are this many dead calves wanted?** Untouched, 35 of the 89 born in years 2 to 4 starve before their first winter. The herd still ends those years with 104, 102 and 113.
 - **Should a calf that huddles by its grazing mother say "Pressing into the herd."?** It's going to her, wherever the herd is. That's 8% of a calf's time in the first summer, and the almanac counts it as huddling.
+
+## 2027-01-09, at ff7e3f4
+Two more small bugs, both in the page. The code is as it was at the review above, so its findings stand.
+
+**Tried.** The built site in Chromium, on its software GPU, with the browser's own mouse, pen, touch and key events: two buttons or keys at once, a release outside the window, shortcuts after the focused panel has closed, odd pinches and turns of the wheel, and windows from 1 by 1 to 9,000 by 300. Thirty years in that page with the book open, watching its memory, and then scrolling to year 1 in five windows. In a test's tab: 150 random steps, ten minutes hidden, and a resize during a stroke. In the world: the cards' and the almanac's words against what the animals were doing for three years, stuck deer for four, each death for ten, bites on thin snow, and long use of each tool. Times below are the valley's seconds from the opening.
+
+### Bugs
+1. **A pinch paints snow if its second finger lands on the book.**
+   - Input: on a touch screen of 390 by 844, pause at the opening, with Snow in hand, and open Years. Put a finger at pixel (200, 560), and 30 ms later another at (180, 680), which is on the book. Spread them to (260, 360) and (150, 710), and lift both.
+   - Right: no snow. README.md says that a second finger within a fifth of a second "makes it a pinch, which leaves no mark", and that the tools go on working beside the book. With the book closed, the same fingers zoom and leave none.
+   - Seen: no zoom, and a band of snow over 30 m long through the middle of the herd. The almanac goes from 18% snow to 20%, and there's no undo. The book grows by a row each year, up to 290 pixels, so it gets easier to hit.
+2. **A deer's card says that it's putting up with bites when the valley has no flies.**
+   - Input: follow Bull 78 from the opening, touch nothing, and pause as year 2 begins, at 260 s.
+   - Right: "Grazing in peace.", or anything else that's true. He was last bitten at 185 s, and the card is there to show what he's weighing.
+   - Seen: "Still putting up with the bites, to eat.", under a sting bar that's empty, while the almanac counts 0 hunting, 0 fed, 0 waiting and 0 chilled. At 259 s, 81 of the 82 deer have that sentence, and at 270 s, 76 still do.
+
+### For the owner to decide
+- **Should a starving deer run past food?** README.md leaves it to tests whether a deer that chooses food finds any. Untouched, Cow 27 is starving from 687 s. She runs 50 m with the herd, mostly over good grazing, and eats none of it. Then she "grazes" in the eastern tarn until she has nothing left, and dies at 717 s, just after reaching rich grass. Of the 206 deer that die in ten untouched years, 110 ran for at least 10 of their last 30 seconds.
+- **Should a herd on the run count as grazing?** Untouched, from 310 to 322 s, all 114 deer are running west, and losing energy. The almanac says "114 grazing", "0 running" and "the herd eats while it can", and Bull 78's card says "Grazing in peace." Over four years, a deer that's counted as grazing is going too fast to eat for 35% of the time.
+- **Should Space paint for a viewer who's using the mouse?** Click anywhere in the valley, take Snow, and press Space, as one might to pause. Snow lands in the middle of the window, where the herd is at the opening. No crosshair is shown until then.
+- **Should the wheel take the camera back to the followed deer?** Follow Bull 78, zoom in twice, and drag the map 60 m to look at the eastern tarn. One notch of the wheel over the tarn sends the camera all the way back to him, so the wheel can't zoom in on anything else while a card is open.
+- **Should a breeze show in a pause?** A drag with Breeze draws nothing until the valley runs again, though Snow and Sun show at once. It looks as if the tool had failed.
