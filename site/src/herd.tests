@@ -433,3 +433,38 @@ test "a mother neither waits for her calf nor goes back for it" {
     expect hers.herd.members[cow] == others.herd.members[cow]
   }
 }
+
+// ## Starving deer
+
+// Runs the valley until a deer is no longer starving, which has to be within this many seconds.
+// Returns the farthest that it went from where it was.
+fn Valley.recover(edit self, id: Int, seconds: F32) -> F32 {
+  (from, deadline) = (@herd.members[id].at, F32(@steps) + seconds * 30)
+  var farthest: F32 = 0
+  while @ledger.deer[id].energy <= 1_000 {
+    expect F32(@steps) < deadline
+    @step()
+    farthest = max(farthest, (@herd.members[id].at - from).length())
+  }
+
+  farthest
+}
+
+test "a starving cow or calf on rich grass stays and eats, and then goes back to the herd" {
+  var valley = Valley.new(vec2(84, 50))
+  id = each(Size(3), her_calf)
+  valley.place(id, vec2(142, 38))
+  valley.set_energy(id, 300)
+  expect valley.recover(id, 5) <= 6
+
+  valley.set_energy(id, 5_000)
+  valley.run_for(20)
+  expect (valley.herd.members[id].at - valley.herd.pasture).length() < pasture_radius + 6
+}
+
+test "a starving cow in the tarn walks out to the grass" {
+  var valley = Valley.new(vec2(84, 50))
+  valley.place(3, vec2(119, 42))
+  valley.set_energy(3, 300)
+  expect valley.recover(3, 15) < 12
+}
