@@ -468,3 +468,37 @@ test "a starving cow in the tarn walks out to the grass" {
   valley.set_energy(3, 300)
   expect valley.recover(3, 15) < 12
 }
+
+// A herd that's put anywhere soon sets off for the best pasture, or for the snow if it's bitten.
+test "whatever the herd is doing, a starving deer feeds in time, and as near as it could" (
+  start: (u8, u8),
+  is_herd_bitten: Bool,
+  seconds_before: u8,
+  which: u8,
+  apart: (u8, u8)?,
+) {
+  set_time_limit(120s)
+  var valley = Valley.new(vec2(26, 18) + vec2(F32(start.0 % 108), F32(start.1 % 64)))
+  id = Size(which) % head_count
+  if is_herd_bitten {
+    valley.torment(valley.herd.living_ids().filter(other => other != id))
+  }
+
+  valley.run_for(1 + seconds_before % 6)
+  if apart is some((x, y)) {
+    valley.place(id, vec2(3, 3) + vec2(F32(x % 154), F32(y % 94)))
+  }
+
+  valley.set_energy(id, 700)
+
+  // This goes by grass that's well above good, which a deer can't eat down in a mouthful or two.
+  (squares, at) = (valley.ground.squares, valley.herd.members[id].at)
+  var nearest: F32 = 1_000
+  for index, square in squares.cells {
+    if square.food() >= 0.5 {
+      nearest = min(nearest, (squares.center(index) - at).length())
+    }
+  }
+
+  expect valley.recover(id, 30) < nearest + 8
+}

@@ -441,6 +441,26 @@ test "the book agrees at every step with a plain tally of bites, births and deat
   expect tally.size == 3 and tally[0].died >= 1 and tally[1].died >= 2 and tally[1].born > 0
 }
 
+// It takes a deer up to half a second to notice the grass, and about as long again to slow down.
+test "untouched, no starving deer runs on over good grazing, in two years" {
+  set_time_limit(5m)
+  var world = World.new(1), steps_running = Map<Int, Int>(), steps_eating = 0
+  while world.season.year < 3 or world.season.progress < 0.36 {
+    world.step()
+    for id, deer in world.herd.members {
+      is_starving_on_food = deer.is_alive()
+        and world.ledger.deer[id].energy <= 1_000
+        and world.ground.squares.at(deer.at).food() >= 0.25
+      edit steps = steps_running.get_or_insert(id, 0)
+      steps = if is_starving_on_food and deer.speed() > 2 { steps + 1 } else { 0 }
+      expect steps <= 45
+      if is_starving_on_food and steps == 0 { steps_eating += 1 }
+    }
+  }
+
+  expect steps_eating > 1_000
+}
+
 // How far each living calf is from its living mother, at each second of a year's summer.
 fn gaps_in_summer(edit world: World, year: Int) -> List<F32> {
   while world.season.year < year or world.season.stage() == :thaw { world.step() }
