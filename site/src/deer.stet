@@ -108,10 +108,17 @@ fn Deer.pace(self, distance: F32) -> F32 {
   }
 }
 
-pub fn Deer.walk(edit self, neighbors: Neighbors, seconds: F32) {
+// A starving deer isn't swept along by the others, and gives way to them more slowly than it ambles,
+// so they can't keep it from its food.
+pub fn Deer.walk(edit self, neighbors: Neighbors, seconds: F32, is_starving: Bool = false) {
   to_goal = @goal - @at
   intent = to_goal.normalize_or_zero() * (@pace(to_goal.length()) * (0.9 + @quirk * 0.2))
-  wanted = intent.mix(neighbors.flow, 0.25) + neighbors.push * 5
+  wanted = if is_starving {
+    intent + neighbors.push.normalize_or_zero() * min(neighbors.push.length() * 5, 0.4)
+  } else {
+    intent.mix(neighbors.flow, 0.25) + neighbors.push * 5
+  }
+
   @velocity = @velocity.mix(wanted * (1 - @lying), 2.5 * seconds)
   @at = field.inside(@at + @velocity * seconds, 3)
   @crowd = neighbors.crowd

@@ -267,7 +267,7 @@ pub fn Herd.step(
     }
 
     neighbors = @members[id].sense(@members, living)
-    @members[id].walk(neighbors, seconds)
+    @members[id].walk(neighbors, seconds, is_starving: ledger.deer[id].is_starving())
   }
 }
 
@@ -345,6 +345,7 @@ spec fn is_calf_of(members: [Deer], id: Int, mother: Int) -> Bool {
 
 fn Herd.plan(edit self, id: Int, body: Body, ground: Ground, living: [Int]) {
   require 0 <= id < @members.size
+  proved require body.urge == :graze or not body.is_starving()
   claim @members.size == old @members.size and obeys(@members[id], body)
   claim every k, other in old @members { k == id or identical(@members[k], other) }
 
@@ -366,10 +367,26 @@ fn Herd.plan(edit self, id: Int, body: Body, ground: Ground, living: [Int]) {
     }
   }
 
+  if body.is_starving() and @nearest_grazing(@members[id].at, ground) is some(food) {
+    (@members[id].activity, @members[id].goal) = (:grazing, food)
+    return
+  }
+
   if @mother_to_follow(@members[id]) is some(mother) { return @follow(id, mother, body, ground) }
   if body.urge == :shelter { return @plan_shelter(id, body, ground, living) }
   goal = @next_mouthful(id, ground)
   (@members[id].activity, @members[id].goal) = (:grazing, goal)
+}
+
+// A starving deer takes the richest square within two of its own, if that's good grazing, and else
+// the nearest meadow. It aims at a square's middle, since a place that moved with it would have it
+// turn back and forth.
+fn Herd.nearest_grazing(self, from: Vec2, ground: Ground) -> Vec2? {
+  middle = ground.squares.center(ground.squares.index_at(from))
+  around = List.filled_by(25, k => middle + vec2(F32(k % 5 - 2), F32(k / 5 - 2)))
+  best = around.max_by(at => ground.squares.at(at).food()) else middle
+  if ground.is_meadow(best) { return best }
+  @meadows.min_by(at => (at - from).length_squared())
 }
 
 // A deer that's far from the pasture heads for it. Once there it tries a few places ahead of it.

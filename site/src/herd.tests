@@ -502,3 +502,11 @@ test "whatever the herd is doing, a starving deer feeds in time, and as near as 
 
   expect valley.recover(id, 30) < nearest + 8
 }
+
+test "a starving cow that comes off the snow to a thin strip of grass doesn't dither beside it" {
+  var valley = Valley.new(vec2(33, 19))
+  valley.torment(valley.herd.living_ids().filter(id => id != 3))
+  valley.run_for(1)
+  valley.set_energy(3, 700)
+  expect valley.recover(3, 30) < 20
+}

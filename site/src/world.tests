@@ -461,12 +461,14 @@ test "untouched, no starving deer runs on over good grazing, in two years" {
   expect steps_eating > 1_000
 }
 
-// How far each living calf is from its living mother, at each second of a year's summer.
+// How far each living calf is from its living mother, at each second of a year's summer. A starving
+// one goes for food wherever she is, so it's left out.
 fn gaps_in_summer(edit world: World, year: Int) -> List<F32> {
   while world.season.year < year or world.season.stage() == :thaw { world.step() }
   var gaps = List<F32>()
   while world.season.stage() != :winter {
-    for calf in world.herd.living().filter(deer => deer.kind == :calf) {
+    for id, calf in world.herd.members {
+      if calf.kind != :calf or not calf.is_alive() or world.ledger.deer[id].energy <= 1_000 { continue }
       mother = world.herd.members[calf.mother else panic("a calf has no mother")]
       if mother.is_alive() { gaps.push((calf.at - mother.at).length()) }
     }
