@@ -621,6 +621,57 @@ test "a pinch leaves no snow where its first finger landed" {
   expect is_snow(ground(tab, 148, 56))
 }
 
+// The almanac's first line, once that has had time to change.
+fn date_line(tab: BrowserTab) -> Text {
+  wait(600ms)
+  tab.texts(css(".date"))[0]
+}
+
+const opening_date = "Year 1 · Early summer · 18% snow"
+
+// One finger lands on the valley, and is dragged up and to the right. The other lands on the left
+// edge of a part of the page, `lag` later, or that much earlier if it's negative.
+fn pinch_across(tab: BrowserTab, at: (F64, F64), part: Str, lag: Duration) {
+  halfway_down = tab.bounding_box(part).height / 2.0
+  if lag < 0ms {
+    tab.finger_down(part, 2.0, halfway_down, finger: 2)
+    wait(0ms - lag)
+  }
+
+  tab.finger_down(css("canvas"), at.0, at.1, finger: 1)
+  if lag >= 0ms {
+    wait(lag)
+    tab.finger_down(part, 2.0, halfway_down, finger: 2)
+  }
+
+  tab.finger_move(css("canvas"), at.0 + 60.0, at.1 - 200.0, finger: 1)
+  wait(300ms)
+  for finger in [1, 2] { tab.finger_up(finger: finger) }
+}
+
+test "a pinch with a finger on the book or the toolbar leaves no snow, and one finger still works" {
+  set_time_limit(10m)
+  tab = open_valley(has_touch_screen: true)
+  tab.press("p")
+  tab.resize(390, 844)
+  tab.tap("Years")
+  expect date_line(tab) == opening_date
+  for part in [css(".book"), css(".toolbar .panel")] {
+    for lag in [30ms, 0ms - 30ms] {
+      pinch_across(tab, (200.0, 560.0), part, lag)
+      expect date_line(tab) == opening_date
+    }
+  }
+
+  // A finger that has pressed a button and been lifted is no part of a pinch.
+  tab.tap("Years")
+  expect tab.count(css(".years")) == 0
+  tab.finger_down(css("canvas"), 200.0, 560.0)
+  tab.finger_move(css("canvas"), 260.0, 360.0)
+  tab.finger_up()
+  expect date_line(tab) != opening_date
+}
+
 // ## Picking a deer
 
 fn open_paused_to_follow(has_touch_screen: Bool = false) -> BrowserTab {
