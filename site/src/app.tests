@@ -672,6 +672,27 @@ test "a pinch with a finger on the book or the toolbar leaves no snow, and one f
   expect date_line(tab) != opening_date
 }
 
+test "two fingers within a fifth of a second leave no mark, wherever the other one lands" {
+  set_time_limit(20m)
+  tab = open_paused_to_follow(has_touch_screen: true)
+  click_at(tab, on_bull_78)
+  for key in ["1", "y"] { tab.press(key) }
+  expect followed(tab) == "Bull 78" and tab.is_disabled("Zoom out")
+
+  var buttons: List<Text> = ["Snow", "Breeze", "Sun", "Follow", "Years", "Pause", "Fast forward"]
+  buttons += ["Stop following", "Zoom in", "Zoom out", "Show all"]
+  expect buttons.size == tab.count(css("button"))
+  panels = [".deer", ".years", ".years tbody", ".toolbar .panel"].map(part => css(part))
+  for part in panels + buttons {
+    for lag in [0ms - 200ms, 0ms, 200ms] { pinch_across(tab, (300.0, 400.0), part, lag) }
+    expect (part, date_line(tab)) == (part, opening_date)
+  }
+
+  // Fingers that land farther apart than that are a stroke, beside a finger that's resting.
+  pinch_across(tab, (300.0, 400.0), css(".years"), 0ms - 210ms)
+  expect date_line(tab) != opening_date
+}
+
 // ## Picking a deer
 
 fn open_paused_to_follow(has_touch_screen: Bool = false) -> BrowserTab {
