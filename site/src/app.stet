@@ -89,7 +89,12 @@ fn advance(edit world: World, seconds: F64, now: F64) -> F64 {
 }
 
 view Page() {
-  <main class="dark" on.keydown={toolbar.press_key(event)}>
+  <main
+    class="dark"
+    on.keydown={toolbar.press_key(event)}
+    on.pointerdown={viewer.land(event)}
+    on.pointerup={viewer.take_off(event)}
+  >
     <canvas
       role="application"
       tabindex="0"

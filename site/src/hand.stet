@@ -9,9 +9,13 @@ const pinch_milliseconds = 200.0
 // A finger's touches are `held_back` until `sure_at`, since it may be the first of a pinch.
 data Stroke { pointer: Int, touch: Touch, sure_at: F64, held_back: List<Touch> = [] }
 
+data Landing { finger: Int, time: F64 }
+
+// `pointers` are those on the valley, and `landings` are the latest fingers anywhere on the page.
 // Touches are kept `ready` until the world has had them, so that the quickest tap still counts.
 pub type Hand {
   pointers: Pointers = Pointers.new(),
+  landings: List<Landing> = [],
   stroke: Stroke? = none,
   ready: List<Touch> = [],
   was_main_press: Bool = false,
@@ -30,6 +34,22 @@ pub fn Hand.press(edit self, event: PointerEvent, place: Vec2, tool: Tool?) {
     sure_at = if event.touch { event.time_stamp + pinch_milliseconds } else { 0.0 }
     @stroke = Stroke { pointer: event.id, touch: Touch.new(held, place), sure_at }
   }
+}
+
+// Call this for a pointer that lands anywhere on the page, after `press` if that's on the valley.
+pub fn Hand.land(edit self, event: PointerEvent) {
+  if not event.touch { return }
+  @landings.retain(other => event.time_stamp <= other.time + pinch_milliseconds)
+  @landings.push(Landing { finger: event.id, time: event.time_stamp })
+  if @landings.size > 1 and @landings.any(landing => @stroke?.pointer == landing.finger) {
+    @stroke = none
+  }
+}
+
+// Call this for a pointer that's lifted anywhere on the page. One that's canceled may still be
+// down, as a finger is that has begun to scroll the book.
+pub fn Hand.take_off(edit self, event: PointerEvent) {
+  @landings.retain(landing => landing.finger != event.id)
 }
 
 // Returns how the map should move, if it should.
@@ -60,7 +80,7 @@ pub fn Hand.take_touches(edit self, now: F64) -> List<Touch> {
   if edit @stroke is some(stroke) {
     stroke.held_back.push(stroke.touch)
     stroke.touch.from = stroke.touch.to
-    if now >= stroke.sure_at { @ready += replace(edit stroke.held_back, []) }
+    if now > stroke.sure_at { @ready += replace(edit stroke.held_back, []) }
   }
 
   replace(edit @ready, [])

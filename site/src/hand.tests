@@ -14,10 +14,15 @@ fn Session.event(self, id: Int, at: Vec2, button: Int = 0) -> PointerEvent {
 
 fn Session.press(edit self, id: Int, at: Vec2, tool: Tool?, button: Int = 0) {
   @hand.press(@event(id, at, button: button), at, tool)
+  @hand.land(@event(id, at, button: button))
 }
 
 fn Session.move(edit self, id: Int, at: Vec2) -> Motion? { @hand.move(@event(id, at), at) }
-fn Session.lift(edit self, id: Int, at: Vec2) { _ = @hand.lift(@event(id, at)) }
+
+fn Session.lift(edit self, id: Int, at: Vec2) {
+  _ = @hand.lift(@event(id, at))
+  @hand.take_off(@event(id, at))
+}
 
 fn Session.run(edit self, steps: Int) {
   for _ in 0..steps {
@@ -72,6 +77,30 @@ test "only a stroke uses the tool, and only the other gestures move the map" (
       expect session.touches.is_empty()
     }
   }
+}
+
+// `apart` is in fiftieths of a second. The thumb is on a panel, so the valley doesn't hear of it.
+test "a thumb off the valley makes a pinch just if it lands within a fifth of a second" {
+  (apart, is_thumb_first, tool) = (each(0..=12), each(false, true), each(Tool.all))
+  var session = Session {}
+  for id in (if is_thumb_first { [thumb, finger] } else { [finger, thumb] }) {
+    if id == finger {
+      session.press(finger, vec2(20, 20), tool)
+    } else {
+      session.hand.land(session.event(thumb, vec2(0, 0)))
+    }
+
+    for _ in 0..apart {
+      session.now += 20.0
+      session.touches += session.hand.take_touches(session.now)
+    }
+  }
+
+  session.hand.take_off(session.event(thumb, vec2(0, 0)))
+  _ = session.move(finger, vec2(60, 20))
+  session.lift(finger, vec2(60, 20))
+  session.run(10)
+  expect session.touches.last()?.to == (if apart <= 10 { none } else { some(vec2(60, 20)) })
 }
 
 test "two taps in one slow frame both count" {

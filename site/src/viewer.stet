@@ -39,6 +39,10 @@ pub fn lift(event: PointerEvent) {
 
 pub fn cancel(event: PointerEvent) { @hand.cancel(event) }
 
+// These two hear the whole page, since one finger of a pinch may miss the valley.
+pub fn land(event: PointerEvent) { @hand.land(event) }
+pub fn take_off(event: PointerEvent) { @hand.take_off(event) }
+
 pub fn leave() { @cursor = none }
 
 // Zooming in on a deer that's being followed doesn't lose it.
