@@ -473,6 +473,28 @@ test "once it has had a GPU, the page only ever waits for it, however often and 
   }
 }
 
+// The color of every fourth meter of the valley, each way.
+fn picture(tab: BrowserTab) -> List<TestColor> {
+  skip_ahead(tab, 100ms)
+  List.filled_by(40 * 25, k => color(tab, F64(k % 40 * 4 + 2), F64(k / 40 * 4 + 2)))
+}
+
+test "a drag and Space leave no snow while the GPU is away, and the drag does once it's back" {
+  set_time_limit(10m)
+  tab = open_valley()
+  tab.press("p")
+  before = picture(tab)
+  tab.lose_gpu(missing_for: 10s)
+  wait(5s)
+  drag_mouse(tab, (300.0, 300.0), (700.0, 320.0))
+  tab.press("space")
+  wait(8s)
+  expect date_line(tab) == opening_date and picture(tab) == before
+
+  drag_mouse(tab, (300.0, 300.0), (700.0, 320.0))
+  expect date_line(tab) == "Year 1 · Early summer · 22% snow"
+}
+
 // Zooming doubles distances from the middle of the window, which is at (80, 50).
 test "zooming in enlarges the valley, and the brush still lands under the pointer" {
   set_time_limit(5m)
