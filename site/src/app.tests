@@ -495,6 +495,82 @@ test "a drag and Space leave no snow while the GPU is away, and the drag does on
   expect date_line(tab) == "Year 1 · Early summer · 22% snow"
 }
 
+type Pointer = mouse | finger | crosshair
+
+// Each of these is over the herd, and clear of the notice.
+fn put_down(tab: BrowserTab, pointer: Pointer) {
+  match pointer {
+    :mouse => {
+      tab.point_at(css("canvas"), 400.0, 300.0)
+      tab.pointer_down()
+    }
+    :finger => tab.finger_down(css("canvas"), 400.0, 300.0)
+    :crosshair => {
+      tab.focus(css("canvas"))
+      tab.key_down("enter")
+    }
+  }
+}
+
+fn slide(tab: BrowserTab, pointer: Pointer) {
+  match pointer {
+    :mouse => tab.point_at(css("canvas"), 480.0, 300.0)
+    :finger => tab.finger_move(css("canvas"), 480.0, 300.0)
+    :crosshair => for key in ["right", "right", "left", "left"] { tab.press(key) }
+  }
+}
+
+fn let_up(tab: BrowserTab, pointer: Pointer) {
+  match pointer {
+    :mouse => tab.pointer_up()
+    :finger => tab.finger_up()
+    :crosshair => tab.key_up("enter")
+  }
+}
+
+test "nothing that a pointer or a key does while the GPU is away changes the valley" {
+  set_time_limit(20m)
+  tab = open_valley(has_touch_screen: true)
+  tab.press("p")
+  (before, shown) = (picture(tab), tab.texts(css(".figures")))
+  for tool in ["1", "2", "3"] {
+    for pointer in Pointer.all {
+      // The first stroke has only just begun as the GPU goes, and the last outlasts its absence.
+      tab.press(tool)
+      put_down(tab, pointer)
+      tab.lose_gpu(missing_for: 3s)
+      for _ in 0..2 {
+        slide(tab, pointer)
+        let_up(tab, pointer)
+        wait(1200ms)
+        put_down(tab, pointer)
+      }
+
+      slide(tab, pointer)
+      expect tab.is_visible(waiting_notice)
+      wait(2s)
+      expect tab.count(css(".notice")) == 0
+      let_up(tab, pointer)
+      expect (tool, pointer, date_line(tab)) == (tool, pointer, opening_date)
+    }
+  }
+
+  // The buttons are still there for the first two seconds.
+  tab.lose_gpu(missing_for: 3s)
+  tab.click("Fast forward")
+  wait(3s)
+  tab.press("f")
+  wait(2s)
+  expect picture(tab) == before and tab.texts(css(".figures")) == shown
+
+  // A breeze shows only in play. No step of an untouched valley would have the figures after one.
+  tab.press("p")
+  wait(3s)
+  tab.press("p")
+  wait(400ms)
+  expect copy_that_shows(tab).time > 103.0
+}
+
 // Zooming doubles distances from the middle of the window, which is at (80, 50).
 test "zooming in enlarges the valley, and the brush still lands under the pointer" {
   set_time_limit(5m)
