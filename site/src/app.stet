@@ -34,6 +34,7 @@ task find_gpu {
       @has_had_gpu = true
       await gpu.lost()
       @has_gpu = none
+      viewer.lose_sight()
     }
 
     await sleep(2s)
@@ -68,6 +69,7 @@ task play {
     graphics.resize_to_display(canvas, most_pixels: most_pixels)
     rings = viewer.rings(world.herd, F32(unspent))
     scene.draw(canvas, world, viewer.eye.view(), rings, F32(unspent))
+    viewer.see()
     if now >= next_report {
       @report = Report.of(world, viewer.followed)
       next_report = now + report_milliseconds

@@ -15,6 +15,9 @@ pub var tool: Tool? = :snow
 pub var eye = Camera.new()
 pub var followed: Int? = none
 
+// This is none until the first picture, and false while the graphics are away after that.
+pub var can_see: Bool? = none
+
 // The camera keeps up with the animals until the viewer moves it.
 var is_tracking = true
 var hand = Hand.new()
@@ -26,7 +29,17 @@ var cursor: (F64, F64)? = none
 pub fn choose(chosen: Tool?) { @tool = chosen }
 pub fn let_go() { @followed = none }
 
-pub fn press(event: PointerEvent) { @hand.press(event, @eye.place_at(event.x, event.y), @tool) }
+pub fn see() { @can_see = true }
+
+pub fn lose_sight() {
+  @can_see = false
+  @hand.cancel_all()
+}
+
+// A press on a valley that can't be seen is ignored, and so are its moves and its lift.
+pub fn press(event: PointerEvent) {
+  if @can_see == true { @hand.press(event, @eye.place_at(event.x, event.y), @tool) }
+}
 
 pub fn move(event: PointerEvent) {
   @cursor = if event.touch { none } else { (event.x, event.y) }
