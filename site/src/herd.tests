@@ -39,6 +39,8 @@ fn Valley.count(self, activity: Activity) -> Int {
 fn Valley.energy(self) -> Int { @ledger.deer.sum(deer => deer.energy) / head_count }
 fn Valley.exposure(self) -> F32 { @herd.members.sum(deer => deer.exposure()) / head_count }
 
+pub fn replace_deer(edit herd: Herd, id: Int, deer: Deer) { herd.members[id] = deer }
+
 test "a herd that's left in peace grazes, fattens and wears down its pasture" {
   var valley = Valley.new(vec2(84, 50))
   (energy_before, forage_before) =

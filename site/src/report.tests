@@ -1,3 +1,5 @@
+import shading { vec2 }
+
 fn report(stage: Stage, herd: HerdCount, hunting: Int) -> Report {
   flies = FlyCount { hunting, fed: 0, waiting: 0, chilled: 0 }
   Report {
@@ -139,4 +141,38 @@ test "a cow's card says that she's in calf from winter until she bears, and her 
   world.run_for(edit valley, 2)
   expect card(valley, 1).size == 1 and card(valley, 84)[0] == "Calf of Cow 2"
   expect card(valley, 2).size == 1 and Report.of(valley, 2).followed?.kind == :cow
+}
+
+// ## Deer on the move
+
+// The opening's deer are well fed and unbitten, and all want food. The first few are set running.
+fn with_runners(count: Int) -> World {
+  var valley = World.new(1)
+  for id in 0..count {
+    world.replace_deer(edit valley, id, Deer { ..valley.herd.members[id], velocity: vec2(4, 0) })
+  }
+
+  valley
+}
+
+fn in_quiet_summer(valley: World) -> Report {
+  flies = FlyCount { hunting: 0, fed: 0, waiting: 0, chilled: 0 }
+  Report { ..Report.of(valley, none), stage: :high_summer, flies }
+}
+
+test "deer that run for food aren't grazing, and once they're over half, the herd is moving on" {
+  var valley = with_runners(43)
+  expect in_quiet_summer(valley).herd.grazing == 41
+  expect in_quiet_summer(valley).headline() == "The herd moves on to fresh pasture."
+  expect card(valley, 0) == ["On the move, looking for food."]
+  expect card(valley, 43) == ["Grazing in peace."]
+
+  world.set_energy(edit valley, 0, 500)
+  expect in_quiet_summer(valley).herd.grazing == 41
+  expect in_quiet_summer(valley).headline() == "The herd moves on to fresh pasture."
+  expect card(valley, 0).last() == "Too hungry to care about bites."
+
+  half = in_quiet_summer(with_runners(42))
+  expect half.herd.grazing == 42
+  expect half.headline() == "Few flies can take off, so the herd eats while it can."
 }

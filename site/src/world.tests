@@ -1,7 +1,7 @@
 import random
 import shading { Vec2, vec2 }
 import ./body
-import ./deer { Activity }
+import ./deer { Activity, Deer }
 import ./field
 import ./fly { Fly }
 import ./season { Stage }
@@ -334,6 +334,10 @@ test "deer wade in a tarn, unless there's snow on it" {
 pub fn set_energy(edit world: World, id: Size, energy: body.Energy) {
   has = world.ledger.deer[id].energy
   _ = world.ledger.nourish(id, max(energy - has, 0), max(has - energy, 0))
+}
+
+pub fn replace_deer(edit world: World, id: Int, deer: Deer) {
+  herd.replace_deer(edit world.herd, id, deer)
 }
 
 // Runs the world, and keeps some deer at 500 energy for as long as they live.
