@@ -41,6 +41,20 @@ fn Valley.exposure(self) -> F32 { @herd.members.sum(deer => deer.exposure()) / h
 
 pub fn replace_deer(edit herd: Herd, id: Int, deer: Deer) { herd.members[id] = deer }
 
+// Whether each of these deer would get a mouthful, if it were on rich grass.
+pub fn would_eat(members: [Deer]) -> List<Bool> {
+  var valley = Valley.new(vec2(84, 50)), eats = List<Bool>()
+  rich = vec2(142, 38)
+  for id, deer in members {
+    before = valley.ground.squares.at(rich).forage
+    over_it = Deer { ..deer, at: rich - deer.facing * deer.kind.size }
+    live(over_it, id, edit valley.ledger, edit valley.ground, edit valley.air)
+    eats.push(valley.ground.squares.at(rich).forage < before)
+  }
+
+  eats
+}
+
 test "a herd that's left in peace grazes, fattens and wears down its pasture" {
   var valley = Valley.new(vec2(84, 50))
   (energy_before, forage_before) =

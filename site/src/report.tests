@@ -176,3 +176,32 @@ test "deer that run for food aren't grazing, and once they're over half, the her
   expect half.herd.grazing == 42
   expect half.headline() == "Few flies can take off, so the herd eats while it can."
 }
+
+// In quarters of a meter a second.
+type Speed = Int where 0 <= it <= 16
+
+test "whatever they do and however fast, only deer that can eat are said to be grazing" (
+  doings: [(Activity, Speed); 12],
+) {
+  set_time_limit(120s)
+  var valley = World.new(1)
+  for id in 0..84 {
+    (activity, speed) = doings[id % 12]
+    velocity = vec2(0, F32(speed) / 4)
+    world.replace_deer(edit valley, id, Deer { ..valley.herd.members[id], activity, velocity })
+  }
+
+  var grazing = 0, hurrying = 0
+  for id, eats in herd.would_eat(valley.herd.members) {
+    wants_food = valley.herd.members[id].activity == :grazing
+    if wants_food and eats { grazing += 1 }
+    if wants_food and not eats { hurrying += 1 }
+    verdict = portrait(valley, id).verdict()
+    expect (verdict == "Grazing in peace.") == (wants_food and eats)
+    expect (verdict == "On the move, looking for food.") == (wants_food and not eats)
+  }
+
+  summary = in_quiet_summer(valley)
+  expect summary.herd.grazing == grazing
+  expect hurrying <= 42 or not summary.headline().ends_with("eats while it can.")
+}
