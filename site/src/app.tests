@@ -198,6 +198,21 @@ test "the almanac tells the season, and the flies' gain is the deer's loss" {
   expect_clouds_drawn(tab, world)
 }
 
+test "the almanac counts deer that run for food with those that run for snow, and a card says why" {
+  set_time_limit(5m)
+  tab = open_valley()
+  wait(4s)
+  for key in ["p", "4"] { tab.press(key) }
+  wait(400ms)
+  world = copy_that_shows(tab)
+  id = world.herd.members.find_where(deer => deer.activity == :grazing and deer.speed() > 3)
+    else panic("none runs for food")
+  expect world.herd.members.any(deer => deer.activity == :fleeing)
+  click_at(tab, middle_of_trunk(world, id) * 5)
+  expect followed(tab) == "{world.herd.members[id].kind.title} {id + 1}"
+  expect tab.texts(css(".verdict")) == ["On the move, looking for food."]
+}
+
 // Steps a new world until it has the figures that the page shows.
 fn copy_that_shows(tab: BrowserTab) -> World {
   shown = tab.texts(css(".herd li")) + tab.texts(css(".flies li")) + tab.texts(css(".blood"))
@@ -212,6 +227,7 @@ fn copy_that_shows(tab: BrowserTab) -> World {
 
 fn figures(world: World) -> List<Text> {
   herd = Activity.all.map(activity => world.herd.members.count(deer => deer.activity == activity))
+  hurrying = world.herd.members.count(deer => deer.activity == :grazing and deer.speed() > 2)
   (up, down) = (
     world.swarm.flies.filter(fly => fly.wings.is_aloft),
     world.swarm.flies.filter(fly => not fly.wings.is_aloft),
@@ -222,9 +238,9 @@ fn figures(world: World) -> List<Text> {
   chilled = down.count(fly => fly.errand is not :unhatched | :waiting)
   blood = (world.ledger.deer.sum(deer => deer.bites) * 20).with_commas()
   [
-    "{herd[0]} grazing",
+    "{herd[0] - hurrying} grazing",
     "{herd[1]} huddling",
-    "{herd[2]} running",
+    "{herd[2] + hurrying} running",
     "{herd[3]} cooling",
     "{hunting.with_commas()} hunting",
     "{fed} fed",

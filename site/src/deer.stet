@@ -88,6 +88,10 @@ pub fn Deer.exposure(self) -> F32 { mix(1, 0.06, smoothstep(0.5, 4.5, @crowd)) }
 pub fn Deer.is_away(self) -> Bool { @activity is :fleeing | :cooling }
 
 pub fn Deer.speed(self) -> F32 { @velocity.length() }
+pub fn Deer.is_too_fast_to_eat(self) -> Bool { @speed() > 2 }
+
+// Whether it wants food, and is still running for it.
+pub fn Deer.is_roaming(self) -> Bool { @activity == :grazing and @is_too_fast_to_eat() }
 
 // Where it will be in a second, if it keeps on. A calf makes for there, so that it doesn't trail.
 pub fn Deer.next_place(self) -> Vec2 { @at + @velocity }

@@ -31,7 +31,7 @@ pub view Almanac(report: Report) {
         parts={[
           Part { label: "grazing", count: report.herd.grazing, color: "#9cc46a" },
           Part { label: "huddling", count: report.herd.huddling, color: "#c9956a" },
-          Part { label: "running", count: report.herd.fleeing, color: "#f2d98b" },
+          Part { label: "running", count: report.herd.running(), color: "#f2d98b" },
           Part { label: "cooling", count: report.herd.cooling, color: "#eef5fb" },
         ]}
       />

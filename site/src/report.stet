@@ -6,7 +6,10 @@ import ./herd
 import ./season { Season, Stage }
 import ./world { World }
 
-pub data HerdCount { grazing: Int, huddling: Int, fleeing: Int, cooling: Int }
+// `roaming` deer are running for food, and `fleeing` ones for the snow.
+pub data HerdCount { grazing: Int, huddling: Int, fleeing: Int, cooling: Int, roaming: Int = 0 }
+
+pub fn HerdCount.running(self) -> Int { @fleeing + @roaming }
 
 // `hunting` and `fed` flies are in the air, and the others are on the ground.
 pub data FlyCount { hunting: Int, fed: Int, waiting: Int, chilled: Int }
@@ -16,6 +19,7 @@ pub data Portrait {
   id: Int,
   kind: Kind,
   activity: Activity,
+  is_roaming: Bool,
   body: Body,
   mother: Int?,
   is_in_calf: Bool,
@@ -39,6 +43,10 @@ pub data Report {
 }
 
 pub fn Report.of(world: World, followed: Int?) -> Report {
+  // The almanac's four figures leave out no living deer, and count none twice.
+  claim result.herd.grazing + result.herd.huddling + result.herd.running() + result.herd.cooling
+    == world.herd.members.count(deer => deer.is_alive())
+
   living = world.herd.living()
   warmth = living.sum(deer => world.air.warmth_at(deer.at))
   Report {
@@ -59,10 +67,11 @@ pub fn Report.of(world: World, followed: Int?) -> Report {
 
 fn count_herd(members: [Deer]) -> HerdCount {
   HerdCount {
-    grazing: members.count(deer => deer.activity == :grazing),
+    grazing: members.count(deer => deer.activity == :grazing and not deer.is_roaming()),
     huddling: members.count(deer => deer.activity == :huddling),
     fleeing: members.count(deer => deer.activity == :fleeing),
     cooling: members.count(deer => deer.activity == :cooling),
+    roaming: members.count(deer => deer.is_roaming()),
   }
 }
 
@@ -82,6 +91,7 @@ fn portrait(world: World, id: Int) -> Portrait {
     id,
     kind: deer.kind,
     activity: deer.activity,
+    is_roaming: deer.is_roaming(),
     body: world.ledger.deer[id],
     mother: deer.mother,
     is_in_calf: deer.is_in_calf,
@@ -96,6 +106,11 @@ pub fn Report.headline(self) -> Str {
   }
 
   claim (result == "The herd is gone. Reload to begin again.") == (@deer == 0)
+
+  // It never says that the herd is eating while most of it is running for food, or the reverse.
+  claim result != "Few flies can take off, so the herd eats while it can."
+    or @herd.roaming * 2 <= @deer
+  claim result != "The herd moves on to fresh pasture." or @herd.roaming * 2 > @deer
 
   if @deer == 0 { return "The herd is gone. Reload to begin again." }
   if @starving * 5 >= @deer { return "Hunger is thinning the herd." }
@@ -121,6 +136,7 @@ pub fn Report.headline(self) -> Str {
     return "The islands come out of the snow again, and new flies hatch by the water."
   }
 
+  if is_quiet and @herd.roaming * 2 > @deer { return "The herd moves on to fresh pasture." }
   if is_quiet {
     return "Few flies can take off, so the herd eats while it can."
   }
@@ -136,6 +152,7 @@ fn Report.is_over(self, count: Int, of_first_herd: Int) -> Bool {
 pub fn Portrait.verdict(self) -> Text {
   if @died_in is some(year) { return "Starved in year {year}." }
   if @body.is_starving() { return "Too hungry to care about bites." }
+  if @is_roaming { return "On the move, looking for food." }
   match @activity {
     :grazing => if @body.sting == 0 {
       "Grazing in peace."

@@ -112,7 +112,7 @@ test "a card stays with its own deer through deaths, and the totals of energy ne
       expect summary.followed?.body == valley.ledger.deer[77]
       expect (summary.followed?.body.bites else -1) >= (last.followed?.body.bites else 0)
       herd_count = summary.herd
-      expect herd_count.grazing + herd_count.huddling + herd_count.fleeing + herd_count.cooling
+      expect herd_count.grazing + herd_count.huddling + herd_count.running() + herd_count.cooling
         == summary.deer
       last = summary
     }
@@ -162,19 +162,37 @@ fn in_quiet_summer(valley: World) -> Report {
 
 test "deer that run for food aren't grazing, and once they're over half, the herd is moving on" {
   var valley = with_runners(43)
-  expect in_quiet_summer(valley).herd.grazing == 41
+  expect in_quiet_summer(valley).herd.grazing == 41 and in_quiet_summer(valley).herd.running() == 43
   expect in_quiet_summer(valley).headline() == "The herd moves on to fresh pasture."
   expect card(valley, 0) == ["On the move, looking for food."]
   expect card(valley, 43) == ["Grazing in peace."]
 
   world.set_energy(edit valley, 0, 500)
-  expect in_quiet_summer(valley).herd.grazing == 41
+  expect in_quiet_summer(valley).herd.grazing == 41 and in_quiet_summer(valley).herd.running() == 43
   expect in_quiet_summer(valley).headline() == "The herd moves on to fresh pasture."
   expect card(valley, 0).last() == "Too hungry to care about bites."
 
   half = in_quiet_summer(with_runners(42))
-  expect half.herd.grazing == 42
+  expect half.herd.grazing == 42 and half.herd.running() == 42
   expect half.headline() == "Few flies can take off, so the herd eats while it can."
+}
+
+test "deer that run for food change none of the almanac's other sentences" {
+  calm = HerdCount { grazing: 50, huddling: 0, fleeing: 0, cooling: 0 }
+  doing = each(
+    HerdCount { ..calm, grazing: 84 },
+    HerdCount { ..calm, huddling: 34 },
+    HerdCount { ..calm, fleeing: 34 },
+    HerdCount { ..calm, cooling: 34 },
+  )
+
+  standing = Report { ..report(each(Stage.all), doing, each(20, 900)), starving: each(0, 20) }
+  moving = Report { ..standing, herd: HerdCount { ..doing, grazing: 0, roaming: doing.grazing } }
+  if standing.headline().starts_with("Few flies") {
+    expect moving.headline() == "The herd moves on to fresh pasture."
+  } else {
+    expect moving.headline() == standing.headline()
+  }
 }
 
 // In quarters of a meter a second.
