@@ -223,3 +223,24 @@ test "whatever they do and however fast, only deer that can eat are said to be g
   expect summary.herd.grazing == grazing
   expect hurrying <= 42 or not summary.headline().ends_with("eats while it can.")
 }
+
+// ## What a card says of bites
+
+const putting_up = "Still putting up with the bites, to eat."
+
+test "a card speaks of a bite for 10 seconds, and none does once the flies are dead" {
+  set_time_limit(120s)
+  var valley = World.new(1)
+  world.run_for(edit valley, 260)
+  expect valley.herd.living_ids().all(id => card(valley, id).last() != putting_up)
+
+  // Bull 78 is stopped before each look, in case he's running for food. His sting fades as ever.
+  world.run_for(edit valley, 20)
+  world.set_energy(edit valley, 77, 9_000)
+  world.bite(edit valley, 77)
+  for (seconds, verdict, sting) in [(u16(9), putting_up, 264), (2, "Grazing in peace.", 229)] {
+    world.run_for(edit valley, seconds)
+    world.replace_deer(edit valley, 77, Deer { ..valley.herd.members[77], velocity: vec2(0, 0) })
+    expect card(valley, 77) == [verdict] and valley.ledger.deer[77].sting == sting
+  }
+}

@@ -336,6 +336,13 @@ pub fn set_energy(edit world: World, id: Size, energy: body.Energy) {
   _ = world.ledger.nourish(id, max(energy - has, 0), max(has - energy, 0))
 }
 
+// One bite, by a fly that hatches for it and then dies. The valley has to have no flies of its own.
+pub fn bite(edit world: World, id: Size) {
+  world.ledger.breed_in_marsh(1)
+  expect world.ledger.hatch(0) and world.ledger.bite(0, id) > 0
+  world.ledger.tire(0, energy.fly_capacity)
+}
+
 pub fn replace_deer(edit world: World, id: Int, deer: Deer) {
   herd.replace_deer(edit world.herd, id, deer)
 }
