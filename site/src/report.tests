@@ -244,3 +244,26 @@ test "a card speaks of a bite for 10 seconds, and none does once the flies are d
     expect card(valley, 77) == [verdict] and valley.ledger.deer[77].sting == sting
   }
 }
+
+// The model notes the step of each deer's last bite, from its count of them.
+test "at every step of a year, a grazing deer's card speaks of bites just if it had one lately" {
+  set_time_limit(5m)
+  var valley = World.new(1), last_bites = Map<Int, Int>(), bothered = 0, eased = 0
+  for step in 1..=360 * 30 {
+    before = valley.ledger.deer
+    valley.step()
+    for id in valley.herd.living_ids() {
+      (deer, now) = (valley.herd.members[id], valley.ledger.deer[id])
+      if now.bites > (before.get(id)?.bites else 0) { last_bites[id] = step }
+      is_eating = deer.activity == :grazing and deer.speed() <= 2 and now.energy > 1_000
+      is_recent = last_bites.get(id) is some(last) and step - last < 10 * 30
+      verdict = portrait(valley, id).verdict()
+      expect (verdict == putting_up) == (is_eating and is_recent)
+      expect (verdict == "Grazing in peace.") == (is_eating and not is_recent)
+      if is_eating and is_recent { bothered += 1 }
+      if is_eating and not is_recent and now.sting > 0 { eased += 1 }
+    }
+  }
+
+  expect bothered > 10_000 and eased > 10_000
+}
