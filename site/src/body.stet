@@ -12,12 +12,16 @@ pub const patience = 600
 const steps_per_second = 30
 pub const steps_to_die = 30 * steps_per_second
 
+// A bite is recent for 10 seconds.
+const recent_steps = 10 * steps_per_second
+
 pub type Energy = Int where 0 <= it <= full
 pub type Urge = graze | shelter
 pub type Starvation = Int where 0 <= it <= steps_to_die
 
 // `sting` is the memory of recent bites, on the same scale as hunger. `bites` and `blood_lost`
-// count a whole life. `steps_starved` counts only the spell that it's in now.
+// count a whole life. `steps_starved` counts only the spell that it's in now. `recency` is how many
+// more steps its last bite will be recent for.
 pub type Body {
   pub readonly energy: Energy,
   pub readonly sting: Energy = 0,
@@ -25,10 +29,13 @@ pub type Body {
   pub readonly bites: Int = 0,
   pub readonly blood_lost: Int = 0,
   pub readonly steps_starved: Starvation = 0,
+  pub readonly recency: Int = 0,
 }
   // No deer feels more than the bites that it has really had, or hides before its first one.
   claim @sting <= @bites * sting_per_bite
   claim @urge == :graze or @bites > 0
+  // Nor does one recall a bite that it never had.
+  claim @recency == 0 or (@bites > 0 and 0 < @recency <= 300)
   // A deer that rises out of starving for an instant has its whole time again.
   claim @energy <= starving or @steps_starved == 0
   // The dead have nothing left for a fly to take.
@@ -114,6 +121,7 @@ pub fn Body.hunger(self) -> Energy { full - @energy }
 
 pub fn Body.is_starving(self) -> Bool { @energy <= starving }
 pub fn Body.is_alive(self) -> Bool { @steps_starved < steps_to_die }
+pub fn Body.was_just_bitten(self) -> Bool { @recency > 0 }
 
 // How long it can go on starving, rounded up.
 pub fn Body.seconds_left(self) -> Int { (steps_to_die - @steps_starved).ceil_div(steps_per_second) }
@@ -151,6 +159,7 @@ pub fn Body.suffer_bite(edit self, blood: Energy) {
   @blood_lost += blood
   @bites += 1
   @sting = min(@sting + sting_per_bite, full)
+  @recency = recent_steps
 }
 
 // A moment of life, in which the deer eats, works and forgets a little of its sting.
@@ -174,6 +183,7 @@ pub fn Body.age(edit self) {
   require @is_alive()
   claim has_aged(old self, self)
 
+  if @recency > 0 { @recency -= 1 }
   if not @is_starving() { return }
   @steps_starved += 1
   if @steps_starved == steps_to_die { @energy = 0 }

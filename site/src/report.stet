@@ -154,10 +154,10 @@ pub fn Portrait.verdict(self) -> Text {
   if @body.is_starving() { return "Too hungry to care about bites." }
   if @is_roaming { return "On the move, looking for food." }
   match @activity {
-    :grazing => if @body.sting == 0 {
-      "Grazing in peace."
-    } else {
+    :grazing => if @body.was_just_bitten() {
       "Still putting up with the bites, to eat."
+    } else {
+      "Grazing in peace."
     }
     :huddling => "The bites win. Pressing into the herd."
     :fleeing => "The bites win. Running for the snow."
