@@ -267,3 +267,14 @@ test "at every step of a year, a grazing deer's card speaks of bites just if it 
 
   expect bothered > 10_000 and eased > 10_000
 }
+
+// ## What a huddling calf's card says
+
+const keeping_close = "The bites win. Keeping close to its mother."
+
+test "a calf that huddles while its mother wants food is keeping close to her" {
+  var valley = World.new(1)
+  world.run_for(edit valley, 48)
+  expect valley.herd.members[37].activity == :huddling and valley.ledger.deer[36].urge == :graze
+  expect card(valley, 37) == ["Calf of Cow 37", keeping_close]
+}
