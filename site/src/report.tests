@@ -278,3 +278,28 @@ test "a calf that huddles while its mother wants food is keeping close to her" {
   expect valley.herd.members[37].activity == :huddling and valley.ledger.deer[36].urge == :graze
   expect card(valley, 37) == ["Calf of Cow 37", keeping_close]
 }
+
+// A grown deer still has a mother, and a dead mother still has her last activity.
+test "just a huddling calf whose living mother wants food is keeping close, and it counts as huddling" {
+  var valley = World.new(1)
+  (mother, young) = (valley.herd.members[1], valley.herd.members[2])
+  for kind in Kind.all {
+    for activity in Activity.all {
+      for hers in Activity.all {
+        for (died_at, speed) in [(some(101.0), F32(0)), (none, 0), (none, 4)] {
+          velocity = vec2(speed, 0)
+          world.replace_deer(edit valley, 1, Deer { ..mother, activity: hers, died_at, velocity })
+          world.replace_deer(edit valley, 2, Deer { ..young, kind, activity })
+          is_by_her = kind == :calf and hers == :grazing and died_at is none
+          verdict = portrait(valley, 2).verdict()
+          expect (verdict == keeping_close) == (activity == :huddling and is_by_her)
+          expect (verdict == "The bites win. Pressing into the herd.")
+            == (activity == :huddling and not is_by_her)
+          if is_by_her {
+            expect (count_herd(valley.herd.living()).huddling == 1) == (activity == :huddling)
+          }
+        }
+      }
+    }
+  }
+}
