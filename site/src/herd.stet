@@ -408,7 +408,7 @@ fn Herd.places_around(edit self, near: Vec2) -> List<Vec2> {
 }
 
 // The id of a calf's mother, while she's alive.
-fn Herd.mother_to_follow(self, deer: Deer) -> Int? {
+pub fn Herd.mother_to_follow(self, deer: Deer) -> Int? {
   if deer.kind != :calf { return none }
   mother = try deer.mother
   if @members[mother].is_alive() { mother } else { none }

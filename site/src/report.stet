@@ -14,7 +14,8 @@ pub fn HerdCount.running(self) -> Int { @fleeing + @roaming }
 // `hunting` and `fed` flies are in the air, and the others are on the ground.
 pub data FlyCount { hunting: Int, fed: Int, waiting: Int, chilled: Int }
 
-// `mother` is an id, and `died_in` is a year.
+// `mother` is an id, and `died_in` is a year. `follows_grazer` is for a calf whose living mother
+// wants food.
 pub data Portrait {
   id: Int,
   kind: Kind,
@@ -22,6 +23,7 @@ pub data Portrait {
   is_roaming: Bool,
   body: Body,
   mother: Int?,
+  follows_grazer: Bool,
   is_in_calf: Bool,
   died_in: Int?,
 }
@@ -94,6 +96,8 @@ fn portrait(world: World, id: Int) -> Portrait {
     is_roaming: deer.is_roaming(),
     body: world.ledger.deer[id],
     mother: deer.mother,
+    follows_grazer: world.herd.mother_to_follow(deer) is some(mother)
+      and world.herd.members[mother].activity == :grazing,
     is_in_calf: deer.is_in_calf,
     died_in: deer.died_at.map(time => Season.at(time).year),
   }
@@ -159,6 +163,7 @@ pub fn Portrait.verdict(self) -> Text {
     } else {
       "Grazing in peace."
     }
+    :huddling if @follows_grazer => "The bites win. Keeping close to its mother."
     :huddling => "The bites win. Pressing into the herd."
     :fleeing => "The bites win. Running for the snow."
     :cooling => "Waiting on the snow for the sting to fade."
