@@ -1,5 +1,7 @@
 import shading { Vec2, Vec3, vec2 }
-import test_tabs { BrowserTab, TestColor, becomes_true, css, open_blank_tab, open_tab, wait }
+import test_tabs {
+  BoundingBox, BrowserTab, TestColor, becomes_true, css, open_blank_tab, open_tab, wait,
+}
 import ./deer { Activity }
 import ./ground { Ground }
 import ./land
@@ -1075,16 +1077,25 @@ test "Y and the Years button open and close the book, and the valley runs on bes
 fn expect_all_in_view(tab: BrowserTab, width: Int, height: Int) {
   tab.resize(width, height)
   wait(400ms)
-  parts = [".almanac", ".deer", ".years", ".hint", ".toolbar .panel", ".zoom"]
-  boxes = parts.filter(part => tab.is_visible(css(part))).map(part => tab.bounding_box(css(part)))
-  expect boxes.size >= 5 and tab.is_visible(css(".count"))
+  window = BoundingBox { x: 0, y: 0, width: F64(width), height: F64(height) }
+  var parts = [".almanac", ".deer", ".years", ".toolbar .panel"].map(part => css(part))
+  parts += [".hint", ".zoom button"].map(part => css(part)).filter(part => tab.is_visible(part))
+  boxes = parts.flat_map(part => tab.bounding_boxes(part))
   for k, box in boxes {
-    expect box.x >= 0 and box.x + box.width <= F64(width)
-    expect box.y >= 0 and box.y + box.height <= F64(height)
-    expect boxes[..k].all(other => not box.overlaps(other))
+    expect is_within(box, window) and boxes[..k].all(other => not box.overlaps(other))
   }
 
-  expect not tab.overflows_horizontally(css(".book"))
+  expect tab.is_visible(css(".count")) and not tab.overflows_horizontally(css(".book"))
+  for line in tab.bounding_boxes(css(".years tr"))[..2] {
+    expect [".book", ".years"].all(part => is_within(line, tab.bounding_box(css(part))))
+  }
+}
+
+fn is_within(inner: BoundingBox, outer: BoundingBox) -> Bool {
+  outer.x <= inner.x
+    and inner.x + inner.width <= outer.x + outer.width
+    and outer.y <= inner.y
+    and inner.y + inner.height <= outer.y + outer.height
 }
 
 test "the book, a card, the count and every button are in view together, in any window" {
@@ -1094,6 +1105,11 @@ test "the book, a card, the count and every button are in view together, in any 
   expect followed(tab) == "Calf 3" and tab.texts(css(".note")) == ["Calf of Cow 2"]
   tab.press("y")
   for (width, height) in [(390, 844), (320, 640), (844, 390), (667, 375), (780, 600), (800, 500)] {
+    expect_all_in_view(tab, width, height)
+    expect tab.is_visible(css(".hint"))
+  }
+
+  for (width, height) in [(740, 360), (736, 414), (780, 360), (800, 360), (568, 320), (320, 480)] {
     expect_all_in_view(tab, width, height)
   }
 }
