@@ -1114,6 +1114,36 @@ test "the book, a card, the count and every button are in view together, in any 
   }
 }
 
+// The sizes are on each side of every one at which the layout changes. A touch screen has the
+// larger buttons.
+test "they're all in view in any window that's big enough, with the longest card and sentence" {
+  set_time_limit(30m)
+  tab = open_paused_to_follow(has_touch_screen: true)
+
+  // Calf 48 is starving as the second year begins, and the book then has a row to scroll to.
+  click_at(tab, middle_of_trunk(World.new(1), 47) * 5)
+  for key in ["y", "f"] { tab.press(key) }
+  wait(65500ms)
+  tab.press("p")
+  wait(2s)
+  expect rows(tab).size == 2 and tab.count(css(".note")) == 2
+  expect tab.texts(css(".verdict")) == ["Too hungry to care about bites."]
+  expect tab.texts(css(".headline"))
+    == ["The islands come out of the snow again, and new flies hatch by the water."]
+
+  // The longest hint is the breeze's, and the crosshair brings another.
+  tab.press("2")
+  tab.set_frame_rate(1)
+  for has_crosshair in [false, true] {
+    if has_crosshair { tab.press_in(css("canvas"), "left") }
+    for width in [320, 356, 567, 568, 720, 721, 768, 769, 819, 820, 1280] {
+      for height in [320, 480, 481, 580, 581] {
+        if width >= 568 or height >= 480 { expect_all_in_view(tab, width, height) }
+      }
+    }
+  }
+}
+
 fn bottom(tab: BrowserTab, target: Str) -> F64 {
   box = tab.bounding_box(target)
   box.y + box.height
