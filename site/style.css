@@ -15,15 +15,20 @@ canvas { position: fixed; inset: 0; width: 100%; height: 100%; touch-action: non
 
 .notice { position: fixed; top: 50%; left: 50%; translate: -50% -50%; }
 
-/* Only the buttons take the pointer, so the valley can be painted right up to them. */
-.toolbar {
+/* Each panel has its own part of a grid, so a long sentence moves the others and can't cover them.
+   Only the card, the book and the buttons take the pointer, so the valley can be painted right up
+   to them. */
+.overlay {
   position: fixed;
-  inset: auto 8px 14px;
+  inset: 12px 12px 14px;
   display: grid;
-  justify-items: center;
-  gap: 6px;
+  grid-template: "almanac sheets" minmax(0, 1fr) "toolbar toolbar" auto / auto minmax(0, 1fr);
+  gap: 8px;
+  align-items: start;
   pointer-events: none;
 }
+
+.toolbar { grid-area: toolbar; display: grid; justify-items: center; row-gap: 6px; margin-inline: -4px; }
 .toolbar .panel { --gap: 2px; padding: 5px; flex-wrap: nowrap; pointer-events: auto; }
 .toolbar button { color: inherit; }
 .toolbar button[aria-pressed="true"] { color: #14202b; background: #eaf3fa; }
@@ -54,20 +59,12 @@ canvas.is-looking { cursor: grab; }
 .zoom { position: fixed; right: 6px; bottom: 6px; }
 
 .almanac, .deer, .years { box-sizing: border-box; width: 236px; font-size: 12.5px; line-height: 1.4; }
-.almanac { position: fixed; top: 12px; left: 12px; pointer-events: none; }
+.almanac { grid-area: almanac; }
 
 /* The card and the book share the room above the toolbar, and the book scrolls in what's left. */
-.sheets {
-  position: fixed;
-  inset: 12px 12px 108px auto;
-  display: flex;
-  flex-direction: column;
-  align-items: end;
-  gap: 8px;
-  pointer-events: none;
-}
+.sheets { grid-area: sheets; align-self: stretch; display: flex; flex-direction: column; align-items: end; gap: 8px; }
 .sheets .panel { pointer-events: auto; }
-.years { display: flex; flex-direction: column; width: 306px; min-height: 0; max-height: min(100%, 290px); padding: 8px; }
+.years { display: flex; flex-direction: column; width: 306px; max-width: 100%; min-height: 0; max-height: min(100%, 290px); padding: 8px; }
 .years .book { --row-background: transparent; min-height: 0; width: 100%; margin: 0; padding: 0; border: 0; background: none; }
 .years th, .years td { height: auto; padding: 5px 8px; font-variant-numeric: tabular-nums; }
 .years th { color: #b9c8d4; background: #1c2833; }
@@ -90,32 +87,53 @@ canvas.is-looking { cursor: grab; }
 .track { position: relative; display: grid; }
 .mark { position: absolute; inset-block: 1px; width: 2px; translate: -50%; border-radius: 1px; background: white; transition: left 0.25s linear; }
 
-/* Here the toolbar's labels would reach the zoom buttons. */
-@media (min-width: 768px) and (max-width: 799px) {
-  .zoom { bottom: 68px; }
+/* The toolbar is centered, unless its labels would reach the zoom buttons. */
+@media (width > 720px) {
+  .toolbar { grid-template-columns: 1fr auto minmax(118px, 1fr); }
+  .toolbar > * { grid-column: 2; }
 }
 
-@media (max-width: 720px) {
-  .almanac { right: 12px; width: auto; padding: 8px 12px; }
+@media (max-width: 720px), (max-height: 480px) and (width < 820px) {
+  .almanac { width: auto; padding: 8px 12px; }
   .panel h1 { font-size: 17px; }
   .panel .headline, .panel .verdict { min-height: 0; margin-top: 2px; font-size: 13px; }
-  .sheets { inset: 132px 12px 122px; flex-direction: column-reverse; align-items: start; }
   .deer { padding: 6px 12px 10px; }
-  .years { max-width: 100%; }
+}
+
+/* A phone that's upright has them all in one column. */
+@media (max-width: 720px) {
+  .overlay { grid-template: "almanac" auto "sheets" minmax(0, 1fr) "toolbar" auto / minmax(0, 1fr); }
+  .sheets { flex-direction: column-reverse; align-items: start; }
   .zoom { display: none; }
 }
 
 @media (max-width: 355px) {
   .toolbar .panel button { padding-inline: 11px; }
   .toolbar hr { margin: 0; }
+  .years { padding-inline: 3px; }
 }
 
+/* Hints go where there's no room for them. */
+@media (max-height: 580px) {
+  .hint + .hint { display: none; }
+}
+
+@media (width < 568px) and (max-height: 580px), (max-width: 720px) and (480px < height <= 580px) {
+  .overlay:has(.deer):has(.years) .hint { display: none; }
+}
+
+/* One that's on its side has the three in a row, or else the book below the almanac. */
 @media (max-height: 480px) {
   .figures { display: none; }
-  .sheets { flex-direction: row-reverse; align-items: start; }
-  .deer { flex: none; }
 }
 
-@media (max-height: 480px) and (max-width: 720px) {
-  .sheets { inset: 110px 12px 100px; flex-direction: row; align-items: end; }
+@media (max-height: 480px) and (min-width: 820px) {
+  .sheets { flex-direction: row-reverse; align-items: start; }
+}
+
+@media (max-height: 480px) and (568px <= width < 820px) {
+  .overlay { grid-template: "almanac deer" auto "years deer" minmax(0, 1fr) "toolbar toolbar" auto / 306px minmax(0, 1fr); }
+  .sheets { display: contents; }
+  .deer { grid-area: deer; justify-self: end; max-width: 100%; }
+  .years { grid-area: years; }
 }

@@ -126,14 +126,16 @@ view Page() {
         }
       </p>
     } else {
-      if @report is some(report) {
-        <Almanac report={report}/>
-        <div class="sheets">
-          if report.followed is some(deer) { <DeerCard deer={deer}/> }
-          if years.is_open { <Years years={report.years}/> }
-        </div>
-      }
-      <Toolbar/>
+      <div class="overlay">
+        if @report is some(report) {
+          <Almanac report={report}/>
+          <div class="sheets">
+            if report.followed is some(deer) { <DeerCard deer={deer}/> }
+            if years.is_open { <Years years={report.years}/> }
+          </div>
+        }
+        <Toolbar/>
+      </div>
       <Crosshair/>
       <div class="zoom">
         <buttons.Buttons

@@ -1174,7 +1174,7 @@ test "on a phone, the book shows a second year on top, and a card stays on a cal
   expect tab.has_text(css(".count"), "{second.deer} deer, ")
 
   // In a window with room for just one row, a finger scrolls to the other.
-  tab.resize(390, 481)
+  tab.resize(568, 300)
   wait(400ms)
   book = tab.bounding_box(css(".book"))
   oldest = css(".years tbody tr", text: rows(tab)[1])
