@@ -112,8 +112,8 @@ fn Deer.pace(self, distance: F32) -> F32 {
   }
 }
 
-// A starving deer isn't swept along by the others, and gives way to them more slowly than it ambles,
-// so they can't keep it from its food.
+// A starving deer isn't swept along by the others, and gives way more slowly than it ambles, so
+// they can't keep it from its food.
 pub fn Deer.walk(edit self, neighbors: Neighbors, seconds: F32, is_starving: Bool = false) {
   to_goal = @goal - @at
   intent = to_goal.normalize_or_zero() * (@pace(to_goal.length()) * (0.9 + @quirk * 0.2))

@@ -75,7 +75,7 @@ pub fn Hand.cancel(edit self, event: PointerEvent) {
   if @stroke?.pointer == event.id { @stroke = none }
 }
 
-// As if every pointer on the valley were canceled. Each does nothing more until it's pressed again.
+// Each pointer on the valley does nothing more until it's pressed again.
 pub fn Hand.cancel_all(edit self) { (@pointers, @stroke) = (Pointers.new(), none) }
 
 // What the tools do in the world's next step. `now` is on the clock of the events' time stamps.

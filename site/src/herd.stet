@@ -281,7 +281,14 @@ table upkeep(activity: Activity) -> F32 {
 
 // A deer can't eat on the run, and gets little when it's hemmed in or has its mind on flies.
 fn live(deer: Deer, id: Int, edit ledger: Ledger, edit ground: Ground, edit air: Air) {
-  attention: F32 = if deer.is_too_fast_to_eat() { 0 } else if deer.activity == :grazing { 1 } else { 0.25 }
+  attention: F32 = if deer.is_too_fast_to_eat() {
+    0
+  } else if deer.activity == :grazing {
+    1
+  } else {
+    0.25
+  }
+
   appetite = min(F32(ledger.deer[id].hunger()) / 500, 1)
   muzzle = deer.at + deer.facing * deer.kind.size
   forage = ground.crop(muzzle, 0.11 * attention * appetite / (1 + deer.crowd * 0.4))

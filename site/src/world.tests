@@ -479,7 +479,10 @@ fn gaps_in_summer(edit world: World, year: Int) -> List<F32> {
   var gaps = List<F32>()
   while world.season.stage() != :winter {
     for id, calf in world.herd.members {
-      if calf.kind != :calf or not calf.is_alive() or world.ledger.deer[id].energy <= 1_000 { continue }
+      if calf.kind != :calf or not calf.is_alive() or world.ledger.deer[id].energy <= 1_000 {
+        continue
+      }
+
       mother = world.herd.members[calf.mother else panic("a calf has no mother")]
       if mother.is_alive() { gaps.push((calf.at - mother.at).length()) }
     }
