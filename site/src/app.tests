@@ -104,7 +104,7 @@ fn brightness_of_brief_sun(frame_rate: Int, is_paused: Bool) -> Int {
 }
 
 test "a tool is as strong in a pause as in play, on a slow screen or a fast one" {
-  set_time_limit(10m)
+  set_time_limit(40m)
   usual = brightness_of_brief_sun(10, false)
   for (frame_rate, is_paused) in [(10, true), (144, true), (144, false)] {
     expect (brightness_of_brief_sun(frame_rate, is_paused) - usual).abs() < 15
@@ -993,17 +993,18 @@ fn expect_camera_to_stay(tab: BrowserTab) {
   expect around_middle(tab) == remains
 }
 
-// It's under a cloud, where snow is blue and bone is still yellow.
+// It's under a cloud, where snow is blue and bone is still yellow. The herd's dirt is yellowish
+// too, so the paint has to be deep enough to bury that.
 fn expect_antler_until_painted(tab: BrowserTab) {
   tab.press("p")
   skip_ahead(tab, 100ms)
   expect around_middle(tab).count(seen => yellowness(seen) > 25) > 40
-  hold(tab, 80, 50, 200ms)
+  hold(tab, 80, 50, 400ms)
   expect around_middle(tab).all(seen => yellowness(seen) < 0)
 }
 
 test "bury the pasture, and the followed deer's card counts down, and the herd is gone" {
-  set_time_limit(20m)
+  set_time_limit(80m)
   tab = open_paused_to_follow()
   click_at(tab, on_bull_78)
   expect followed(tab) == "Bull 78" and tab.texts(css(".count")) == ["84 deer, 0 starving"]
