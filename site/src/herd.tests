@@ -526,3 +526,24 @@ test "a starving cow that comes off the snow to a thin strip of grass doesn't di
   valley.set_energy(3, 700)
   expect valley.recover(3, 30) < 20
 }
+
+test "with no good grazing anywhere, a starving cow or calf goes where a hungry one would" {
+  var buried = Valley.new(vec2(84, 50))
+  for at in buried.ground.landmarks() {
+    for _ in 0..8 { buried.ground.heap_snow(at, 8, 8) }
+  }
+
+  expect buried.ground.squares.cells.all(square => square.layers() == 8)
+  buried.run_for(2)
+  id = each(Size(3), her_calf)
+  goals = [body.Energy(500), 3_000].map(energy => {
+    var valley = copy buried
+    valley.set_energy(id, energy)
+    valley.herd.plan(id, valley.ledger.deer[id], valley.ground, valley.herd.living_ids())
+    valley.herd.members[id].goal
+  })
+
+  expect goals[0] == goals[1]
+  mother = buried.herd.members[cow]
+  expect id != her_calf or ((goals[0] - mother.at - mother.velocity).length() - 2.5).abs() < 0.0001
+}

@@ -33,6 +33,22 @@ test "the headline follows what most of the herd is doing" {
     .starts_with("The flies are down")
 }
 
+test "of 84 deer, over 15 that run or huddle are news, and so are over 30 that cool" {
+  warm = "The air is warm, and flies are following the herd's breath."
+  for (huddling, fleeing, cooling, hunting, headline) in [
+    (15, 0, 0, 500, warm),
+    (0, 0, 30, 500, warm),
+    (0, 0, 31, 500, "The deer go hungry on the snow, while flies wait along its edge."),
+    (0, 0, 31, 499, "The flies are down, and hunger draws the deer off the snow."),
+    (16, 15, 0, 500, "Bitten deer press into the middle of the herd."),
+    (16, 16, 0, 500, "The bites are too much. The herd breaks for the snow."),
+  ] {
+    grazing = 84 - huddling - fleeing - cooling
+    doing = HerdCount { grazing, huddling, fleeing, cooling }
+    expect report(:high_summer, doing, hunting).headline() == headline
+  }
+}
+
 test "the report gives the air that the deer stand in, and the followed deer's own body" {
   world = World.new(1)
   summary = Report.of(world, 9)
@@ -84,6 +100,13 @@ test "the last deer starves under the headline of hunger, and then the herd is g
 fn card(valley: World, id: Int) -> List<Text> {
   deer = Report.of(valley, id).followed else panic("no card")
   deer.notes() + [deer.verdict()]
+}
+
+test "a card tells a deer that runs for the snow from one that waits on it" {
+  var valley = World.new(1)
+  world.run_for(edit valley, 12)
+  expect card(valley, 3) == ["The bites win. Running for the snow."]
+  expect card(valley, 0) == ["Waiting on the snow for the sting to fade."]
 }
 
 test "a starving deer is counted, and its card counts down its seconds" {
