@@ -50,6 +50,12 @@ pub fn Deer.die(edit self, time: F64) {
   (@died_at, @velocity, @is_in_calf) = (time, Vec2.zero(), false)
 }
 
+pub fn middle_of(group: [Deer]) -> Vec2 {
+  var sum = Vec2.zero()
+  for deer in group { sum += deer.at }
+  sum / F32(group.size)
+}
+
 table personal_space(activity: Activity) -> F32 {
   :grazing  => 4.4
   :huddling => 2.2

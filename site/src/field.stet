@@ -1,5 +1,5 @@
 // A value for each square of the map. Places are in meters, with x to the east and y to the south.
-import shading { Vec2, fract, smoothstep, vec2 }
+import shading { Vec2, direction, fract, smoothstep, vec2 }
 
 pub const width = 160
 pub const height = 100
@@ -7,6 +7,12 @@ pub const size = vec2(width, height)
 
 // The nearest place that's at least `margin` inside the map.
 pub fn inside(at: Vec2, margin: F32) -> Vec2 { at.max(vec2(margin, margin)).min(size - margin) }
+
+// One of `count` points that are spread evenly over a circle of radius 1, as a sunflower's seeds
+// are.
+pub fn sunflower(index: Int, count: Int) -> Vec2 {
+  direction(F32(index) * 2.4) * ((F32(index) + 0.5) / F32(count)).sqrt()
+}
 
 // The cells come in rows from the north, and each is `spacing` meters wide.
 pub type Field<T> {

@@ -3,10 +3,11 @@ import random { Rng }
 import shading { Vec2, direction, vec2 }
 import ./air { Air }
 import ./body { Body }
-import ./deer { Activity, Deer, Kind }
+import ./deer { Activity, Deer, Kind, middle_of }
 import ./energy { Ledger }
 import ./field
 import ./ground { Ground }
+import ./herd/survey { Survey, pasture_radius }
 
 // The herd opens with this many deer, and calving stops when it has the most.
 pub const head_count = 84
@@ -16,32 +17,18 @@ const breeding_energy = 7_000
 // Each deer eats, breathes and thinks once in this many steps, which is twice a second.
 const steps_per_thought = 15
 const steps_per_survey = 30
-const pasture_radius: F32 = 18
 const energy_per_forage: F32 = 720
 
 // A calf that's on snow this close to its mother has reached her.
 const beside_mother: F32 = 6
 
 // A deer's id is its place in `members` and in the ledger, and is one less than its number. The
-// dead keep theirs, so no id ever comes to mean another deer. `center` is the middle of those that
-// aren't on snow or making for it, and `heart` is the middle of the biggest band, wherever that is.
-// `refuges` are places that are well inside the snow, and `meadows` are those with good grazing.
-pub type Herd {
-  pub readonly members: List<Deer>,
-  center: Vec2,
-  pub readonly heart: Vec2,
-  pasture: Vec2,
-  refuges: List<Refuge> = [],
-  meadows: List<Vec2> = [],
-  rng: Rng,
-}
+// dead keep theirs, so no id ever comes to mean another deer.
+pub type Herd { pub readonly members: List<Deer>, pub readonly survey: Survey, rng: Rng }
   // No deer ever takes another for its mother.
   claim every method {
     every id, was in old @members { id < @members.size and @members[id].mother == was.mother }
   }
-
-// Deep snow has more appeal than thin, and an empty place more than a crowded one.
-data Refuge { at: Vec2, appeal: F32 }
 
 pub fn Herd.new(edit ledger: Ledger, pasture: Vec2, seed: Int) -> Herd {
   proved require ledger.deer.is_empty()
@@ -51,19 +38,13 @@ pub fn Herd.new(edit ledger: Ledger, pasture: Vec2, seed: Int) -> Herd {
 
   var rng = random.new(seed), members = List<Deer>()
   for id in 0..head_count {
-    offset = sunflower(id, head_count) * vec2(23, 15)
+    offset = field.sunflower(id, head_count) * vec2(23, 15)
     mother = if kind_of(id) == :calf { some(id - 1) } else { none }
     members.push(Deer.new(kind_of(id), F32(rng.float()), pasture + offset, mother: mother))
     ledger.add_deer(rng.between(6_800, 8_000))
   }
 
-  Herd { members, center: pasture, heart: pasture, pasture, rng }
-}
-
-// One of `count` points that are spread evenly over a circle of radius 1, as a sunflower's seeds
-// are.
-fn sunflower(index: Int, count: Int) -> Vec2 {
-  direction(F32(index) * 2.4) * ((F32(index) + 0.5) / F32(count)).sqrt()
+  Herd { members, survey: Survey.new(pasture), rng }
 }
 
 // In the first herd, each calf comes just after its mother.
@@ -242,12 +223,7 @@ pub fn Herd.step(
     }
   }
 
-  if step % steps_per_survey == 1 {
-    @find_refuges(ground)
-    @meadows = ground.meadows()
-    @find_middles()
-    @choose_pasture(ground)
-  }
+  if step % steps_per_survey == 1 { @survey.update(@living(), ground) }
 
   // Each deer looks only at these, so a long history doesn't slow it down.
   living = @living_ids()
@@ -297,49 +273,6 @@ fn live(deer: Deer, id: Int, edit ledger: Ledger, edit ground: Ground, edit air:
   _ = ledger.nourish(id, food, effort)
   ground.soil(deer.at)
   air.breathe(muzzle, 0.5 + deer.speed() * 0.06)
-}
-
-fn Herd.find_refuges(edit self, ground: Ground) {
-  away = @living().filter(deer => deer.is_away())
-  @refuges = ground.refuges().map(at => {
-    occupants = away.count(deer => (deer.goal - at).length_squared() < 25)
-    Refuge { at, appeal: min(ground.squares.at(at).layers(), 3) * 2 - F32(occupants) * 1.3 }
-  })
-}
-
-fn Herd.find_middles(edit self) {
-  living = @living()
-  bands = living.map(deer => living.filter(other => (other.at - deer.at).length() < 25))
-  if bands.max_by(band => band.size) is some(biggest) { @heart = middle_of(biggest) }
-  staying = living.filter(deer => not deer.is_away())
-  if not staying.is_empty() { @center = middle_of(staying) }
-}
-
-// The herd keeps to its pasture until another is clearly better.
-fn Herd.choose_pasture(edit self, ground: Ground) {
-  living = @living()
-  if living.is_empty() { return }
-  from = middle_of(living)
-  pastures = ground.landmarks().filter(at => field.inside(at, pasture_radius) == at)
-  best = pastures.max_by(at => pasture_worth(at, from, ground)) else return
-  if pasture_worth(best, from, ground) > pasture_worth(@pasture, from, ground) + 0.1 {
-    @pasture = best
-  }
-}
-
-fn middle_of(group: [Deer]) -> Vec2 {
-  var sum = Vec2.zero()
-  for deer in group { sum += deer.at }
-  sum / F32(group.size)
-}
-
-fn pasture_worth(at: Vec2, from: Vec2, ground: Ground) -> F32 {
-  var food: F32 = 0
-  for k in 0..12 {
-    food += ground.squares.at(at + sunflower(k, 12) * pasture_radius).food()
-  }
-
-  food / 12 - (at - from).length() * 0.0015 - (at - field.size / 2).length() * 0.004
 }
 
 // Whether a deer is a calf, and another is its own living mother.
@@ -393,20 +326,20 @@ fn Herd.nearest_grazing(self, from: Vec2, ground: Ground) -> Vec2? {
   around = List.filled_by(25, k => middle + vec2(F32(k % 5 - 2), F32(k / 5 - 2)))
   best = around.max_by(at => ground.squares.at(at).food()) else middle
   if ground.is_meadow(best) { return best }
-  @meadows.min_by(at => (at - from).length_squared())
+  @survey.meadows.min_by(at => (at - from).length_squared())
 }
 
 // A deer that's far from the pasture heads for it. Once there it tries a few places ahead of it.
 fn Herd.next_mouthful(edit self, id: Int, ground: Ground) -> Vec2 {
   deer = @members[id]
   is_barren = ground.squares.at(deer.at).food() < 0.1
-  if (deer.at - @pasture).length() > pasture_radius + (if is_barren { -6 } else { 4 }) {
-    return @pasture + direction(deer.quirk * 90) * (pasture_radius * 0.5)
+  if (deer.at - @survey.pasture).length() > pasture_radius + (if is_barren { -6 } else { 4 }) {
+    return @survey.pasture + direction(deer.quirk * 90) * (pasture_radius * 0.5)
   }
 
   near = deer.at + deer.facing * 2
   @places_around(near).max_by(at => {
-    ground.squares.at(at).food() - max((at - @pasture).length() - pasture_radius, 0) * 0.2
+    ground.squares.at(at).food() - max((at - @survey.pasture).length() - pasture_radius, 0) * 0.2
   }) else near
 }
 
@@ -449,7 +382,7 @@ fn Herd.mouthful_near(edit self, mother: Int, ground: Ground) -> Vec2 {
   near = @members[mother].next_place()
   beside = @places_around(near).max_by(at => ground.squares.at(at).food()) else near
   if @members[mother].activity == :grazing or ground.is_meadow(beside) { return beside }
-  @meadows.min_by(at => (at - near).length_squared()) else beside
+  @survey.meadows.min_by(at => (at - near).length_squared()) else beside
 }
 
 // The worse the sting, and the more of the others that have gone, the farther a deer will run for
@@ -468,7 +401,7 @@ fn Herd.plan_shelter(edit self, id: Int, body: Body, ground: Ground, living: [In
   if @refuge_for(deer, leaders) is some(refuge) and (refuge - deer.at).length() < reach {
     (@members[id].activity, @members[id].goal) = (:fleeing, refuge)
   } else {
-    (@members[id].activity, @members[id].goal) = (:huddling, @center)
+    (@members[id].activity, @members[id].goal) = (:huddling, @survey.center)
   }
 }
 
@@ -476,7 +409,7 @@ fn Herd.plan_shelter(edit self, id: Int, body: Body, ground: Ground, living: [In
 // which spreads them over a patch.
 fn Herd.refuge_for(self, deer: Deer, leaders: [Deer]) -> Vec2? {
   company = if leaders.is_empty() { deer.at } else { middle_of(leaders) }
-  best = try @refuges.min_by(refuge => {
+  best = try @survey.refuges.min_by(refuge => {
     taste =
       shading.random((refuge.at.x * 131 + refuge.at.y * 17 + deer.quirk * 90_000).to_int_clamped())
     (refuge.at - deer.at).length() * 0.6

@@ -138,7 +138,7 @@ test "a calf grazes beside its mother, and with the herd once she's dead" {
   valley.starve(1)
   expect valley.seconds_beside(2, 1, 60) == 0
   expect valley.herd.members[2].activity == :grazing and valley.ledger.deer[2].energy > 7_000
-  expect (valley.herd.members[2].at - valley.herd.pasture).length() < pasture_radius + 4
+  expect (valley.herd.members[2].at - valley.herd.survey.pasture).length() < pasture_radius + 4
 }
 
 test "the dead neither crowd nor push the living" {
@@ -331,7 +331,8 @@ test "a calf leaves its dead mother for the herd, and takes up with no other cow
   valley.run_for(40)
   stranger.run_for(40)
   calf = valley.herd.members[her_calf]
-  expect calf.activity == :grazing and (calf.at - valley.herd.heart).length() < pasture_radius + 4
+  expect calf.activity == :grazing
+    and (calf.at - valley.herd.survey.heart).length() < pasture_radius + 4
   expect valley.gap(cow, her_calf) > 40 and calf.mother == cow
   expect calf.at == stranger.herd.members[her_calf].at
 }
@@ -475,7 +476,7 @@ test "a starving cow or calf on rich grass stays and eats, and then goes back to
 
   valley.set_energy(id, 5_000)
   valley.run_for(20)
-  expect (valley.herd.members[id].at - valley.herd.pasture).length() < pasture_radius + 6
+  expect (valley.herd.members[id].at - valley.herd.survey.pasture).length() < pasture_radius + 6
 }
 
 test "a starving cow in the tarn walks out to the grass" {

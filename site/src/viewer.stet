@@ -86,7 +86,7 @@ pub fn look(herd: Herd, width: F64, height: F64, seconds: F64) {
     some(id) => if herd.members[id].is_alive() {
       @eye.approach(herd.members[id].at, min(seconds * 3.0, 1.0))
     }
-    none => @eye.approach(herd.heart, seconds * 0.4)
+    none => @eye.approach(herd.survey.heart, seconds * 0.4)
   }
 }
 

@@ -389,7 +389,7 @@ test "with no deer left, the seasons and the tools go on" {
     Year { number: 1, bites: total, born: 0, died: 84, deer: 0 },
     Year { number: 2, bites: 0, born: 0, died: 0, deer: 0 },
   ]
-  expect field.inside(world.herd.heart, 0) == world.herd.heart
+  expect field.inside(world.herd.survey.heart, 0) == world.herd.survey.heart
 }
 
 test "cows are in calf from 213.2 seconds, and calves are born and grow up at 296, and only then" {
@@ -530,7 +530,7 @@ fn four_years(care: Care, seed: Int) -> List<Year> {
       }
     }
 
-    if care == :fanned { world.touch(Touch.new(:breeze, world.herd.heart)) }
+    if care == :fanned { world.touch(Touch.new(:breeze, world.herd.survey.heart)) }
     world.step()
   }
 
