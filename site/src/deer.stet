@@ -50,6 +50,13 @@ pub fn Deer.die(edit self, time: F64) {
   (@died_at, @velocity, @is_in_calf) = (time, Vec2.zero(), false)
 }
 
+// The id of a calf's mother, while she's alive.
+pub fn Deer.mother_to_follow(self, herd: [Deer]) -> Int? {
+  if @kind != :calf { return none }
+  mother = try @mother
+  if herd[mother].is_alive() { mother } else { none }
+}
+
 pub fn middle_of(group: [Deer]) -> Vec2 {
   var sum = Vec2.zero()
   for deer in group { sum += deer.at }

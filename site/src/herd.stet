@@ -1,13 +1,14 @@
-// The herd. Each deer's Body decides whether it wants food or shelter, and this finds it some.
+// All of the deer, and what each does in a step. The files in herd/ have the details.
 import random { Rng }
-import shading { Vec2, direction, vec2 }
+import shading { Vec2, vec2 }
 import ./air { Air }
 import ./body { Body }
-import ./deer { Activity, Deer, Kind, middle_of }
+import ./deer { Activity, Deer, Kind }
 import ./energy { Ledger }
 import ./field
 import ./ground { Ground }
-import ./herd/survey { Survey, pasture_radius }
+import ./herd/plan { Outlook, is_calf_of }
+import ./herd/survey { Survey }
 
 // The herd opens with this many deer, and calving stops when it has the most.
 pub const head_count = 84
@@ -18,9 +19,6 @@ const breeding_energy = 7_000
 const steps_per_thought = 15
 const steps_per_survey = 30
 const energy_per_forage: F32 = 720
-
-// A calf that's on snow this close to its mother has reached her.
-const beside_mother: F32 = 6
 
 // A deer's id is its place in `members` and in the ledger, and is one less than its number. The
 // dead keep theirs, so no id ever comes to mean another deer.
@@ -275,14 +273,7 @@ fn live(deer: Deer, id: Int, edit ledger: Ledger, edit ground: Ground, edit air:
   air.breathe(muzzle, 0.5 + deer.speed() * 0.06)
 }
 
-// Whether a deer is a calf, and another is its own living mother.
-spec fn is_calf_of(members: [Deer], id: Int, mother: Int) -> Bool {
-  members[id].kind == :calf
-    and members[id].mother == mother
-    and 0 <= mother < members.size
-    and members[mother].is_alive()
-}
-
+// Nothing else sets a deer's activity or its goal.
 fn Herd.plan(edit self, id: Int, body: Body, ground: Ground, living: [Int]) {
   require 0 <= id < @members.size
   proved require body.urge == :graze or not body.is_starving()
@@ -307,116 +298,7 @@ fn Herd.plan(edit self, id: Int, body: Body, ground: Ground, living: [Int]) {
     }
   }
 
-  if body.is_starving() and @nearest_grazing(@members[id].at, ground) is some(food) {
-    (@members[id].activity, @members[id].goal) = (:grazing, food)
-    return
-  }
-
-  if @mother_to_follow(@members[id]) is some(mother) { return @follow(id, mother, body, ground) }
-  if body.urge == :shelter { return @plan_shelter(id, body, ground, living) }
-  goal = @next_mouthful(id, ground)
-  (@members[id].activity, @members[id].goal) = (:grazing, goal)
-}
-
-// A starving deer takes the richest square within two of its own, if that's good grazing, and else
-// the nearest meadow. It aims at a square's middle, since a place that moved with it would have it
-// turn back and forth.
-fn Herd.nearest_grazing(self, from: Vec2, ground: Ground) -> Vec2? {
-  middle = ground.squares.center(ground.squares.index_at(from))
-  around = List.filled_by(25, k => middle + vec2(F32(k % 5 - 2), F32(k / 5 - 2)))
-  best = around.max_by(at => ground.squares.at(at).food()) else middle
-  if ground.is_meadow(best) { return best }
-  @survey.meadows.min_by(at => (at - from).length_squared())
-}
-
-// A deer that's far from the pasture heads for it. Once there it tries a few places ahead of it.
-fn Herd.next_mouthful(edit self, id: Int, ground: Ground) -> Vec2 {
-  deer = @members[id]
-  is_barren = ground.squares.at(deer.at).food() < 0.1
-  if (deer.at - @survey.pasture).length() > pasture_radius + (if is_barren { -6 } else { 4 }) {
-    return @survey.pasture + direction(deer.quirk * 90) * (pasture_radius * 0.5)
-  }
-
-  near = deer.at + deer.facing * 2
-  @places_around(near).max_by(at => {
-    ground.squares.at(at).food() - max((at - @survey.pasture).length() - pasture_radius, 0) * 0.2
-  }) else near
-}
-
-fn Herd.places_around(edit self, near: Vec2) -> List<Vec2> {
-  List.filled_by(4, _ => near + direction(F32(@rng.float()) * 7) * 2.5)
-}
-
-// The id of a calf's mother, while she's alive.
-pub fn Herd.mother_to_follow(self, deer: Deer) -> Int? {
-  if deer.kind != :calf { return none }
-  mother = try deer.mother
-  if @members[mother].is_alive() { mother } else { none }
-}
-
-// A calf's own body says whether it wants food or shelter, and its mother says where.
-fn Herd.follow(edit self, id: Int, mother: Int, body: Body, ground: Ground) {
-  // Only a calf keeps with another deer, and only with its own living mother.
-  proved require 0 <= id < @members.size, is_calf_of(@members, id, mother)
-
-  (activity, goal) = if body.urge == :graze {
-    (Activity.grazing, @mouthful_near(mother, ground))
-  } else {
-    (shelter_with(@members[id], @members[mother], ground), @members[mother].place_for(@members[id]))
-  }
-
-  (@members[id].activity, @members[id].goal) = (activity, goal)
-}
-
-// A calf stops on no snow but its mother's. If she isn't on any or making for it, the calf huddles
-// by her.
-fn shelter_with(calf: Deer, mother: Deer, ground: Ground) -> Activity {
-  has_reached_her = mother.activity != :fleeing and (mother.at - calf.at).length() < beside_mother
-  if has_reached_her and ground.is_white(calf.at) { return :cooling }
-  if mother.is_away() { :fleeing } else { :huddling }
-}
-
-// A calf tries a few places beside its mother. If she's sheltering where there's little to eat, it
-// would starve there, so it takes the meadow that's nearest to her.
-fn Herd.mouthful_near(edit self, mother: Int, ground: Ground) -> Vec2 {
-  near = @members[mother].next_place()
-  beside = @places_around(near).max_by(at => ground.squares.at(at).food()) else near
-  if @members[mother].activity == :grazing or ground.is_meadow(beside) { return beside }
-  @survey.meadows.min_by(at => (at - near).length_squared()) else beside
-}
-
-// The worse the sting, and the more of the others that have gone, the farther a deer will run for
-// snow. With none in reach, it presses into the middle of the herd.
-fn Herd.plan_shelter(edit self, id: Int, body: Body, ground: Ground, living: [Int]) {
-  deer = @members[id]
-  if ground.is_white(deer.at) and deer.is_away() and ground.is_refuge(deer.goal) {
-    @members[id].activity = :cooling
-    return
-  }
-
-  leaders = living.filter(other => @members[other].is_away()).map(other => @members[other])
-  gone = F32(leaders.size) / F32(living.size)
-  resolve: F32 = if deer.is_away() { 35 } else { 2 }
-  reach = resolve + F32(body.sting) / 150 + gone * 38
-  if @refuge_for(deer, leaders) is some(refuge) and (refuge - deer.at).length() < reach {
-    (@members[id].activity, @members[id].goal) = (:fleeing, refuge)
-  } else {
-    (@members[id].activity, @members[id].goal) = (:huddling, @survey.center)
-  }
-}
-
-// Deer like snow that's near both them and any who have gone before. Each has its own tastes too,
-// which spreads them over a patch.
-fn Herd.refuge_for(self, deer: Deer, leaders: [Deer]) -> Vec2? {
-  company = if leaders.is_empty() { deer.at } else { middle_of(leaders) }
-  best = try @survey.refuges.min_by(refuge => {
-    taste =
-      shading.random((refuge.at.x * 131 + refuge.at.y * 17 + deer.quirk * 90_000).to_int_clamped())
-    (refuge.at - deer.at).length() * 0.6
-      + (refuge.at - company).length() * 0.45
-      + taste * 26
-      - refuge.appeal
-  })
-
-  best.at
+  outlook = Outlook { members: @members, living, survey: @survey, ground }
+  chosen = outlook.plan_for(id, body, edit @rng)
+  (@members[id].activity, @members[id].goal) = (chosen.activity, chosen.goal)
 }

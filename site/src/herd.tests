@@ -1,3 +1,4 @@
+import ./herd/survey { pasture_radius }
 import ./season { Season }
 import ./snow
 

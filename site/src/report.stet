@@ -96,7 +96,7 @@ fn portrait(world: World, id: Int) -> Portrait {
     is_roaming: deer.is_roaming(),
     body: world.ledger.deer[id],
     mother: deer.mother,
-    follows_grazer: world.herd.mother_to_follow(deer) is some(mother)
+    follows_grazer: deer.mother_to_follow(world.herd.members) is some(mother)
       and world.herd.members[mother].activity == :grazing,
     is_in_calf: deer.is_in_calf,
     died_in: deer.died_at.map(time => Season.at(time).year),
