@@ -1,6 +1,7 @@
 // One reindeer: where it is, and how it moves. What it feels is in its Body, in the ledger.
 import math
 import shading { Vec2, direction, mix, saturate, smoothstep }
+import ./body { Body }
 import ./field
 
 pub table Kind | title: Str | size: F32 {
@@ -125,21 +126,23 @@ fn Deer.pace(self, distance: F32) -> F32 {
   }
 }
 
-// A starving deer isn't swept along by the others, and gives way more slowly than it ambles, so
-// they can't keep it from its food.
-pub fn Deer.walk(edit self, neighbors: Neighbors, seconds: F32, is_starving: Bool = false) {
+pub fn Deer.walk(edit self, body: Body, neighbors: Neighbors, seconds: F32) {
   to_goal = @goal - @at
   intent = to_goal.normalize_or_zero() * (@pace(to_goal.length()) * (0.9 + @quirk * 0.2))
-  wanted = if is_starving {
-    intent + neighbors.push.normalize_or_zero() * min(neighbors.push.length() * 5, 0.4)
-  } else {
-    intent.mix(neighbors.flow, 0.25) + neighbors.push * 5
-  }
-
+  wanted = if body.is_starving() { neighbors.jostle(intent) } else { neighbors.sweep(intent) }
   @velocity = @velocity.mix(wanted * (1 - @lying), 2.5 * seconds)
   @at = field.inside(@at + @velocity * seconds, 3)
   @crowd = neighbors.crowd
   @pose(wanted.length(), seconds)
+}
+
+// A deer mostly falls in with those around it, and makes room for them.
+fn Neighbors.sweep(self, intent: Vec2) -> Vec2 { intent.mix(@flow, 0.25) + @push * 5 }
+
+// A starving deer isn't swept along, and gives way more slowly than it ambles, so the others can't
+// keep it from its food.
+fn Neighbors.jostle(self, intent: Vec2) -> Vec2 {
+  intent + @push.normalize_or_zero() * min(@push.length() * 5, 0.4)
 }
 
 fn Deer.pose(edit self, urgency: F32, seconds: F32) {

@@ -1,3 +1,4 @@
+import ./deer { Activity }
 import ./herd/survey { pasture_radius }
 import ./season { Season }
 import ./snow
@@ -49,7 +50,7 @@ pub fn would_eat(members: [Deer]) -> List<Bool> {
   for id, deer in members {
     before = valley.ground.squares.at(rich).forage
     over_it = Deer { ..deer, at: rich - deer.facing * deer.kind.size }
-    live(over_it, id, edit valley.ledger, edit valley.ground, edit valley.air)
+    feeding.live(over_it, id, edit valley.ledger, edit valley.ground, edit valley.air)
     eats.push(valley.ground.squares.at(rich).forage < before)
   }
 
@@ -105,7 +106,7 @@ test "with nothing to eat, cooling costs less than grazing, and huddling more" {
   costs = [Activity.cooling, :grazing, :fleeing, :huddling].map(activity => {
     before = valley.ledger.deer[0].energy
     deer = Deer { ..Deer.new(:cow, 0, vec2(45, 25)), activity }
-    live(deer, 0, edit valley.ledger, edit valley.ground, edit valley.air)
+    feeding.live(deer, 0, edit valley.ledger, edit valley.ground, edit valley.air)
     before - valley.ledger.deer[0].energy
   })
 

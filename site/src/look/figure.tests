@@ -1,3 +1,4 @@
+import ../body { Body }
 import ../deer { Activity, Neighbors }
 
 // A cow that has been going about this alone for some steps, with its goal to the east.
@@ -5,7 +6,8 @@ fn cow_after(steps: Int, activity: Activity, distance: F32) -> List<Joint> {
   start = vec2(20, 50)
   var cow = Deer { ..Deer.new(:cow, 0, start), activity, goal: start + vec2(distance, 0) }
   for _ in 0..steps {
-    cow.walk(Neighbors { push: Vec2.zero(), flow: cow.velocity, crowd: 0 }, 1.0 / 30.0)
+    alone = Neighbors { push: Vec2.zero(), flow: cow.velocity, crowd: 0 }
+    cow.walk(Body.new(body.full), alone, 1.0 / 30.0)
   }
 
   var all = List<Limb>()
