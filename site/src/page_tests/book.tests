@@ -2,7 +2,8 @@
 import test_tabs { BrowserTab, css, wait }
 import ../world { World }
 import ./helpers {
-  bites_so_far, click_at, followed, middle_of_trunk, open_paused_to_follow, open_valley, rows,
+  bites_so_far, click_at, followed, in_pixels, middle_of_trunk, open_paused_to_follow, open_valley,
+  rows,
 }
 
 with test_tabs
@@ -36,7 +37,7 @@ fn bottom(tab: BrowserTab, target: Str) -> F64 {
 test "on a phone, the book shows a second year on top, and a card stays on a calf that grows up" {
   set_time_limit(20m)
   tab = open_paused_to_follow(has_touch_screen: true)
-  click_at(tab, middle_of_trunk(World.new(1), 2) * 5)
+  click_at(tab, in_pixels(middle_of_trunk(World.new(1), 2)))
   expect followed(tab) == "Calf 3"
   tab.resize(390, 844)
   for label in ["Years", "Fast forward"] { tab.tap(label) }

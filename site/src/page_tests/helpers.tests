@@ -37,12 +37,22 @@ pub fn skip_ahead(tab: BrowserTab, time: Duration) {
 
 // ## Places
 
-// The window has the map's shape, at this many pixels to a meter.
-pub const scale = 5.0
+// Every helper that touches or reads the page takes a Pixel, from the window's top left corner. A
+// Vec2 is always in meters.
+pub data Pixel { x: F64, y: F64 }
+pub Pixel is vector
 
-// These are in pixels, with the whole map in view.
-pub const empty_fell = vec2(152, 8) * 5
-pub const on_bull_78 = vec2(65, 57) * 5
+pub fn pixel(x: F64, y: F64) -> Pixel { Pixel { x, y } }
+
+// The window has the map's shape, so until it's zoomed, this gives where a place is drawn.
+pub fn in_pixels(meters: Vec2, zoom: F32 = 1) -> Pixel {
+  pixel(F64(meters.x), F64(meters.y)) * (5.0 * F64(zoom))
+}
+
+pub const window_middle = pixel(400, 250)
+pub const east_pasture = in_pixels(vec2(148, 56))
+pub const west_pasture = in_pixels(vec2(20, 68))
+pub const on_bull_78 = in_pixels(vec2(65, 57))
 
 // What's a meter up is drawn 0.82 m farther north.
 pub fn middle_as_seen(limb: Limb) -> Vec2 {
@@ -58,48 +68,50 @@ pub fn middle_of_trunk(world: World, id: Int) -> Vec2 {
   middle_as_seen(all.max_by(limb => limb.to.radius) else panic("no limbs"))
 }
 
-// ## The mouse
+// ## The mouse and fingers
 
-pub fn point_at(tab: BrowserTab, pixel: Vec2) {
-  tab.point_at(css("canvas"), F64(pixel.x), F64(pixel.y))
+pub fn point_at(tab: BrowserTab, at: Pixel) { tab.point_at(css("canvas"), at.x, at.y) }
+
+// Presses the button at the first pixel, and moves through the rest without letting go.
+pub fn mouse_down(tab: BrowserTab, path: [Pixel]) {
+  point_at(tab, path[0])
+  tab.pointer_down()
+  for at in path[1..] { point_at(tab, at) }
 }
 
-pub fn click_at(tab: BrowserTab, pixel: Vec2) {
-  point_at(tab, pixel)
-  tab.pointer_down()
+pub fn drag(tab: BrowserTab, path: [Pixel]) {
+  mouse_down(tab, path)
   tab.pointer_up()
 }
 
-pub fn drag_mouse(tab: BrowserTab, from: (F64, F64), to: (F64, F64)) {
-  tab.point_at(css("canvas"), from.0, from.1)
-  tab.pointer_down()
-  tab.point_at(css("canvas"), to.0, to.1)
-  tab.pointer_up()
-}
+pub fn click_at(tab: BrowserTab, at: Pixel) { drag(tab, [at]) }
 
-pub fn hold(tab: BrowserTab, x: F64, y: F64, time: Duration) {
-  tab.point_at(css("canvas"), x * scale, y * scale)
-  tab.pointer_down()
+pub fn hold(tab: BrowserTab, at: Pixel, time: Duration) {
+  mouse_down(tab, [at])
   skip_ahead(tab, time)
   tab.pointer_up()
 }
 
+pub fn finger_down(tab: BrowserTab, at: Pixel, finger: Int = 1) {
+  tab.finger_down(css("canvas"), at.x, at.y, finger: finger)
+}
+
+pub fn finger_move(tab: BrowserTab, to: Pixel, finger: Int = 1) {
+  tab.finger_move(css("canvas"), to.x, to.y, finger: finger)
+}
+
 // ## Reading the picture
 
-pub fn color(tab: BrowserTab, x: F64, y: F64) -> TestColor {
-  tab.color_at(css("canvas"), x * scale, y * scale)
+pub fn color(tab: BrowserTab, at: Pixel) -> TestColor { tab.color_at(css("canvas"), at.x, at.y) }
+
+// The brightest of a few pixels near one, so that the flies over it don't count.
+pub fn ground_color(tab: BrowserTab, at: Pixel) -> TestColor {
+  List.filled_by(5, k => color(tab, at + pixel(F64(k - 2) * 3.0, 0))).sorted_by(brightness)[4]
 }
 
-pub fn color_of(tab: BrowserTab, at: Vec2) -> TestColor { color(tab, F64(at.x), F64(at.y)) }
-
-// The brightest of a few pixels near a place, so that the flies over it don't count.
-pub fn ground_color(tab: BrowserTab, x: F64, y: F64) -> TestColor {
-  List.filled_by(5, k => color(tab, x + F64(k - 2) * 0.6, y)).sorted_by(brightness)[4]
-}
-
-// The colors along a line that runs east from a place.
-pub fn row(tab: BrowserTab, x: F64, y: F64, meters: Size) -> List<TestColor> {
-  List.filled_by(meters * 5, k => color(tab, x + F64(k) / scale, y))
+// The colors of a line of pixels that runs to the right.
+pub fn row(tab: BrowserTab, from: Pixel, length: Size) -> List<TestColor> {
+  List.filled_by(length, k => color(tab, from + pixel(F64(k), 0)))
 }
 
 pub fn yellowness(seen: TestColor) -> Int { seen.r - seen.b }
@@ -123,8 +135,8 @@ pub fn is_framed(tab: BrowserTab, corner: Vec2, zoom: F32) -> Bool {
   expect wet.size > 20 and dry.size > 20
 
   // Flies and glints hide some of the water.
-  wet.count(at => is_water(color_of(tab, (at - corner) * zoom))) > wet.size * 2 / 3
-    and dry.count(at => is_water(color_of(tab, (at - corner) * zoom))) < dry.size / 10
+  wet.count(at => is_water(color(tab, in_pixels(at - corner, zoom: zoom)))) > wet.size * 2 / 3
+    and dry.count(at => is_water(color(tab, in_pixels(at - corner, zoom: zoom)))) < dry.size / 10
 }
 
 // ## Reading the words

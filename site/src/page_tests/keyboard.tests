@@ -2,7 +2,8 @@
 import shading { vec2 }
 import test_tabs { BrowserTab, css }
 import ./helpers {
-  drag_mouse, followed, is_framed, is_snow, open_paused_to_follow, open_valley, row, skip_ahead,
+  click_at, drag, followed, in_pixels, is_framed, is_snow, open_paused_to_follow, open_valley,
+  pixel, row, skip_ahead,
 }
 
 with test_tabs
@@ -14,7 +15,7 @@ test "the keyboard alone can paint snow" {
   tab.press("tab")
   tab.key_down("space")
   skip_ahead(tab, 500ms)
-  expect row(tab, 77, 50, 6).count(is_snow) > 8
+  expect row(tab, in_pixels(vec2(77, 50)), 30).count(is_snow) > 8
 }
 
 // The crosshair starts in the middle, and an arrow moves it by 20 pixels, which is four meters.
@@ -38,12 +39,15 @@ test "the keyboard does with each tool what the mouse does" {
       tab.key_up("space")
       tab.press("enter")
     } else {
-      drag_mouse(tab, (260.0, 350.0), (260.0, 370.0))
-      drag_mouse(tab, (260.0, 370.0), (260.0, 370.0))
+      drag(tab, [pixel(260, 350), pixel(260, 370)])
+      click_at(tab, pixel(260, 370))
     }
 
     skip_ahead(tab, 400ms)
-    shown = (row(tab, 48, 72, 8), tab.texts(css(".deer h2")) + tab.texts(css(".flies li")))
+    shown = (
+      row(tab, in_pixels(vec2(48, 72)), 40),
+      tab.texts(css(".deer h2")) + tab.texts(css(".flies li")),
+    )
     tab.close()
     shown
   })

@@ -2,7 +2,8 @@
 import test_tabs { BoundingBox, BrowserTab, css, wait }
 import ../world { World }
 import ./helpers {
-  click_at, followed, middle_of_trunk, open_paused_to_follow, open_valley, rows, skip_ahead,
+  click_at, followed, in_pixels, middle_of_trunk, open_paused_to_follow, open_valley, rows,
+  skip_ahead,
 }
 
 with test_tabs
@@ -45,7 +46,7 @@ fn expect_all_in_view(tab: BrowserTab, width: Int, height: Int) {
 test "the book, a card, the count and every button are in view together, in any window" {
   set_time_limit(5m)
   tab = open_paused_to_follow(has_touch_screen: each(false, true))
-  click_at(tab, middle_of_trunk(World.new(1), 2) * 5)
+  click_at(tab, in_pixels(middle_of_trunk(World.new(1), 2)))
   expect followed(tab) == "Calf 3" and tab.texts(css(".note")) == ["Calf of Cow 2"]
   tab.press("y")
   for (width, height) in [(390, 844), (320, 640), (844, 390), (667, 375), (780, 600), (800, 500)] {
@@ -65,7 +66,7 @@ test "they're all in view in any window that's big enough, with the longest card
   tab = open_paused_to_follow(has_touch_screen: true)
 
   // Calf 48 is starving as the second year begins, and the book then has a row to scroll to.
-  click_at(tab, middle_of_trunk(World.new(1), 47) * 5)
+  click_at(tab, in_pixels(middle_of_trunk(World.new(1), 47)))
   for key in ["y", "f"] { tab.press(key) }
   wait(65500ms)
   tab.press("p")

@@ -1,8 +1,8 @@
 // A whole herd starves, as a viewer would see it.
 import test_tabs { BrowserTab, TestColor, becomes_true, css, wait }
 import ./helpers {
-  bites_so_far, click_at, color, followed, hold, is_ring, on_bull_78, open_paused_to_follow, row,
-  rows, scale, skip_ahead, yellowness,
+  bites_so_far, click_at, color, followed, hold, is_ring, mouse_down, on_bull_78,
+  open_paused_to_follow, pixel, point_at, row, rows, skip_ahead, window_middle, yellowness,
 }
 
 with test_tabs
@@ -10,13 +10,11 @@ with test_tabs
 // Paints over the whole valley, deeply enough to last the summer.
 fn bury_valley(tab: BrowserTab) {
   tab.press("1")
-  (width, height) = (tab.bounding_box(css("canvas")).width, tab.bounding_box(css("canvas")).height)
-  tab.point_at(css("canvas"), width / 2.0, height / 2.0)
-  tab.pointer_down()
+  mouse_down(tab, [window_middle])
   for k in 0..84 {
-    y = 1.0 + F64(k % 21) * (height - 2.0) / 20.0
-    for x in [1.0, width - 1.0] {
-      tab.point_at(css("canvas"), x, y)
+    y = 1.0 + F64(k % 21) * 498.0 / 20.0
+    for x in [1.0, 799.0] {
+      point_at(tab, pixel(x, y))
       wait(100ms)
     }
   }
@@ -34,7 +32,7 @@ fn seconds_left(tab: BrowserTab) -> Int? {
 fn around_middle(tab: BrowserTab) -> List<TestColor> {
   List.filled_by(
     57 * 41,
-    k => color(tab, 80.0 + F64(k % 57 - 28) / scale, 50.0 + F64(k / 57 - 20) / scale),
+    k => color(tab, window_middle + pixel(F64(k % 57 - 28), F64(k / 57 - 20))),
   )
 }
 
@@ -43,7 +41,7 @@ fn expect_camera_to_stay(tab: BrowserTab) {
   tab.press("p")
   skip_ahead(tab, 100ms)
   remains = around_middle(tab)
-  expect not row(tab, 80, 50, 14).any(is_ring)
+  expect not row(tab, window_middle, 70).any(is_ring)
   skip_ahead(tab, 5s)
   expect around_middle(tab) == remains
 }
@@ -54,7 +52,7 @@ fn expect_antler_until_painted(tab: BrowserTab) {
   tab.press("p")
   skip_ahead(tab, 100ms)
   expect around_middle(tab).count(seen => yellowness(seen) > 25) > 40
-  hold(tab, 80, 50, 400ms)
+  hold(tab, window_middle, 400ms)
   expect around_middle(tab).all(seen => yellowness(seen) < 0)
 }
 
@@ -72,7 +70,7 @@ test "bury the pasture, and the followed deer's card counts down, and the herd i
   left = seconds_left(tab) else panic("he isn't starving")
   expect 8 <= left <= 12 and tab.count(css(".mark")) == 0
   skip_ahead(tab, 1m)
-  expect seconds_left(tab) == left and row(tab, 80, 50, 14).any(is_ring)
+  expect seconds_left(tab) == left and row(tab, window_middle, 70).any(is_ring)
   expect tab.texts(css(".headline")) == ["Hunger is thinning the herd."]
 
   tab.press("f")

@@ -1,8 +1,9 @@
 // What the page says and does with no GPU, and while one is away.
+import shading { vec2 }
 import test_tabs { BrowserTab, TestColor, css, open_tab, wait }
 import ./helpers {
-  color, copy_that_shows, date_line, drag_mouse, ground_color, hold, is_snow, open_valley,
-  opening_date, skip_ahead,
+  color, copy_that_shows, date_line, drag, east_pasture, finger_down, finger_move, ground_color,
+  hold, in_pixels, is_snow, mouse_down, open_valley, opening_date, pixel, point_at, skip_ahead,
 }
 
 with test_tabs
@@ -16,10 +17,10 @@ test "a browser without WebGPU is told so" {
 test "the world waits while the GPU is away, and keeps what was painted" {
   set_time_limit(5m)
   tab = open_valley()
-  hold(tab, 148, 56, 300ms)
+  hold(tab, east_pasture, 300ms)
   tab.lose_gpu(missing_for: 3s)
   skip_ahead(tab, 5s)
-  expect is_snow(ground_color(tab, 148, 56))
+  expect is_snow(ground_color(tab, east_pasture))
 }
 
 const waiting_notice = "Waiting for the graphics to come back. The valley is as you left it."
@@ -27,13 +28,13 @@ const waiting_notice = "Waiting for the graphics to come back. The valley is as 
 test "a page whose GPU is away says that it's waiting, and doesn't blame the browser" {
   set_time_limit(5m)
   tab = open_valley()
-  hold(tab, 148, 56, 300ms)
+  hold(tab, east_pasture, 300ms)
   tab.lose_gpu(missing_for: 10s)
   wait(5s)
   expect tab.is_visible(waiting_notice) and not tab.is_visible("This page needs WebGPU.")
   skip_ahead(tab, 10s)
   expect not tab.is_visible(waiting_notice) and not tab.is_visible("This page needs WebGPU.")
-  expect is_snow(ground_color(tab, 148, 56))
+  expect is_snow(ground_color(tab, east_pasture))
 }
 
 test "once it has had a GPU, the page only ever waits for it, however often and long it's away" {
@@ -61,7 +62,7 @@ test "once it has had a GPU, the page only ever waits for it, however often and 
 // The color of every fourth meter of the valley, each way.
 fn picture(tab: BrowserTab) -> List<TestColor> {
   skip_ahead(tab, 100ms)
-  List.filled_by(40 * 25, k => color(tab, F64(k % 40 * 4 + 2), F64(k / 40 * 4 + 2)))
+  List.filled_by(40 * 25, k => color(tab, in_pixels(vec2(F32(k % 40), F32(k / 40)) * 4 + 2)))
 }
 
 test "a drag and Space leave no snow while the GPU is away, and the drag does once it's back" {
@@ -71,12 +72,12 @@ test "a drag and Space leave no snow while the GPU is away, and the drag does on
   before = picture(tab)
   tab.lose_gpu(missing_for: 10s)
   wait(5s)
-  drag_mouse(tab, (300.0, 300.0), (700.0, 320.0))
+  drag(tab, [pixel(300, 300), pixel(700, 320)])
   tab.press("space")
   wait(8s)
   expect date_line(tab) == opening_date and picture(tab) == before
 
-  drag_mouse(tab, (300.0, 300.0), (700.0, 320.0))
+  drag(tab, [pixel(300, 300), pixel(700, 320)])
   expect date_line(tab) == "Year 1 · Early summer · 22% snow"
 }
 
@@ -85,11 +86,8 @@ type Pointer = mouse | finger | crosshair
 // Each of these is over the herd, and clear of the notice.
 fn put_down(tab: BrowserTab, pointer: Pointer) {
   match pointer {
-    :mouse => {
-      tab.point_at(css("canvas"), 400.0, 300.0)
-      tab.pointer_down()
-    }
-    :finger => tab.finger_down(css("canvas"), 400.0, 300.0)
+    :mouse => mouse_down(tab, [pixel(400, 300)])
+    :finger => finger_down(tab, pixel(400, 300))
     :crosshair => {
       tab.focus(css("canvas"))
       tab.key_down("enter")
@@ -99,8 +97,8 @@ fn put_down(tab: BrowserTab, pointer: Pointer) {
 
 fn slide(tab: BrowserTab, pointer: Pointer) {
   match pointer {
-    :mouse => tab.point_at(css("canvas"), 480.0, 300.0)
-    :finger => tab.finger_move(css("canvas"), 480.0, 300.0)
+    :mouse => point_at(tab, pixel(480, 300))
+    :finger => finger_move(tab, pixel(480, 300))
     :crosshair => for key in ["right", "right", "left", "left"] { tab.press(key) }
   }
 }

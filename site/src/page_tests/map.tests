@@ -2,8 +2,9 @@
 import shading { Vec2, vec2 }
 import test_tabs { BrowserTab, css, wait }
 import ./helpers {
-  click_at, date_line, drag_mouse, followed, ground_color, hold, is_framed, is_grass, is_snow,
-  is_water, on_bull_78, open_paused_to_follow, open_valley, opening_date, scale, skip_ahead,
+  Pixel, click_at, date_line, drag, east_pasture, finger_down, finger_move, followed, ground_color,
+  hold, in_pixels, is_framed, is_grass, is_snow, is_water, on_bull_78, open_paused_to_follow,
+  open_valley, opening_date, pixel, skip_ahead,
 }
 
 with test_tabs
@@ -14,12 +15,14 @@ test "zooming in enlarges the valley, and the brush still lands under the pointe
   tab = open_valley()
   tab.press("p")
   tab.click("Zoom in")
-  hold(tab, 20, 60, 300ms)
-  expect is_snow(ground_color(tab, 20, 60)) and is_water(ground_color(tab, 156, 35))
+  hold(tab, pixel(100, 300), 300ms)
+  expect is_snow(ground_color(tab, pixel(100, 300)))
+    and is_water(ground_color(tab, pixel(780, 175)))
 
   tab.click("Show all")
   skip_ahead(tab, 100ms)
-  expect is_snow(ground_color(tab, 50, 55)) and not is_snow(ground_color(tab, 20, 60))
+  expect is_snow(ground_color(tab, in_pixels(vec2(50, 55))))
+    and not is_snow(ground_color(tab, pixel(100, 300)))
 }
 
 test "the wheel zooms in and out, and a drag with the Follow tool moves the map" {
@@ -31,7 +34,7 @@ test "the wheel zooms in and out, and a drag with the Follow tool moves the map"
   // The wheel is turned over the middle, and stops at five times the size. That leaves (64, 40) in
   // the corner, and 25 pixels to a meter.
   for _ in 0..20 { tab.scroll_by(css("canvas"), 0.0, -100.0) }
-  for _ in 0..2 { drag_mouse(tab, (700.0, 200.0), (300.0, 300.0)) }
+  for _ in 0..2 { drag(tab, [pixel(700, 200), pixel(300, 300)]) }
 
   // The view stays where it's put, and doesn't drift back to the herd. No drag was taken for a tap.
   skip_ahead(tab, 2s)
@@ -51,65 +54,65 @@ test "two fingers zoom and move the map even with a brush in hand, and one finge
   tab.press("p")
 
   // They spread from 100 pixels apart to 300, about (120, 24).
-  tab.finger_down(css("canvas"), 550.0, 120.0, finger: 1)
-  tab.finger_down(css("canvas"), 650.0, 120.0, finger: 2)
-  tab.finger_move(css("canvas"), 450.0, 120.0, finger: 1)
-  tab.finger_move(css("canvas"), 750.0, 120.0, finger: 2)
+  finger_down(tab, pixel(550, 120), finger: 1)
+  finger_down(tab, pixel(650, 120), finger: 2)
+  finger_move(tab, pixel(450, 120), finger: 1)
+  finger_move(tab, pixel(750, 120), finger: 2)
   skip_ahead(tab, 100ms)
   expect is_framed(tab, vec2(80, 16), 3)
 
   // Both slide up by 105 pixels, which is seven meters.
-  tab.finger_move(css("canvas"), 450.0, 15.0, finger: 1)
-  tab.finger_move(css("canvas"), 750.0, 15.0, finger: 2)
+  finger_move(tab, pixel(450, 15), finger: 1)
+  finger_move(tab, pixel(750, 15), finger: 2)
   tab.finger_up(finger: 1)
   tab.finger_up(finger: 2)
   skip_ahead(tab, 2s)
   expect is_framed(tab, vec2(80, 23), 3)
 
   // This stroke is by the stream, from (100, 47) to (104, 47).
-  expect not is_snow(ground_color(tab, 66, 72))
-  tab.finger_down(css("canvas"), 300.0, 360.0)
-  tab.finger_move(css("canvas"), 360.0, 360.0)
+  expect not is_snow(ground_color(tab, pixel(330, 360)))
+  finger_down(tab, pixel(300, 360))
+  finger_move(tab, pixel(360, 360))
   wait(300ms)
   tab.finger_up()
   skip_ahead(tab, 100ms)
-  expect is_snow(ground_color(tab, 66, 72)) and is_framed(tab, vec2(80, 23), 3)
+  expect is_snow(ground_color(tab, pixel(330, 360))) and is_framed(tab, vec2(80, 23), 3)
 }
 
 test "a pinch leaves no snow where its first finger landed" {
   set_time_limit(5m)
   tab = open_valley(has_touch_screen: true)
   tab.press("p")
-  tab.finger_down(css("canvas"), 148.0 * scale, 56.0 * scale, finger: 1)
+  finger_down(tab, east_pasture, finger: 1)
   wait(100ms)
-  tab.finger_down(css("canvas"), 128.0 * scale, 56.0 * scale, finger: 2)
+  finger_down(tab, east_pasture - pixel(100, 0), finger: 2)
   tab.finger_up(finger: 1)
   tab.finger_up(finger: 2)
   skip_ahead(tab, 300ms)
-  expect is_grass(ground_color(tab, 148, 56))
+  expect is_grass(ground_color(tab, east_pasture))
 
   // A finger that stays there alone does, without waiting to be lifted.
-  tab.finger_down(css("canvas"), 148.0 * scale, 56.0 * scale)
+  finger_down(tab, east_pasture)
   skip_ahead(tab, 300ms)
-  expect is_snow(ground_color(tab, 148, 56))
+  expect is_snow(ground_color(tab, east_pasture))
 }
 
 // One finger lands on the valley, and is dragged up and to the right. The other lands on the left
 // edge of a part of the page, `lag` later, or that much earlier if it's negative.
-fn pinch_across(tab: BrowserTab, at: (F64, F64), part: Str, lag: Duration) {
+fn pinch_across(tab: BrowserTab, at: Pixel, part: Str, lag: Duration) {
   halfway_down = tab.bounding_box(part).height / 2.0
   if lag < 0ms {
     tab.finger_down(part, 2.0, halfway_down, finger: 2)
     wait(0ms - lag)
   }
 
-  tab.finger_down(css("canvas"), at.0, at.1, finger: 1)
+  finger_down(tab, at, finger: 1)
   if lag >= 0ms {
     wait(lag)
     tab.finger_down(part, 2.0, halfway_down, finger: 2)
   }
 
-  tab.finger_move(css("canvas"), at.0 + 60.0, at.1 - 200.0, finger: 1)
+  finger_move(tab, at + pixel(60, -200), finger: 1)
   wait(300ms)
   for finger in [1, 2] { tab.finger_up(finger: finger) }
 }
@@ -123,7 +126,7 @@ test "a pinch with a finger on the book or the toolbar leaves no snow, and one f
   expect date_line(tab) == opening_date
   for part in [css(".book"), css(".toolbar .panel")] {
     for lag in [30ms, 0ms - 30ms] {
-      pinch_across(tab, (200.0, 560.0), part, lag)
+      pinch_across(tab, pixel(200, 560), part, lag)
       expect date_line(tab) == opening_date
     }
   }
@@ -131,8 +134,8 @@ test "a pinch with a finger on the book or the toolbar leaves no snow, and one f
   // A finger that has pressed a button and been lifted is no part of a pinch.
   tab.tap("Years")
   expect tab.count(css(".years")) == 0
-  tab.finger_down(css("canvas"), 200.0, 560.0)
-  tab.finger_move(css("canvas"), 260.0, 360.0)
+  finger_down(tab, pixel(200, 560))
+  finger_move(tab, pixel(260, 360))
   tab.finger_up()
   expect date_line(tab) != opening_date
 }
@@ -149,11 +152,11 @@ test "two fingers within a fifth of a second leave no mark, wherever the other o
   expect buttons.size == tab.count(css("button"))
   panels = [".deer", ".years", ".years tbody", ".toolbar .panel"].map(part => css(part))
   for part in panels + buttons {
-    for lag in [0ms - 200ms, 0ms, 200ms] { pinch_across(tab, (300.0, 400.0), part, lag) }
+    for lag in [0ms - 200ms, 0ms, 200ms] { pinch_across(tab, pixel(300, 400), part, lag) }
     expect (part, date_line(tab)) == (part, opening_date)
   }
 
   // Fingers that land farther apart than that are a stroke, beside a finger that's resting.
-  pinch_across(tab, (300.0, 400.0), css(".years"), 0ms - 210ms)
+  pinch_across(tab, pixel(300, 400), css(".years"), 0ms - 210ms)
   expect date_line(tab) != opening_date
 }

@@ -3,8 +3,8 @@ import shading { vec2 }
 import test_tabs { BrowserTab, css, wait }
 import ../world { World }
 import ./helpers {
-  brightness, click_at, color_of, copy_that_shows, followed, hold, is_coat, is_ring,
-  middle_of_trunk, open_valley, row, skip_ahead, yellowness,
+  brightness, click_at, color, copy_that_shows, followed, hold, in_pixels, is_coat, is_ring,
+  middle_of_trunk, open_valley, pixel, row, skip_ahead, window_middle, yellowness,
 }
 
 with test_tabs
@@ -13,7 +13,7 @@ with test_tabs
 
 fn expect_animals_drawn(tab: BrowserTab, world: World) {
   standing = world.herd.members.filter(deer => deer.activity == :cooling and deer.lying == 0)
-  flanks = standing.map(deer => color_of(tab, deer.at - vec2(0, deer.kind.size * 1.15)))
+  flanks = standing.map(deer => color(tab, in_pixels(deer.at - vec2(0, deer.kind.size * 1.15))))
   expect flanks.count(is_coat) > standing.size / 2 > 15
 
   // A fly in the air loops about a point that's above its place, so only a dense knot is sure to
@@ -21,12 +21,12 @@ fn expect_animals_drawn(tab: BrowserTab, world: World) {
   hunters = world.swarm.flies.filter(fly => fly.wings.is_aloft and fly.errand == :hunting)
   knot = hunters.max_by(fly => hunters.count(other => (other.at - fly.at).length() < 2))
     else panic("no flies")
-  around = [0.5, 1.3, 2.1].flat_map(up => row(tab, F64(knot.at.x) - 2.0, F64(knot.at.y) - up, 4))
+  around = [F32(0.5), 1.3, 2.1].flat_map(up => row(tab, in_pixels(knot.at - vec2(2, up)), 20))
   expect around.count(seen => brightness(seen) < 200) > 8
 
   waiting = world.swarm.flies.filter(fly => fly.errand == :waiting)[..60]
   expect waiting
-      .map(fly => color_of(tab, fly.at))
+      .map(fly => color(tab, in_pixels(fly.at)))
       .count(seen => seen.r > 150 and seen.r > seen.b + 60)
     > 30
 }
@@ -37,7 +37,7 @@ fn expect_prints_drawn(tab: BrowserTab, world: World) {
     print.layers > 0.3 and world.herd.members.all(deer => (deer.at - print.at).length() > 3)
   })
 
-  drawn = prints.map(print => color_of(tab, print.at)).count(seen => seen.b > seen.r + 25)
+  drawn = prints.map(print => color(tab, in_pixels(print.at))).count(seen => seen.b > seen.r + 25)
   expect drawn > prints.size / 2 > 3
 }
 
@@ -50,8 +50,8 @@ fn expect_clouds_drawn(tab: BrowserTab, world: World) {
 
   shaded = fell.filter(at => world.air.weather.at(at).sunshine < 0.2)[..8]
   sunny = fell.filter(at => world.air.weather.at(at).sunshine == 1 and at.y > 60)[..8]
-  expect shaded.sum(at => yellowness(color_of(tab, at))) < 8 * 12
-  expect sunny.sum(at => yellowness(color_of(tab, at))) > 8 * 20
+  expect shaded.sum(at => yellowness(color(tab, in_pixels(at)))) < 8 * 12
+  expect sunny.sum(at => yellowness(color(tab, in_pixels(at)))) > 8 * 20
 }
 
 test "the almanac tells the season, and the flies' gain is the deer's loss" {
@@ -85,7 +85,7 @@ test "the almanac counts deer that run for food with those that run for snow, an
   id = world.herd.members.find_where(deer => deer.activity == :grazing and deer.speed() > 3)
     else panic("none runs for food")
   expect world.herd.members.any(deer => deer.activity == :fleeing)
-  click_at(tab, middle_of_trunk(world, id) * 5)
+  click_at(tab, in_pixels(middle_of_trunk(world, id)))
   expect followed(tab) == "{world.herd.members[id].kind.title} {id + 1}"
   expect tab.texts(css(".verdict")) == ["On the move, looking for food."]
 }
@@ -108,7 +108,7 @@ test "tapping a deer rings it and shows what it's weighing" {
   // This one is at the edge of the herd, and far from any fly.
   world = World.new(1)
   (deer, body) = (world.herd.members[77], world.ledger.deer[77])
-  hold(tab, F64(deer.at.x), F64(deer.at.y) - 1.0, 100ms)
+  hold(tab, in_pixels(deer.at - vec2(0, 1)), 100ms)
   skip_ahead(tab, 400ms)
   expect tab.texts(css(".deer h2")) == ["Bull 78"]
   expect tab.texts(css(".verdict")) + tab.texts(css(".bites"))
@@ -118,7 +118,7 @@ test "tapping a deer rings it and shows what it's weighing" {
   expect (hunger - body.hunger() / 100).abs() <= 2
   expect mark_percent(tab) == hunger + 6
 
-  across = List.filled_by(20, k => color_of(tab, deer.at + vec2(0, F32(k) * 0.15)))
+  across = List.filled_by(20, k => color(tab, in_pixels(deer.at + vec2(0, F32(k) * 0.15))))
   expect across.any(seen => seen.b > 230 and seen.r < 120)
   tab.click("Stop following")
   wait(400ms)
@@ -136,16 +136,17 @@ test "the whole ring of a deer in the middle of a huddle can be seen" {
   id = ids.max_by(k => world.herd.members[k].crowd) else panic("no deer")
   deer = world.herd.members[id]
   expect deer.activity == :huddling and deer.crowd > 5
-  click_at(tab, middle_of_trunk(world, id) * 5)
+  click_at(tab, in_pixels(middle_of_trunk(world, id)))
   expect followed(tab) == "{deer.kind.title} {id + 1}"
   expect mark_percent(tab) == world.ledger.deer[id].hunger() / 200
 
-  // The camera centers on its feet, at 20 pixels to a meter. It's drawn a little ahead of there.
+  // The camera centers on its feet. It's drawn a little ahead of there.
   for _ in 0..2 { tab.click("Zoom in") }
   skip_ahead(tab, 3s)
   for k in 0..48 {
     way = shading.direction(F32(k) * 0.131)
-    on_ring = vec2(400, 250) + way * vec2(2.1, 1.5) * (deer.kind.size * 20)
-    expect [F32(0), -1, 1, -2, 2].any(out => is_ring(color_of(tab, (on_ring + way * out) / 5)))
+    on_ring = window_middle + in_pixels(way * vec2(2.1, 1.5) * deer.kind.size, zoom: 4)
+    outward = pixel(F64(way.x), F64(way.y))
+    expect [0.0, -1.0, 1.0, -2.0, 2.0].any(out => is_ring(color(tab, on_ring + outward * out)))
   }
 }

@@ -3,11 +3,13 @@ import shading { vec2 }
 import test_tabs { css, wait }
 import ../world { World }
 import ./helpers {
-  click_at, copy_that_shows, drag_mouse, empty_fell, followed, is_framed, middle_of_trunk,
-  on_bull_78, open_paused_to_follow, open_valley, point_at, skip_ahead,
+  click_at, copy_that_shows, drag, finger_down, followed, in_pixels, is_framed, middle_of_trunk,
+  on_bull_78, open_paused_to_follow, open_valley, pixel, point_at, skip_ahead, window_middle,
 }
 
 with test_tabs
+
+const empty_fell = in_pixels(vec2(152, 8))
 
 test "a click on the empty fell picks no deer, and lets go of none" {
   set_time_limit(5m)
@@ -18,7 +20,7 @@ test "a click on the empty fell picks no deer, and lets go of none" {
   expect followed(tab) == "Bull 78"
 
   // His card is over the first place now.
-  click_at(tab, vec2(70, 5) * 5)
+  click_at(tab, in_pixels(vec2(70, 5)))
   expect followed(tab) == "Bull 78"
 }
 
@@ -28,7 +30,7 @@ test "the right button picks no deer, and a finger does" {
   point_at(tab, on_bull_78)
   tab.right_click(css("canvas"))
   expect followed(tab) is none
-  tab.finger_down(css("canvas"), F64(on_bull_78.x), F64(on_bull_78.y))
+  finger_down(tab, on_bull_78)
   tab.finger_up()
   expect followed(tab) == "Bull 78"
 }
@@ -37,8 +39,8 @@ test "a click on the empty fell doesn't move a map that's zoomed in" {
   set_time_limit(5m)
   tab = open_paused_to_follow()
   for _ in 0..20 { tab.scroll_by(css("canvas"), 0.0, -100.0) }
-  for _ in 0..2 { drag_mouse(tab, (700.0, 200.0), (300.0, 300.0)) }
-  click_at(tab, vec2(700, 100))
+  for _ in 0..2 { drag(tab, [pixel(700, 200), pixel(300, 300)]) }
+  click_at(tab, pixel(700, 100))
   skip_ahead(tab, 2s)
   expect is_framed(tab, vec2(96, 32), 5)
 }
@@ -70,7 +72,7 @@ test "wherever a tap falls, it picks the nearest deer within 24 pixels, or chang
       misses += 1
     }
 
-    click_at(tab, at * 5)
+    click_at(tab, in_pixels(at))
     expect followed(tab) == expected
   }
 
@@ -84,32 +86,29 @@ test "a tap reaches 24 pixels with the whole map in view, and 3 m when that's fa
   // No other deer is to the west of Bull 78.
   world = World.new(1)
   middle = middle_of_trunk(world, 77)
-  click_at(tab, middle * 5 - vec2(30, 0))
+  click_at(tab, in_pixels(middle) - pixel(30, 0))
   expect followed(tab) is none
-  click_at(tab, middle * 5 - vec2(20, 0))
+  click_at(tab, in_pixels(middle) - pixel(20, 0))
   expect followed(tab) == "Bull 78"
 
   // At 20 pixels to a meter, the camera centers on his feet, even after a stray click in the
   // corner. A drag there and back then holds it.
   for _ in 0..2 { tab.click("Zoom in") }
   wait(3s)
-  click_at(tab, vec2(20, 480))
+  click_at(tab, pixel(20, 480))
   wait(3s)
-  tab.point_at(css("canvas"), 400.0, 250.0)
-  tab.pointer_down()
-  for x in [450.0, 400.0] { tab.point_at(css("canvas"), x, 250.0) }
-  tab.pointer_up()
+  drag(tab, [window_middle, window_middle + pixel(50, 0), window_middle])
   tab.click("Stop following")
-  enlarged = vec2(400, 250) + (middle - world.herd.members[77].at) * 20
-  click_at(tab, enlarged - vec2(80, 0))
+  enlarged = window_middle + in_pixels(middle - world.herd.members[77].at, zoom: 4)
+  click_at(tab, enlarged - pixel(80, 0))
   expect followed(tab) is none
-  click_at(tab, enlarged - vec2(50, 0))
+  click_at(tab, enlarged - pixel(50, 0))
   expect followed(tab) == "Bull 78"
 }
 
 test "a stray tap doesn't undo a good one in the same frame" {
   set_time_limit(5m)
   tab = open_paused_to_follow()
-  for pixel in [on_bull_78, empty_fell] { click_at(tab, pixel) }
+  for at in [on_bull_78, empty_fell] { click_at(tab, at) }
   expect followed(tab) == "Bull 78"
 }

@@ -1,7 +1,9 @@
 // What each tool does to the picture, and the keys that choose them.
+import shading { vec2 }
 import test_tabs { css, wait }
 import ./helpers {
-  brightness, ground_color, hold, is_grass, is_snow, open_valley, row, scale, skip_ahead,
+  brightness, east_pasture, ground_color, hold, in_pixels, is_grass, is_snow, mouse_down,
+  open_valley, row, skip_ahead, west_pasture,
 }
 
 with test_tabs
@@ -10,33 +12,31 @@ test "snow is painted under the pointer, and not across the valley" {
   set_time_limit(5m)
   tab = open_valley()
   expect tab.texts(css(".hint")) == ["Drag to paint snow. Flies can't cross a broad band of it."]
-  hold(tab, 148, 56, 500ms)
-  expect is_snow(ground_color(tab, 148, 56)) and is_grass(ground_color(tab, 20, 68))
+  hold(tab, east_pasture, 500ms)
+  expect is_snow(ground_color(tab, east_pasture)) and is_grass(ground_color(tab, west_pasture))
 }
 
 test "the sun tool lights the ground under the pointer" {
   set_time_limit(5m)
   tab = open_valley()
-  before = ground_color(tab, 148, 56)
+  before = ground_color(tab, east_pasture)
   tab.click("Sun")
   expect tab.texts(css(".hint"))
     == ["Hold to part the clouds. Sunlight wakes flies and melts snow."]
-  hold(tab, 148, 56, 1s)
-  expect brightness(ground_color(tab, 148, 56)) > brightness(before) + 60
+  hold(tab, east_pasture, 1s)
+  expect brightness(ground_color(tab, east_pasture)) > brightness(before) + 60
 }
 
 test "a breeze draws streaks where it's dragged" {
   set_time_limit(5m)
   tab = open_valley()
   tab.click("Breeze")
-  before = row(tab, 44, 74, 16).count(seen => seen.b > 150)
+  before = row(tab, in_pixels(vec2(44, 74)), 80).count(seen => seen.b > 150)
 
   // It blows from north to south, so its streaks cross the row.
-  tab.point_at(css("canvas"), 52.0 * scale, 66.0 * scale)
-  tab.pointer_down()
-  tab.point_at(css("canvas"), 52.0 * scale, 74.0 * scale)
+  mouse_down(tab, [in_pixels(vec2(52, 66)), in_pixels(vec2(52, 74))])
   skip_ahead(tab, 600ms)
-  expect row(tab, 44, 74, 16).count(seen => seen.b > 150) > before + 3
+  expect row(tab, in_pixels(vec2(44, 74)), 80).count(seen => seen.b > 150) > before + 3
 }
 
 // How bright the ground is after the sun tool has been held on it for a moment.
@@ -45,14 +45,13 @@ fn brightness_of_brief_sun(frame_rate: Int, is_paused: Bool) -> Int {
   tab.press("3")
   if is_paused { tab.press("p") }
   tab.set_frame_rate(frame_rate)
-  tab.point_at(css("canvas"), 148.0 * scale, 56.0 * scale)
   wait(100ms)
-  tab.pointer_down()
+  mouse_down(tab, [east_pasture])
   wait(200ms)
   tab.pointer_up()
   tab.set_frame_rate(10)
   skip_ahead(tab, 100ms)
-  seen = brightness(ground_color(tab, 148, 56))
+  seen = brightness(ground_color(tab, east_pasture))
   tab.close()
   seen
 }
