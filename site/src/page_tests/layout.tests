@@ -1,5 +1,7 @@
 // The panels and the buttons are whole, and clear of each other.
 import test_tabs { BoundingBox, BrowserTab, css, wait }
+import ../report { Report }
+import ../season
 import ../world { World }
 import ./helpers {
   click_at, followed, in_pixels, middle_of_trunk, open_paused_to_follow, open_valley, rows,
@@ -59,22 +61,67 @@ test "the book, a card, the count and every button are in view together, in any 
   }
 }
 
+const longest_headline = "The islands come out of the snow again, and new flies hatch by the water."
+
+fn has_longest_headline(world: World) -> Bool {
+  Report.of(world, none).headline() == longest_headline
+}
+
+// A tap can't miss a deer that's slow, apart from the others and above the toolbar.
+fn is_easy_to_tap(world: World, id: Int) -> Bool {
+  deer = world.herd.members[id]
+  near = world.herd.living().count(other => (other.at - deer.at).length() < 3)
+  deer.speed() < 1 and near == 1 and deer.at.y < 80
+}
+
+// A starving calf has the longest card. This finds one that goes on starving for the next two
+// seconds, under the longest headline.
+fn find_starving_calf(world: World) -> Int? {
+  if not has_longest_headline(world) { return none }
+  var later = copy world
+  for _ in 0..60 { later.step() }
+  if not has_longest_headline(later) { return none }
+  later.herd.living_ids().first_where(id => {
+    later.herd.members[id].kind == :calf
+      and later.ledger.deer[id].steps_starved > 60
+      and is_easy_to_tap(world, id)
+  })
+}
+
+// Plays on until there's such a calf, follows it in a pause, and returns the year. The world is the
+// same on every run, so a second copy finds when that is.
+fn follow_starving_calf(tab: BrowserTab) -> Int {
+  var world = World.new(1)
+  while world.season.year < 5 {
+    for _ in 0..30 { world.step() }
+    id = find_starving_calf(world) else continue
+
+    // The page's clock is only about the copy's, so it's stopped halfway through the two seconds.
+    for _ in 0..30 { world.step() }
+    tab.press("f")
+    wait(250ms * (world.time - season.opening_time).round().to_int_clamped())
+    tab.press("p")
+    click_at(tab, in_pixels(middle_of_trunk(world, id)))
+    expect followed(tab) == "Calf {id + 1}"
+    return world.season.year
+  }
+
+  panic("no calf starves in a thaw, in four years")
+}
+
 // The sizes are on each side of every one at which the layout changes. A touch screen has the
 // larger buttons.
 test "they're all in view in any window that's big enough, with the longest card and sentence" {
   set_time_limit(30m)
   tab = open_paused_to_follow(has_touch_screen: true)
+  year = follow_starving_calf(tab)
 
-  // Calf 48 is starving as the second year begins, and the book then has a row to scroll to.
-  click_at(tab, in_pixels(middle_of_trunk(World.new(1), 47)))
-  for key in ["y", "f"] { tab.press(key) }
-  wait(65500ms)
-  tab.press("p")
+  // No thaw comes before the second year, so the book has a row to scroll to.
+  tab.press("y")
   wait(2s)
-  expect rows(tab).size == 2 and tab.count(css(".note")) == 2
+  expect rows(tab).size == year >= 2 and tab.count(css(".note")) == 2
   expect tab.texts(css(".verdict")) == ["Too hungry to care about bites."]
-  expect tab.texts(css(".headline"))
-    == ["The islands come out of the snow again, and new flies hatch by the water."]
+  expect tab.texts(css(".headline")) == [longest_headline]
 
   // The longest hint is the breeze's, and the crosshair brings another.
   tab.press("2")

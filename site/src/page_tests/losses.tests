@@ -46,14 +46,18 @@ fn expect_camera_to_stay(tab: BrowserTab) {
   expect around_middle(tab) == remains
 }
 
-// It's under a cloud, where snow is blue and bone is still yellow. The herd's dirt is yellowish
-// too, so the paint has to be deep enough to bury that.
+// In a sunbeam, snow is white, and dirt is darker than bone or else less yellow.
+fn is_sunlit_bone(seen: TestColor) -> Bool { seen.r > 215 and yellowness(seen) > 60 }
+
+// The light would depend on where and when he died, so this parts the clouds. Nothing melts in a
+// pause.
 fn expect_antler_until_painted(tab: BrowserTab) {
-  tab.press("p")
-  skip_ahead(tab, 100ms)
-  expect around_middle(tab).count(seen => yellowness(seen) > 25) > 40
-  hold(tab, window_middle, 400ms)
-  expect around_middle(tab).all(seen => yellowness(seen) < 0)
+  for key in ["p", "3"] { tab.press(key) }
+  hold(tab, window_middle, 1s)
+  expect around_middle(tab).count(is_sunlit_bone) > 40
+  tab.press("1")
+  hold(tab, window_middle, 200ms)
+  expect not around_middle(tab).any(is_sunlit_bone)
 }
 
 test "bury the pasture, and the followed deer's card counts down, and the herd is gone" {
