@@ -2,8 +2,8 @@
 import shading { vec2 }
 import test_tabs { BrowserTab, css }
 import ./helpers {
-  click_at, drag, followed, in_pixels, is_framed, is_snow, open_paused_to_follow, open_valley,
-  pixel, row, skip_ahead,
+  click_at, drag, east_pasture, followed, in_pixels, is_framed, is_snow, open_paused_to_follow,
+  open_valley, pixel, row, skip_ahead,
 }
 
 with test_tabs
@@ -89,4 +89,16 @@ test "the keyboard zooms and moves the map, and lets go when the focus leaves" {
 
   skip_ahead(tab, 100ms)
   expect is_framed(tab, vec2(96, 32), 5)
+}
+
+test "the crosshair stops at the window's edge, and a click puts it away" {
+  set_time_limit(5m)
+  tab = open_valley()
+  tab.press("tab")
+  press_often(tab, "left", 30)
+  tab.press("right")
+  box = tab.bounding_box(css(".crosshair"))
+  expect pixel(box.x, box.y) + pixel(box.width, box.height) / 2.0 == pixel(20, 250)
+  click_at(tab, east_pasture)
+  expect tab.count(css(".crosshair")) == 0
 }

@@ -2,8 +2,9 @@
 import shading { vec2 }
 import test_tabs { BrowserTab, TestColor, css, open_tab, wait }
 import ./helpers {
-  color, copy_that_shows, date_line, drag, east_pasture, finger_down, finger_move, ground_color,
-  hold, in_pixels, is_snow, mouse_down, open_valley, opening_date, pixel, point_at, skip_ahead,
+  click_at, color, copy_that_shows, date_line, drag, east_pasture, finger_down, finger_move,
+  followed, ground_color, hold, in_pixels, is_snow, mouse_down, on_bull_78, open_paused_to_follow,
+  open_valley, opening_date, pixel, point_at, skip_ahead,
 }
 
 with test_tabs
@@ -152,4 +153,19 @@ test "nothing that a pointer or a key does while the GPU is away changes the val
   tab.press("p")
   wait(400ms)
   expect copy_that_shows(tab).time > 103.0
+}
+
+test "while the GPU is away, the book's and the tools' keys work, and Fast forward's doesn't" {
+  set_time_limit(5m)
+  tab = open_paused_to_follow()
+  click_at(tab, on_bull_78)
+  tab.click("Years")
+  expect followed(tab) == "Bull 78" and tab.count(css(".years")) == 1
+  tab.lose_gpu(missing_for: 5s)
+  wait(3s)
+  for key in ["y", "2", "f"] { tab.press(key) }
+  wait(5s)
+  expect followed(tab) == "Bull 78" and tab.count(css(".years")) == 0
+  pressed = ["Breeze", "Pause", "Fast forward"].map(label => tab.attribute(label, "aria-pressed"))
+  expect pressed == ["true", "true", "false"]
 }

@@ -160,3 +160,21 @@ test "two fingers within a fifth of a second leave no mark, wherever the other o
   pinch_across(tab, pixel(300, 400), css(".years"), 0ms - 210ms)
   expect date_line(tab) != opening_date
 }
+
+test "a finger that has been in a pinch paints nothing once it's alone again" {
+  set_time_limit(5m)
+  tab = open_valley(has_touch_screen: true)
+  tab.press("p")
+  tab.resize(390, 844)
+  expect date_line(tab) == opening_date
+  finger_down(tab, pixel(200, 560))
+  finger_move(tab, pixel(260, 360))
+  wait(100ms)
+  finger_down(tab, pixel(100, 500), finger: 2)
+  finger_down(tab, pixel(300, 600), finger: 3)
+  for finger in [2, 3] { tab.finger_up(finger: finger) }
+  finger_move(tab, pixel(100, 360))
+  wait(500ms)
+  tab.finger_up()
+  expect date_line(tab) == opening_date
+}

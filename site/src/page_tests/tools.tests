@@ -80,6 +80,14 @@ test "keys choose the tools and the pace" {
   expect tab.attribute("Pause", "aria-pressed") == "false"
 }
 
+test "Fast forward is still on after a pause" {
+  set_time_limit(5m)
+  tab = open_valley()
+  for key in ["f", "p", "p"] { tab.press(key) }
+  expect tab.attribute("Pause", "aria-pressed") == "false"
+  expect tab.attribute("Fast forward", "aria-pressed") == "true"
+}
+
 test "holding P a little too long still pauses" {
   set_time_limit(5m)
   tab = open_valley()
