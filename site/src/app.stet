@@ -22,18 +22,14 @@ const most_pixels = 3_000_000
 const report_milliseconds = 250.0
 
 var screen: HTMLCanvasElement? = none
-var has_gpu: Bool? = none
-var has_had_gpu = false
 var report: Report? = none
 
-// A browser may take its GPU away, as after a long sleep, and then have none for a while.
 task find_gpu {
   loop {
-    @has_gpu = await gpu.start()
-    if @has_gpu == true {
-      @has_had_gpu = true
+    is_found = await gpu.start()
+    viewer.note_gpu(is_found)
+    if is_found {
       await gpu.lost()
-      @has_gpu = none
       viewer.lose_sight()
     }
 
@@ -56,7 +52,7 @@ task play {
     // A hidden tab gets no frames, so the gap is limited.
     seconds = min((now - last_frame) / 1000.0, 0.1)
     last_frame = now
-    if @has_gpu != true { continue }
+    if not viewer.sight.has_gpu { continue }
 
     viewer.pick(world, F32(unspent))
     if pace.is_paused {
@@ -117,14 +113,8 @@ view Page() {
       on.keyup={crosshair.lift_key(event)}
       on.blur={crosshair.put_away()}
     ></canvas>
-    if @has_gpu == false {
-      <p class="panel notice">
-        if @has_had_gpu {
-          "Waiting for the graphics to come back. The valley is as you left it."
-        } else {
-          "This page needs WebGPU."
-        }
-      </p>
+    if viewer.sight.notice() is some(notice) {
+      <p class="panel notice">{notice}</p>
     } else {
       <div class="overlay">
         if @report is some(report) {

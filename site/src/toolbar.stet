@@ -30,8 +30,7 @@ pub live commands =
 var listener = Listener()
 
 fn run(control: Control) {
-  // A valley that was left in a pause comes back in one.
-  if control is :pause | :hurry and viewer.can_see == false { return }
+  if control is :pause | :hurry and not viewer.sight.can_change_pace { return }
   match control {
     :snow => viewer.choose(:snow)
     :breeze => viewer.choose(:breeze)

@@ -6,6 +6,7 @@ import ./hand { Hand }
 import ./herd { Herd }
 import ./look/marks { Ring }
 import ./look/scene
+import ./sight { Sight, after_asking }
 import ./tap { Tap }
 import ./touch { Tool, Touch }
 import ./world { World }
@@ -14,9 +15,7 @@ import ./world { World }
 pub var tool: Tool? = :snow
 pub var eye = Camera.new()
 pub var followed: Int? = none
-
-// This is none until the first picture, and false while the graphics are away after that.
-pub var can_see: Bool? = none
+pub var sight = Sight.seeking
 
 // The camera keeps up with the animals until the viewer moves it.
 var is_tracking = true
@@ -29,16 +28,17 @@ var cursor: (F64, F64)? = none
 pub fn choose(chosen: Tool?) { @tool = chosen }
 pub fn let_go() { @followed = none }
 
-pub fn see() { @can_see = true }
+pub fn note_gpu(is_found: Bool) { @sight = after_asking(@sight, is_found) }
+pub fn see() { @sight = :showing }
 
 pub fn lose_sight() {
-  @can_see = false
+  @sight = :lost
   @hand.cancel_all()
 }
 
 // A press on a valley that can't be seen is ignored, and so are its moves and its lift.
 pub fn press(event: PointerEvent) {
-  if @can_see == true { @hand.press(event, @eye.place_at(event.x, event.y), @tool) }
+  if @sight.takes_presses { @hand.press(event, @eye.place_at(event.x, event.y), @tool) }
 }
 
 pub fn move(event: PointerEvent) {
