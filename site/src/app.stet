@@ -87,12 +87,7 @@ fn advance(edit world: World, seconds: F64, now: F64) -> F64 {
 }
 
 view Page() {
-  <main
-    class="dark"
-    on.keydown={toolbar.press_key(event)}
-    on.pointerdown={viewer.land(event)}
-    on.pointerup={viewer.take_off(event)}
-  >
+  <main class="dark" on.keydown={toolbar.press_key(event)}>
     <canvas
       role="application"
       tabindex="0"
@@ -113,28 +108,30 @@ view Page() {
       on.keyup={crosshair.lift_key(event)}
       on.blur={crosshair.put_away()}
     ></canvas>
-    if viewer.sight.notice() is some(notice) {
-      <p class="panel notice">{notice}</p>
-    } else {
-      <div class="overlay">
-        if @report is some(report) {
-          <Almanac report={report}/>
-          <div class="sheets">
-            if report.followed is some(deer) { <DeerCard deer={deer}/> }
-            if years.is_open { <Years years={report.years}/> }
-          </div>
-        }
-        <Toolbar/>
-      </div>
-      <Crosshair/>
-      <div class="zoom">
-        <buttons.Buttons
-          can_zoom_in={viewer.eye.zoom.scale < camera.closest}
-          can_zoom_out={viewer.eye.zoom.scale > 1.0}
-          on.zoom={viewer.magnify(value)}
-        />
-      </div>
-    }
-    <Tooltips/>
+    <div on.pointerdown={viewer.press_beside(event)} on.pointerup={viewer.lift_beside(event)}>
+      if viewer.sight.notice() is some(notice) {
+        <p class="panel notice">{notice}</p>
+      } else {
+        <div class="overlay">
+          if @report is some(report) {
+            <Almanac report={report}/>
+            <div class="sheets">
+              if report.followed is some(deer) { <DeerCard deer={deer}/> }
+              if years.is_open { <Years years={report.years}/> }
+            </div>
+          }
+          <Toolbar/>
+        </div>
+        <Crosshair/>
+        <div class="zoom">
+          <buttons.Buttons
+            can_zoom_in={viewer.eye.zoom.scale < camera.closest}
+            can_zoom_out={viewer.eye.zoom.scale > 1.0}
+            on.zoom={viewer.magnify(value)}
+          />
+        </div>
+      }
+      <Tooltips/>
+    </div>
   </main>
 }

@@ -1,21 +1,18 @@
 // The viewer's pointers, and whether they're using a tool or moving the map.
 import shading { Vec2 }
 import extra/gestures { Motion, Pointers }
+import ./pinch { Pinch }
 import ./touch { Tool, Touch }
 
-// The fingers of a pinch land within this long of each other.
-const pinch_milliseconds = 200.0
+// A finger's touches are `held_back` while it may be the first of a pinch.
+data Stroke { pointer: Int, touch: Touch, held_back: List<Touch> = [] }
 
-// A finger's touches are `held_back` until `sure_at`, since it may be the first of a pinch.
-data Stroke { pointer: Int, touch: Touch, sure_at: F64, held_back: List<Touch> = [] }
-
-data Landing { finger: Int, time: F64 }
-
-// `pointers` are those on the valley, and `landings` are the latest fingers anywhere on the page.
+// Each event goes to one method, which is a `_beside` one if it isn't the valley's. `pointers`
+// works out how those on the valley move the map, and `pinch` which fingers mustn't leave a mark.
 // Touches are kept `ready` until the world has had them, so that the quickest tap still counts.
 pub type Hand {
   pointers: Pointers = Pointers.new(),
-  landings: List<Landing> = [],
+  pinch: Pinch = Pinch.new(),
   stroke: Stroke? = none,
   ready: List<Touch> = [],
   was_main_press: Bool = false,
@@ -25,31 +22,26 @@ pub fn Hand.new() -> Hand { Hand {} }
 
 pub fn Hand.is_down(self) -> Bool { @pointers.count() > 0 }
 
-// A second finger, or any other button of the mouse, moves the map whatever the tool.
+// A second pointer on the valley, or any other button of the mouse, moves the map whatever the
+// tool.
 pub fn Hand.press(edit self, event: PointerEvent, place: Vec2, tool: Tool?) {
   @pointers.press(event)
   @was_main_press = event.button == 0
   @stroke = none
   if tool is some(held) and event.button == 0 and @pointers.count() == 1 {
-    sure_at = if event.touch { event.time_stamp + pinch_milliseconds } else { 0.0 }
-    @stroke = Stroke { pointer: event.id, touch: Touch.new(held, place), sure_at }
+    @stroke = Stroke { pointer: event.id, touch: Touch.new(held, place) }
   }
+
+  @watch_for_pinch(event)
 }
 
-// Call this for a pointer that lands anywhere on the page, after `press` if that's on the valley.
-pub fn Hand.land(edit self, event: PointerEvent) {
-  if not event.touch { return }
-  @landings.retain(other => event.time_stamp <= other.time + pinch_milliseconds)
-  @landings.push(Landing { finger: event.id, time: event.time_stamp })
-  if @landings.size > 1 and @landings.any(landing => @stroke?.pointer == landing.finger) {
-    @stroke = none
-  }
-}
+// A pointer beside the valley does nothing but count toward a pinch.
+pub fn Hand.press_beside(edit self, event: PointerEvent) { @watch_for_pinch(event) }
+pub fn Hand.lift_beside(edit self, event: PointerEvent) { @pinch.lift(event) }
 
-// Call this for a pointer that's lifted anywhere on the page. One that's canceled may still be
-// down, as a finger is that has begun to scroll the book.
-pub fn Hand.take_off(edit self, event: PointerEvent) {
-  @landings.retain(landing => landing.finger != event.id)
+fn Hand.watch_for_pinch(edit self, event: PointerEvent) {
+  @pinch.press(event)
+  if @stroke is some(stroke) and @pinch.has(stroke.pointer) { @stroke = none }
 }
 
 // Returns how the map should move, if it should.
@@ -67,6 +59,7 @@ pub fn Hand.lift(edit self, event: PointerEvent) -> Bool {
     @stroke = none
   }
 
+  @pinch.lift(event)
   @pointers.lift(event) and @was_main_press and event.button == 0
 }
 
@@ -83,7 +76,7 @@ pub fn Hand.take_touches(edit self, now: F64) -> List<Touch> {
   if edit @stroke is some(stroke) {
     stroke.held_back.push(stroke.touch)
     stroke.touch.from = stroke.touch.to
-    if now > stroke.sure_at { @ready += replace(edit stroke.held_back, []) }
+    if not @pinch.may_have(stroke.pointer, now) { @ready += replace(edit stroke.held_back, []) }
   }
 
   replace(edit @ready, [])

@@ -14,15 +14,11 @@ fn Session.event(self, id: Int, at: Vec2, button: Int = 0) -> PointerEvent {
 
 fn Session.press(edit self, id: Int, at: Vec2, tool: Tool?, button: Int = 0) {
   @hand.press(@event(id, at, button: button), at, tool)
-  @hand.land(@event(id, at, button: button))
 }
 
 fn Session.move(edit self, id: Int, at: Vec2) -> Motion? { @hand.move(@event(id, at), at) }
 
-fn Session.lift(edit self, id: Int, at: Vec2) {
-  _ = @hand.lift(@event(id, at))
-  @hand.take_off(@event(id, at))
-}
+fn Session.lift(edit self, id: Int, at: Vec2) { _ = @hand.lift(@event(id, at)) }
 
 fn Session.run(edit self, steps: Int) {
   for _ in 0..steps {
@@ -87,7 +83,7 @@ test "a thumb off the valley makes a pinch just if it lands within a fifth of a 
     if id == finger {
       session.press(finger, vec2(20, 20), tool)
     } else {
-      session.hand.land(session.event(thumb, vec2(0, 0)))
+      session.hand.press_beside(session.event(thumb, vec2(0, 0)))
     }
 
     for _ in 0..apart {
@@ -96,7 +92,7 @@ test "a thumb off the valley makes a pinch just if it lands within a fifth of a 
     }
   }
 
-  session.hand.take_off(session.event(thumb, vec2(0, 0)))
+  session.hand.lift_beside(session.event(thumb, vec2(0, 0)))
   _ = session.move(finger, vec2(60, 20))
   session.lift(finger, vec2(60, 20))
   session.run(10)

@@ -36,9 +36,11 @@ pub fn lose_sight() {
   @hand.cancel_all()
 }
 
-// A press on a valley that can't be seen is ignored, and so are its moves and its lift.
+// A press on a valley that can't be seen is as good as beside it, and so are its moves and its
+// lift.
 pub fn press(event: PointerEvent) {
-  if @sight.takes_presses { @hand.press(event, @eye.place_at(event.x, event.y), @tool) }
+  if not @sight.takes_presses { return press_beside(event) }
+  @hand.press(event, @eye.place_at(event.x, event.y), @tool)
 }
 
 pub fn move(event: PointerEvent) {
@@ -52,9 +54,9 @@ pub fn lift(event: PointerEvent) {
 
 pub fn cancel(event: PointerEvent) { @hand.cancel(event) }
 
-// These two hear the whole page, since one finger of a pinch may miss the valley.
-pub fn land(event: PointerEvent) { @hand.land(event) }
-pub fn take_off(event: PointerEvent) { @hand.take_off(event) }
+// These two hear the rest of the page, since one finger of a pinch may miss the valley.
+pub fn press_beside(event: PointerEvent) { @hand.press_beside(event) }
+pub fn lift_beside(event: PointerEvent) { @hand.lift_beside(event) }
 
 pub fn leave() { @cursor = none }
 
