@@ -5,7 +5,7 @@ pub const full = 10_000
 pub const starving = 1_000
 pub const sting_per_bite = 500
 
-// A deer that's grazing puts up with this much more sting than it has hunger.
+// A deer that wants food puts up with this much more sting than it has hunger.
 pub const patience = 600
 
 // A deer dies after starving for 30 seconds on end, and the world takes 30 steps in each.

@@ -10,8 +10,9 @@ pub table Kind | title: Str | size: F32 {
   calf         | "Calf"     | 0.72
 }
 
-// A deer that's `fleeing` is on its way to snow, and one that's `cooling` has got there.
-pub type Activity = grazing | huddling | fleeing | cooling
+// A deer that's `foraging` wants food, and may be grazing or still roaming. One that's `fleeing` is
+// on its way to snow, and one that's `cooling` has got there.
+pub type Activity = foraging | huddling | fleeing | cooling
 
 // `crowd` counts the neighbors that are pressed close. `stride` is the angle that the legs have
 // reached in their cycle. `head_down`, `lying` and `flinch` run from 0 to 1, and so does `quirk`,
@@ -24,7 +25,7 @@ pub data Deer {
   goal: Vec2,
   facing: Vec2,
   velocity: Vec2 = Vec2.zero(),
-  activity: Activity = :grazing,
+  activity: Activity = :foraging,
   crowd: F32 = 0,
   stride: F32 = 0,
   head_down: F32 = 0,
@@ -40,6 +41,12 @@ pub data Deer {
 pub data Neighbors { push: Vec2, flow: Vec2, crowd: F32 }
 
 const sight: F32 = 7
+
+// A deer gets food at up to the first of these speeds. The second is only for the picture. It's the
+// lower since a head takes a moment to come up, so one that breaks into a run is already raising
+// it.
+const fastest_eating: F32 = 2
+const fastest_with_head_down: F32 = 1.6
 
 pub fn Deer.new(kind: Kind, quirk: F32, at: Vec2, mother: Int? = none) -> Deer {
   Deer { kind, quirk, at, goal: at, facing: direction(quirk * 40), head_down: 1, mother }
@@ -65,7 +72,7 @@ pub fn middle_of(group: [Deer]) -> Vec2 {
 }
 
 table personal_space(activity: Activity) -> F32 {
-  :grazing  => 4.4
+  :foraging => 4.4
   :huddling => 2.2
   :fleeing  => 2.8
   :cooling  => 3.1
@@ -102,24 +109,25 @@ pub fn Deer.exposure(self) -> F32 { mix(1, 0.06, smoothstep(0.5, 4.5, @crowd)) }
 pub fn Deer.is_away(self) -> Bool { @activity is :fleeing | :cooling }
 
 pub fn Deer.speed(self) -> F32 { @velocity.length() }
-pub fn Deer.is_too_fast_to_eat(self) -> Bool { @speed() > 2 }
+pub fn Deer.is_too_fast_to_eat(self) -> Bool { @speed() > fastest_eating }
 
-// Whether it wants food, and is still running for it.
-pub fn Deer.is_roaming(self) -> Bool { @activity == :grazing and @is_too_fast_to_eat() }
+// A deer that wants food is either eating it, or still running for it.
+pub fn Deer.is_grazing(self) -> Bool { @activity == :foraging and not @is_too_fast_to_eat() }
+pub fn Deer.is_roaming(self) -> Bool { @activity == :foraging and @is_too_fast_to_eat() }
 
 // Where it will be in a second, if it keeps on. A calf makes for there, so that it doesn't trail.
 pub fn Deer.next_place(self) -> Vec2 { @at + @velocity }
 
-// Where her calf can shelter. It leaves her room while she grazes, or it would drive her along.
+// Where her calf can shelter. It leaves her room while she forages, or it would drive her along.
 pub fn Deer.place_for(self, calf: Deer) -> Vec2 {
-  if @activity != :grazing { return @next_place() }
+  if @activity != :foraging { return @next_place() }
   @next_place() + (calf.at - @at).normalize_or_zero() * @space_from(calf)
 }
 
 // A deer ambles to a goal that's near, and runs to one that's far.
 fn Deer.pace(self, distance: F32) -> F32 {
   match @activity {
-    :grazing => min(distance * 0.5, 0.7) + smoothstep(4, 12, distance) * 4.5
+    :foraging => min(distance * 0.5, 0.7) + smoothstep(4, 12, distance) * 4.5
     :huddling => min(distance * 0.7, 4.5)
     :fleeing => min(distance * 2, 7.2)
     :cooling => smoothstep(2.5, 8, distance) * 3.5
@@ -153,8 +161,8 @@ fn Deer.pose(edit self, urgency: F32, seconds: F32) {
   @seconds_still = if urgency < 1.2 { @seconds_still + seconds } else { 0 }
   @flinch = max(@flinch - seconds * 1.6, 0)
 
-  is_eating = @activity == :grazing and speed < 1.6 and @flinch == 0
+  lowers_head = @activity == :foraging and speed < fastest_with_head_down and @flinch == 0
   is_resting = @activity == :cooling and @seconds_still > 1.5 + @quirk * 14
-  @head_down = mix(@head_down, if is_eating { 1 } else { 0 }, 3.5 * seconds)
+  @head_down = mix(@head_down, if lowers_head { 1 } else { 0 }, 3.5 * seconds)
   @lying = saturate(@lying + (if is_resting { 0.9 } else { -2.2 }) * seconds)
 }

@@ -31,7 +31,7 @@ pub type Herd { pub readonly members: List<Deer>, pub readonly survey: Survey, r
 pub fn Herd.new(edit ledger: Ledger, pasture: Vec2, seed: Int) -> Herd {
   proved require ledger.deer.is_empty()
   claim result.members.size == head_count and ledger.deer.size == head_count
-  claim every deer in result.members { deer.activity == :grazing and deer.is_alive() }
+  claim every deer in result.members { deer.activity == :foraging and deer.is_alive() }
   claim every deer in ledger.deer { deer.bites == 0 and deer.is_alive() }
 
   var rng = random.new(seed), members = List<Deer>()
@@ -70,9 +70,9 @@ pub fn Herd.flinch(edit self, id: Int) { @members[id].flinch = 1 }
 // Of the 30 steps in a second, each deer has two.
 pub spec fn has_turn(id: Int, step: Int) -> Bool { (step + id) % 15 == 0 }
 
-// Whether a deer is at its food just when its body has chosen to be.
+// Whether a deer is after food just when its body has chosen that.
 pub spec fn obeys(deer: Deer, body: Body) -> Bool {
-  (deer.activity == :grazing) == (body.urge == :graze)
+  (deer.activity == :foraging) == (body.urge == :graze)
 }
 
 // Whether the herd and the ledger have the same deer, and the same ones of them alive.
@@ -147,7 +147,7 @@ fn Herd.plan(edit self, id: Int, body: Body, ground: Ground, living: [Int]) {
   claim every k, mother in old @members {
     now = @members[id]
     if is_calf_of(old @members, id, k) and body.urge == :shelter {
-      (mother.activity == :grazing or identical(now.goal, mother.at + mother.velocity))
+      (mother.activity == :foraging or identical(now.goal, mother.at + mother.velocity))
         and (now.is_away() or not mother.is_away())
         and (now.activity != :cooling or (mother.at - now.at).length() < 6)
     }

@@ -62,7 +62,7 @@ test "a herd that's left in peace grazes, fattens and wears down its pasture" {
   (energy_before, forage_before) =
     (valley.energy(), valley.ground.squares.cells.sum(square => square.forage))
   valley.run_for(20)
-  expect valley.count(:grazing) == head_count
+  expect valley.count(:foraging) == head_count
   expect valley.energy() > energy_before + 1_000
   expect valley.ground.squares.cells.sum(square => square.forage) < forage_before - 200
 }
@@ -71,7 +71,7 @@ test "only the deer that was bitten runs for the snow" {
   var valley = Valley.new(vec2(74, 44))
   valley.bite(3, 24)
   valley.run_for(12)
-  expect valley.herd.members[3].activity == :cooling and valley.count(:grazing) == head_count - 1
+  expect valley.herd.members[3].activity == :cooling and valley.count(:foraging) == head_count - 1
   expect valley.ground.squares.at(valley.herd.members[3].at).whiteness() == 1
 }
 
@@ -87,7 +87,7 @@ test "a herd on the snow goes hungry, dirties it, and comes back to graze" {
     > dirt_before + 100_000
 
   valley.run_for(40)
-  expect valley.count(:grazing) == head_count
+  expect valley.count(:foraging) == head_count
 }
 
 test "with no snow in reach the herd presses together, which shields it and spoils its grazing" {
@@ -103,7 +103,7 @@ test "with no snow in reach the herd presses together, which shields it and spoi
 
 test "with nothing to eat, cooling costs less than grazing, and huddling more" {
   var valley = Valley.new(vec2(84, 50))
-  costs = [Activity.cooling, :grazing, :fleeing, :huddling].map(activity => {
+  costs = [Activity.cooling, :foraging, :fleeing, :huddling].map(activity => {
     before = valley.ledger.deer[0].energy
     deer = Deer { ..Deer.new(:cow, 0, vec2(45, 25)), activity }
     feeding.live(deer, 0, edit valley.ledger, edit valley.ground, edit valley.air)
@@ -139,7 +139,7 @@ test "a calf grazes beside its mother, and with the herd once she's dead" {
   expect valley.seconds_beside(2, 1, 20) == 20
   valley.starve(1)
   expect valley.seconds_beside(2, 1, 60) == 0
-  expect valley.herd.members[2].activity == :grazing and valley.ledger.deer[2].energy > 7_000
+  expect valley.herd.members[2].activity == :foraging and valley.ledger.deer[2].energy > 7_000
   expect (valley.herd.members[2].at - valley.herd.survey.pasture).length() < pasture_radius + 4
 }
 
@@ -301,7 +301,7 @@ test "a calf that's parted from its grazing mother goes back to her on foot" {
   valley.place(her_calf, vec2(60, 50))
   expect valley.top_speed(her_calf, 20) < 6
   expect valley.gap(cow, her_calf) < 6
-  expect valley.activities([cow, her_calf]) == [:grazing, :grazing]
+  expect valley.activities([cow, her_calf]) == [:foraging, :foraging]
 }
 
 test "a hungry calf whose mother stays on the snow feeds at its edge, as near to her as it can" {
@@ -310,7 +310,7 @@ test "a hungry calf whose mother stays on the snow feeds at its edge, as near to
   valley.place(cow, each(vec2(66, 34), vec2(104, 30), vec2(110, 70)))
   valley.set_energy(her_calf, 1_000)
   valley.torment_for(60, [cow])
-  expect valley.activities([cow, her_calf]) == [:cooling, :grazing]
+  expect valley.activities([cow, her_calf]) == [:cooling, :foraging]
   expect valley.ledger.deer[her_calf].energy > 3_000
 
   // No square with good food is much nearer to her than the calf is.
@@ -333,7 +333,7 @@ test "a calf leaves its dead mother for the herd, and takes up with no other cow
   valley.run_for(40)
   stranger.run_for(40)
   calf = valley.herd.members[her_calf]
-  expect calf.activity == :grazing
+  expect calf.activity == :foraging
     and (calf.at - valley.herd.survey.heart).length() < pasture_radius + 4
   expect valley.gap(cow, her_calf) > 40 and calf.mother == cow
   expect calf.at == stranger.herd.members[her_calf].at
@@ -392,7 +392,7 @@ test "a bitten calf whose mother grazes on stays at her side, and doesn't leave 
   var valley = Valley.new(vec2(84, 50))
   valley.place(her_calf, vec2(94, 32))
   valley.torment_for(20, [her_calf])
-  expect valley.activities([cow, her_calf]) == [:grazing, :huddling]
+  expect valley.activities([cow, her_calf]) == [:foraging, :huddling]
   expect valley.gap(cow, her_calf) < 6
 }
 

@@ -1,29 +1,30 @@
 // The world summed up in a few figures, for the page to show.
 import ./body { Body }
 import ./book { Year }
-import ./deer { Activity, Deer, Kind }
+import ./deer { Deer, Kind }
 import ./herd
 import ./season { Season, Stage }
 import ./world { World }
 
-// `roaming` deer are running for food, and `fleeing` ones for the snow.
-pub data HerdCount { grazing: Int, huddling: Int, fleeing: Int, cooling: Int, roaming: Int = 0 }
+// `grazing` deer are eating. `roaming` ones are running for food, and `fleeing` ones for the snow.
+pub data HerdCount { grazing: Int, huddling: Int, fleeing: Int, cooling: Int, roaming: Int }
 
 pub fn HerdCount.running(self) -> Int { @fleeing + @roaming }
 
 // `hunting` and `fed` flies are in the air, and the others are on the ground.
 pub data FlyCount { hunting: Int, fed: Int, waiting: Int, chilled: Int }
 
-// `mother` is an id, and `died_in` is a year. `follows_grazer` is for a calf whose living mother
-// wants food.
+// What a deer is seen to do, which says more than its Activity. A calf that huddles by a mother who
+// wants food is `keeping_close`.
+pub type Doing = grazing | roaming | huddling | keeping_close | fleeing | cooling
+
+// `mother` is an id, and `died_in` is a year.
 pub data Portrait {
   id: Int,
   kind: Kind,
-  activity: Activity,
-  is_roaming: Bool,
+  doing: Doing,
   body: Body,
   mother: Int?,
-  follows_grazer: Bool,
   is_in_calf: Bool,
   died_in: Int?,
 }
@@ -69,7 +70,7 @@ pub fn Report.of(world: World, followed: Int?) -> Report {
 
 fn count_herd(members: [Deer]) -> HerdCount {
   HerdCount {
-    grazing: members.count(deer => deer.activity == :grazing and not deer.is_roaming()),
+    grazing: members.count(deer => deer.is_grazing()),
     huddling: members.count(deer => deer.activity == :huddling),
     fleeing: members.count(deer => deer.activity == :fleeing),
     cooling: members.count(deer => deer.activity == :cooling),
@@ -92,14 +93,21 @@ fn portrait(world: World, id: Int) -> Portrait {
   Portrait {
     id,
     kind: deer.kind,
-    activity: deer.activity,
-    is_roaming: deer.is_roaming(),
+    doing: doing_of(deer, world.herd.members),
     body: world.ledger.deer[id],
     mother: deer.mother,
-    follows_grazer: deer.mother_to_follow(world.herd.members) is some(mother)
-      and world.herd.members[mother].activity == :grazing,
     is_in_calf: deer.is_in_calf,
     died_in: deer.died_at.map(time => Season.at(time).year),
+  }
+}
+
+fn doing_of(deer: Deer, members: [Deer]) -> Doing {
+  mother_activity = deer.mother_to_follow(members).map(id => members[id].activity)
+  match deer.activity {
+    :foraging => if deer.is_grazing() { :grazing } else { :roaming }
+    :huddling => if mother_activity == :foraging { :keeping_close } else { :huddling }
+    :fleeing => :fleeing
+    :cooling => :cooling
   }
 }
 
@@ -156,14 +164,11 @@ fn Report.is_over(self, count: Int, of_first_herd: Int) -> Bool {
 pub fn Portrait.verdict(self) -> Text {
   if @died_in is some(year) { return "Starved in year {year}." }
   if @body.is_starving() { return "Too hungry to care about bites." }
-  if @is_roaming { return "On the move, looking for food." }
-  match @activity {
-    :grazing => if @body.was_just_bitten() {
-      "Still putting up with the bites, to eat."
-    } else {
-      "Grazing in peace."
-    }
-    :huddling if @follows_grazer => "The bites win. Keeping close to its mother."
+  match @doing {
+    :grazing if @body.was_just_bitten() => "Still putting up with the bites, to eat."
+    :grazing => "Grazing in peace."
+    :roaming => "On the move, looking for food."
+    :keeping_close => "The bites win. Keeping close to its mother."
     :huddling => "The bites win. Pressing into the herd."
     :fleeing => "The bites win. Running for the snow."
     :cooling => "Waiting on the snow for the sting to fade."

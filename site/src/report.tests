@@ -1,4 +1,5 @@
 import shading { vec2 }
+import ./deer { Activity }
 
 fn report(stage: Stage, herd: HerdCount, hunting: Int) -> Report {
   flies = FlyCount { hunting, fed: 0, waiting: 0, chilled: 0 }
@@ -19,7 +20,7 @@ fn report(stage: Stage, herd: HerdCount, hunting: Int) -> Report {
 }
 
 test "the headline follows what most of the herd is doing" {
-  calm = HerdCount { grazing: 84, huddling: 0, fleeing: 0, cooling: 0 }
+  calm = HerdCount { grazing: 84, huddling: 0, fleeing: 0, cooling: 0, roaming: 0 }
   expect report(:high_summer, calm, 20).headline().starts_with("Few flies")
   expect report(:thaw, calm, 20).headline().starts_with("The islands")
   expect report(:high_summer, HerdCount { ..calm, fleeing: 40 }, 900)
@@ -44,7 +45,7 @@ test "of 84 deer, over 15 that run or huddle are news, and so are over 30 that c
     (16, 16, 0, 500, "The bites are too much. The herd breaks for the snow."),
   ] {
     grazing = 84 - huddling - fleeing - cooling
-    doing = HerdCount { grazing, huddling, fleeing, cooling }
+    doing = HerdCount { grazing, huddling, fleeing, cooling, roaming: 0 }
     expect report(:high_summer, doing, hunting).headline() == headline
   }
 }
@@ -58,7 +59,7 @@ test "the report gives the air that the deer stand in, and the followed deer's o
 }
 
 test "the headline goes by shares of the herd, whatever its size, until it's gone" {
-  huddle = HerdCount { grazing: 0, huddling: 16, fleeing: 0, cooling: 0 }
+  huddle = HerdCount { grazing: 0, huddling: 16, fleeing: 0, cooling: 0, roaming: 0 }
   expect report(:high_summer, huddle, 900).headline().starts_with("Bitten deer")
   expect Report { ..report(:high_summer, huddle, 900), deer: 140 }.headline().starts_with("The air")
   expect Report {
@@ -71,7 +72,7 @@ test "the headline goes by shares of the herd, whatever its size, until it's gon
 }
 
 test "the headline tells of hunger once a fifth of the herd is starving, whatever else goes on" {
-  calm = HerdCount { grazing: 100, huddling: 0, fleeing: 0, cooling: 0 }
+  calm = HerdCount { grazing: 100, huddling: 0, fleeing: 0, cooling: 0, roaming: 0 }
   doing = each(
     calm,
     HerdCount { ..calm, grazing: 20, huddling: 80 },
@@ -201,7 +202,7 @@ test "deer that run for food aren't grazing, and once they're over half, the her
 }
 
 test "deer that run for food change none of the almanac's other sentences" {
-  calm = HerdCount { grazing: 50, huddling: 0, fleeing: 0, cooling: 0 }
+  calm = HerdCount { grazing: 50, huddling: 0, fleeing: 0, cooling: 0, roaming: 0 }
   doing = each(
     HerdCount { ..calm, grazing: 84 },
     HerdCount { ..calm, huddling: 34 },
@@ -234,7 +235,7 @@ test "whatever they do and however fast, only deer that can eat are said to be g
 
   var grazing = 0, hurrying = 0
   for id, eats in herd.would_eat(valley.herd.members) {
-    wants_food = valley.herd.members[id].activity == :grazing
+    wants_food = valley.herd.members[id].activity == :foraging
     if wants_food and eats { grazing += 1 }
     if wants_food and not eats { hurrying += 1 }
     verdict = portrait(valley, id).verdict()
@@ -278,7 +279,7 @@ test "at every step of a year, a grazing deer's card speaks of bites just if it 
     for id in valley.herd.living_ids() {
       (deer, now) = (valley.herd.members[id], valley.ledger.deer[id])
       if now.bites > (before.get(id)?.bites else 0) { last_bites[id] = step }
-      is_eating = deer.activity == :grazing and deer.speed() <= 2 and now.energy > 1_000
+      is_eating = deer.activity == :foraging and deer.speed() <= 2 and now.energy > 1_000
       is_recent = last_bites.get(id) is some(last) and step - last < 10 * 30
       verdict = portrait(valley, id).verdict()
       expect (verdict == putting_up) == (is_eating and is_recent)
@@ -313,7 +314,7 @@ test "just a huddling calf whose living mother wants food is keeping close, and 
           velocity = vec2(speed, 0)
           world.replace_deer(edit valley, 1, Deer { ..mother, activity: hers, died_at, velocity })
           world.replace_deer(edit valley, 2, Deer { ..young, kind, activity })
-          is_by_her = kind == :calf and hers == :grazing and died_at is none
+          is_by_her = kind == :calf and hers == :foraging and died_at is none
           verdict = portrait(valley, 2).verdict()
           expect (verdict == keeping_close) == (activity == :huddling and is_by_her)
           expect (verdict == "The bites win. Pressing into the herd.")

@@ -33,7 +33,7 @@ pub type World {
 }
   claim herd.matches(@herd.members, @ledger.deer)
   claim herd.count_living(@herd.members) <= 140
-  // A deer is grazing just when that's what it last chose.
+  // A deer is foraging just when that's what it last chose.
   claim every id, deer in @herd.members { herd.obeys(deer, @ledger.deer[id]) }
   // No tool feeds, starves or stings an animal by itself.
   claim every method except [step] { identical(@ledger, old @ledger) }

@@ -91,7 +91,7 @@ test "warm spells drive the herd onto the snow, and cool ones let it back to gra
     run_for(edit world, 1)
     most_huddled = max(most_huddled, count(world, :huddling))
     if count(world, :cooling) > 42 { is_away = true }
-    if is_away and count(world, :grazing) > 55 { (trips, is_away) = (trips + 1, false) }
+    if is_away and count(world, :foraging) > 55 { (trips, is_away) = (trips + 1, false) }
   }
 
   expect trips == 2 and most_huddled > 8
@@ -267,7 +267,7 @@ fn expect_lawful_step(flies: [Fly], ledger: Ledger, world: World) {
   bitten =
     List.filled_by(world.ledger.deer.size, id => id).filter(id => new_bites(id, ledger, world) > 0)
   for id, deer in world.herd.members {
-    expect (deer.activity == :grazing) == (world.ledger.deer[id].urge == :graze)
+    expect (deer.activity == :foraging) == (world.ledger.deer[id].urge == :graze)
   }
 
   var biters = List<Vec2>()

@@ -10,16 +10,16 @@ const energy_per_forage: F32 = 720
 // The energy that a deer spends on each thought, besides what it spends on moving. These amounts
 // are what makes a summer with snow better for the herd than one without.
 table upkeep(activity: Activity) -> F32 {
-  :cooling             => 10
-  :grazing or :fleeing => 24
-  :huddling            => 60
+  :cooling              => 10
+  :foraging or :fleeing => 24
+  :huddling             => 60
 }
 
 // A deer can't eat on the run, and gets little when it's hemmed in or has its mind on flies.
 pub fn live(deer: Deer, id: Int, edit ledger: Ledger, edit ground: Ground, edit air: Air) {
   attention: F32 = if deer.is_too_fast_to_eat() {
     0
-  } else if deer.activity == :grazing {
+  } else if deer.activity == :foraging {
     1
   } else {
     0.25

@@ -66,7 +66,7 @@ spec fn is_born_to(id: Int, members: [Deer], bodies: [Body], was: [Deer], had: [
     and was[mother].is_in_calf
     and was[..mother].count(deer => deer.is_in_calf) == id - was.size
     and calf.kind == :calf
-    and calf.activity == :grazing
+    and calf.activity == :foraging
     and not calf.is_in_calf
     and body.is_newborn(bodies[id])
     and bodies[id].energy == had[mother].energy / 2

@@ -11,7 +11,7 @@ const beside_mother: F32 = 6
 
 pub data Plan { activity: Activity, goal: Vec2 }
 
-fn Plan.to_eat(goal: Vec2) -> Plan { Plan { activity: :grazing, goal } }
+fn Plan.to_eat(goal: Vec2) -> Plan { Plan { activity: :foraging, goal } }
 
 // All that a deer can go by, besides its own body. `living` has ids.
 pub data Outlook { members: [Deer], living: [Int], survey: read Survey, ground: read Ground }
@@ -57,7 +57,7 @@ fn Outlook.food_for_calf(self, id: Int, mother_id: Int, edit rng: Rng) -> Vec2 {
 
   mother = @members[mother_id]
   beside = places_around(mother.next_place(), edit rng)
-  if mother.activity == :grazing { return @richest(beside) }
+  if mother.activity == :foraging { return @richest(beside) }
   @good_grazing(beside, mother.next_place()) else @richest(beside)
 }
 

@@ -25,7 +25,7 @@ fn muzzle_height(joints: [Joint]) -> F32 {
 }
 
 test "a deer grazes with its head down, runs with it up, and lies down on the snow" {
-  (grazing, running) = (cow_after(120, :grazing, 0), cow_after(120, :fleeing, 100))
+  (grazing, running) = (cow_after(120, :foraging, 0), cow_after(120, :fleeing, 100))
   expect muzzle_height(grazing) < 0.3 and muzzle_height(running) > 1.5
   expect back_height(grazing) > 1.4 and back_height(cow_after(120, :cooling, 0)) < 0.7
 }

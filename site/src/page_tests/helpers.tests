@@ -177,7 +177,7 @@ pub fn copy_that_shows(tab: BrowserTab) -> World {
 
 fn figures(world: World) -> List<Text> {
   herd = Activity.all.map(activity => world.herd.members.count(deer => deer.activity == activity))
-  hurrying = world.herd.members.count(deer => deer.activity == :grazing and deer.speed() > 2)
+  hurrying = world.herd.members.count(deer => deer.activity == :foraging and deer.speed() > 2)
   (up, down) = (
     world.swarm.flies.filter(fly => fly.wings.is_aloft),
     world.swarm.flies.filter(fly => not fly.wings.is_aloft),

@@ -82,7 +82,7 @@ test "the almanac counts deer that run for food with those that run for snow, an
   for key in ["p", "4"] { tab.press(key) }
   wait(400ms)
   world = copy_that_shows(tab)
-  id = world.herd.members.find_where(deer => deer.activity == :grazing and deer.speed() > 3)
+  id = world.herd.members.find_where(deer => deer.activity == :foraging and deer.speed() > 3)
     else panic("none runs for food")
   expect world.herd.members.any(deer => deer.activity == :fleeing)
   click_at(tab, in_pixels(middle_of_trunk(world, id)))
