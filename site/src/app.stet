@@ -11,9 +11,10 @@ import ./look/scene
 import ./pace
 import ./panels { Almanac, DeerCard }
 import ./report { Report }
+import ./tempo { step_seconds }
 import ./toolbar { Toolbar }
 import ./viewer
-import ./world { World, step_seconds }
+import ./world { World }
 import ./years { Years }
 
 const most_pixels = 3_000_000

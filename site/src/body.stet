@@ -1,5 +1,6 @@
 // What one deer feels, and what it decides. A Body knows nothing of the weather, the flies or the
 // other deer, so its own hunger and the bites that it has had are all that it can weigh.
+import ./tempo { steps_per_second }
 
 pub const full = 10_000
 pub const starving = 1_000
@@ -8,8 +9,7 @@ pub const sting_per_bite = 500
 // A deer that wants food puts up with this much more sting than it has hunger.
 pub const patience = 600
 
-// A deer dies after starving for 30 seconds on end, and the world takes 30 steps in each.
-const steps_per_second = 30
+// A deer dies after starving for 30 seconds on end.
 pub const steps_to_die = 30 * steps_per_second
 
 // A bite is recent for 10 seconds.
@@ -20,8 +20,8 @@ pub type Urge = graze | shelter
 pub type Starvation = Int where 0 <= it <= steps_to_die
 
 // `sting` is the memory of recent bites, on the same scale as hunger. `bites` and `blood_lost`
-// count a whole life. `steps_starved` counts only the spell that it's in now. `recency` is how many
-// more steps its last bite will be recent for.
+// count a whole life. `steps_starved` counts only the spell that it's in now.
+// `steps_bite_is_recent` counts down from its last bite.
 pub type Body {
   pub readonly energy: Energy,
   pub readonly sting: Energy = 0,
@@ -29,13 +29,13 @@ pub type Body {
   pub readonly bites: Int = 0,
   pub readonly blood_lost: Int = 0,
   pub readonly steps_starved: Starvation = 0,
-  pub readonly recency: Int = 0,
+  pub readonly steps_bite_is_recent: Int = 0,
 }
   // No deer feels more than the bites that it has really had, or hides before its first one.
   claim @sting <= @bites * sting_per_bite
   claim @urge == :graze or @bites > 0
   // Nor does one recall a bite that it never had.
-  claim @recency == 0 or (@bites > 0 and 0 < @recency <= 300)
+  claim @steps_bite_is_recent == 0 or (@bites > 0 and 0 < @steps_bite_is_recent <= 300)
   // A deer that rises out of starving for an instant has its whole time again.
   claim @energy <= starving or @steps_starved == 0
   // The dead have nothing left for a fly to take.
@@ -82,7 +82,7 @@ pub spec fn has_weighed(was: Body, now: Body) -> Bool {
 }
 
 // Whether a step has passed for a deer. Its 900th on end at 1,000 energy or less is its last.
-pub spec fn has_aged(was: Body, now: Body) -> Bool {
+pub spec fn has_passed_step(was: Body, now: Body) -> Bool {
   now.steps_starved == (if was.energy <= 1_000 { min(was.steps_starved + 1, 900) } else { 0 })
     and now.energy == (if now.steps_starved == 900 { 0 } else { was.energy })
     and has_same_past(was, now)
@@ -121,7 +121,7 @@ pub fn Body.hunger(self) -> Energy { full - @energy }
 
 pub fn Body.is_starving(self) -> Bool { @energy <= starving }
 pub fn Body.is_alive(self) -> Bool { @steps_starved < steps_to_die }
-pub fn Body.was_just_bitten(self) -> Bool { @recency > 0 }
+pub fn Body.was_just_bitten(self) -> Bool { @steps_bite_is_recent > 0 }
 
 // How long it can go on starving, rounded up.
 pub fn Body.seconds_left(self) -> Int { (steps_to_die - @steps_starved).ceil_div(steps_per_second) }
@@ -159,7 +159,7 @@ pub fn Body.suffer_bite(edit self, blood: Energy) {
   @blood_lost += blood
   @bites += 1
   @sting = min(@sting + sting_per_bite, full)
-  @recency = recent_steps
+  @steps_bite_is_recent = recent_steps
 }
 
 // A moment of life, in which the deer eats, works and forgets a little of its sting.
@@ -178,12 +178,12 @@ pub fn Body.live(edit self, food: Energy, effort: Energy) {
   @sting = max(@sting - @sting / 30 - 1, 0)
 }
 
-// One of the world's steps passes.
-pub fn Body.age(edit self) {
+// One of the world's steps passes, so its last bite is longer ago, and it has starved for longer.
+pub fn Body.pass_step(edit self) {
   require @is_alive()
-  claim has_aged(old self, self)
+  claim has_passed_step(old self, self)
 
-  if @recency > 0 { @recency -= 1 }
+  if @steps_bite_is_recent > 0 { @steps_bite_is_recent -= 1 }
   if not @is_starving() { return }
   @steps_starved += 1
   if @steps_starved == steps_to_die { @energy = 0 }

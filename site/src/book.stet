@@ -10,7 +10,7 @@ pub Year is fields.Fields
 // `finished` has the oldest year first, and `at_turn` is the census that the last of them ended on.
 pub type Book {
   pub readonly finished: List<Year> = [],
-  at_turn: Census = Census { bites: 0, living: herd.head_count, dead: 0 },
+  at_turn: Census = Census { bites: 0, living: herd.opening_count, dead: 0 },
 }
   claim adds_up(@finished)
   claim @at_turn.living == deer_before(@finished, @finished.size)

@@ -41,7 +41,7 @@ pub type Ledger {
   claim every method except [bite, nourish] {
     every k, was in old @deer { k < @deer.size and body.has_same_past(was, @deer[k]) }
   }
-  claim every method except [bite, nourish, age, bear] {
+  claim every method except [bite, nourish, pass_step, bear] {
     every k, was in old @deer { k < @deer.size and identical(@deer[k], was) }
   }
   // Nothing more ever happens to the dead.
@@ -147,14 +147,14 @@ pub fn Ledger.nourish(edit self, deer: Size, food: Energy, effort: Energy) -> En
 }
 
 // A step passes for one deer. If it dies, whatever it still had counts as burned.
-pub fn Ledger.age(edit self, deer: Size) {
+pub fn Ledger.pass_step(edit self, deer: Size) {
   require deer < @deer.size, @deer[deer].is_alive()
-  claim @deer.size == old @deer.size and body.has_aged((old @deer)[deer], @deer[deer])
+  claim @deer.size == old @deer.size and body.has_passed_step((old @deer)[deer], @deer[deer])
   claim every k, other in old @deer { k == deer or identical(@deer[k], other) }
   claim @flies == old @flies and @eggs == old @eggs and @supplied == old @supplied
 
   had = @deer[deer].energy
-  @deer[deer].age()
+  @deer[deer].pass_step()
   @burned += had - @deer[deer].energy
 }
 

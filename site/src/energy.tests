@@ -43,7 +43,7 @@ test "blood becomes an egg, and the egg a new fly" {
 
 fn age_for(edit ledger: Ledger, seconds: u8) {
   for _ in 0..Int(seconds) * 30 {
-    if ledger.deer[0].is_alive() { ledger.age(0) }
+    if ledger.deer[0].is_alive() { ledger.pass_step(0) }
   }
 }
 

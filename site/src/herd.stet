@@ -10,15 +10,16 @@ import ./ground { Ground }
 import ./herd/feeding
 import ./herd/plan { Outlook, is_calf_of }
 import ./herd/survey { Survey }
+import ./tempo { steps_per_second }
 
 part herd/generations
 
 // The herd opens with this many deer.
-pub const head_count = 84
+pub const opening_count = 84
 
-// Each deer eats, breathes and thinks once in this many steps, which is twice a second.
-const steps_per_thought = 15
-const steps_per_survey = 30
+// Each deer eats, breathes and thinks twice a second.
+const steps_per_thought = steps_per_second / 2
+const steps_per_survey = steps_per_second
 
 // A deer's id is its place in `members` and in the ledger, and is one less than its number. The
 // dead keep theirs, so no id ever comes to mean another deer.
@@ -30,13 +31,13 @@ pub type Herd { pub readonly members: List<Deer>, pub readonly survey: Survey, r
 
 pub fn Herd.new(edit ledger: Ledger, pasture: Vec2, seed: Int) -> Herd {
   proved require ledger.deer.is_empty()
-  claim result.members.size == head_count and ledger.deer.size == head_count
+  claim result.members.size == opening_count and ledger.deer.size == opening_count
   claim every deer in result.members { deer.activity == :foraging and deer.is_alive() }
   claim every deer in ledger.deer { deer.bites == 0 and deer.is_alive() }
 
   var rng = random.new(seed), members = List<Deer>()
-  for id in 0..head_count {
-    offset = field.sunflower(id, head_count) * vec2(23, 15)
+  for id in 0..opening_count {
+    offset = field.sunflower(id, opening_count) * vec2(23, 15)
     mother = if kind_of(id) == :calf { some(id - 1) } else { none }
     members.push(Deer.new(kind_of(id), F32(rng.float()), pasture + offset, mother: mother))
     ledger.add_deer(rng.between(6_800, 8_000))

@@ -31,15 +31,15 @@ fn Valley.bite(edit self, deer: Size, times: u8) {
 }
 
 fn Valley.bite_all(edit self, times: u8) {
-  for id in 0..head_count { @bite(id, times) }
+  for id in 0..opening_count { @bite(id, times) }
 }
 
 fn Valley.count(self, activity: Activity) -> Int {
   @herd.members.count(deer => deer.activity == activity)
 }
 
-fn Valley.energy(self) -> Int { @ledger.deer.sum(deer => deer.energy) / head_count }
-fn Valley.exposure(self) -> F32 { @herd.members.sum(deer => deer.exposure()) / head_count }
+fn Valley.energy(self) -> Int { @ledger.deer.sum(deer => deer.energy) / opening_count }
+fn Valley.exposure(self) -> F32 { @herd.members.sum(deer => deer.exposure()) / opening_count }
 
 pub fn replace_deer(edit herd: Herd, id: Int, deer: Deer) { herd.members[id] = deer }
 
@@ -62,7 +62,7 @@ test "a herd that's left in peace grazes, fattens and wears down its pasture" {
   (energy_before, forage_before) =
     (valley.energy(), valley.ground.squares.cells.sum(square => square.forage))
   valley.run_for(20)
-  expect valley.count(:foraging) == head_count
+  expect valley.count(:foraging) == opening_count
   expect valley.energy() > energy_before + 1_000
   expect valley.ground.squares.cells.sum(square => square.forage) < forage_before - 200
 }
@@ -71,7 +71,8 @@ test "only the deer that was bitten runs for the snow" {
   var valley = Valley.new(vec2(74, 44))
   valley.bite(3, 24)
   valley.run_for(12)
-  expect valley.herd.members[3].activity == :cooling and valley.count(:foraging) == head_count - 1
+  expect valley.herd.members[3].activity == :cooling
+    and valley.count(:foraging) == opening_count - 1
   expect valley.ground.squares.at(valley.herd.members[3].at).whiteness() == 1
 }
 
@@ -87,7 +88,7 @@ test "a herd on the snow goes hungry, dirties it, and comes back to graze" {
     > dirt_before + 100_000
 
   valley.run_for(40)
-  expect valley.count(:foraging) == head_count
+  expect valley.count(:foraging) == opening_count
 }
 
 test "with no snow in reach the herd presses together, which shields it and spoils its grazing" {
@@ -116,7 +117,7 @@ test "with nothing to eat, cooling costs less than grazing, and huddling more" {
 // Takes all that a deer has, and lets 30 seconds pass in which nothing else happens.
 fn Valley.starve(edit self, id: Size) {
   _ = @ledger.nourish(id, 0, body.full)
-  for _ in 0..900 { @herd.age(edit @ledger, edit @ground, 0.0) }
+  for _ in 0..900 { @herd.pass_step(edit @ledger, edit @ground, 0.0) }
 }
 
 // A deer may be near its mother by chance, but one that follows her picks a mouthful that's exactly
@@ -498,7 +499,7 @@ test "whatever the herd is doing, a starving deer feeds in time, and as near as 
 ) {
   set_time_limit(120s)
   var valley = Valley.new(vec2(26, 18) + vec2(F32(start.0 % 108), F32(start.1 % 64)))
-  id = Size(which) % head_count
+  id = Size(which) % opening_count
   if is_herd_bitten {
     valley.torment(valley.herd.living_ids().filter(other => other != id))
   }

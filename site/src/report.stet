@@ -2,7 +2,6 @@
 import ./body { Body }
 import ./book { Year }
 import ./deer { Deer, Kind }
-import ./herd
 import ./season { Season, Stage }
 import ./world { World }
 
@@ -111,6 +110,12 @@ fn doing_of(deer: Deer, members: [Deer]) -> Doing {
   }
 }
 
+data Share { deer: Int, in_every: Int }
+
+// What some deer do is news once they're over such a share of the herd, whatever its size.
+const a_good_few = Share { deer: 15, in_every: 84 }
+const a_great_many = Share { deer: 30, in_every: 84 }
+
 // The most notable thing that's happening, in a sentence.
 pub fn Report.headline(self) -> Str {
   claim if @deer > 0 {
@@ -131,16 +136,19 @@ pub fn Report.headline(self) -> Str {
     return "Winter kills the flies, and seals this summer's marks in the snow."
   }
 
-  if @is_over(@herd.fleeing, 15) {
+  if @is_over(@herd.fleeing, a_good_few) {
     return "The bites are too much. The herd breaks for the snow."
   }
 
-  if @is_over(@herd.huddling, 15) { return "Bitten deer press into the middle of the herd." }
-  if @is_over(@herd.cooling, 30) and is_quiet {
+  if @is_over(@herd.huddling, a_good_few) {
+    return "Bitten deer press into the middle of the herd."
+  }
+
+  if @is_over(@herd.cooling, a_great_many) and is_quiet {
     return "The flies are down, and hunger draws the deer off the snow."
   }
 
-  if @is_over(@herd.cooling, 30) {
+  if @is_over(@herd.cooling, a_great_many) {
     return "The deer go hungry on the snow, while flies wait along its edge."
   }
 
@@ -156,9 +164,9 @@ pub fn Report.headline(self) -> Str {
   "The air is warm, and flies are following the herd's breath."
 }
 
-// Whether this many deer are more of today's herd than `of_first_herd` were of the first.
-fn Report.is_over(self, count: Int, of_first_herd: Int) -> Bool {
-  count * herd.head_count > of_first_herd * @deer
+// Whether this many deer are more than a share of the living.
+fn Report.is_over(self, count: Int, share: Share) -> Bool {
+  count * share.in_every > share.deer * @deer
 }
 
 pub fn Portrait.verdict(self) -> Text {

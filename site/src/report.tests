@@ -1,5 +1,6 @@
 import shading { vec2 }
 import ./deer { Activity }
+import ./herd
 
 fn report(stage: Stage, herd: HerdCount, hunting: Int) -> Report {
   flies = FlyCount { hunting, fed: 0, waiting: 0, chilled: 0 }

@@ -9,13 +9,14 @@ import ./field { Field }
 import ./fly { Fly }
 import ./ground { Ground }
 import ./herd { Herd, count_living }
+import ./tempo { steps_per_second }
 import ./wings
 
 pub const places = 4200
 const opening_count = 2400
 
-// Each fly thinks once in this many steps, which is five times a second.
-const steps_per_thought = 6
+// Each fly thinks five times a second.
+const steps_per_thought = steps_per_second / 5
 const sight: F32 = 4
 const bite_reach: F32 = 1.8
 const laying_energy = 100
@@ -109,7 +110,7 @@ pub fn Swarm.step(
     }
   }
 
-  if step % 30 == 0 and ledger.eggs < plenty_of_eggs * energy.egg_size {
+  if step % steps_per_second == 0 and ledger.eggs < plenty_of_eggs * energy.egg_size {
     ledger.breed_in_marsh(marsh_eggs)
   }
 
@@ -158,7 +159,7 @@ fn Swarm.think(
     return
   }
 
-  @age(id, edit ledger, air)
+  @tire(id, edit ledger, air)
   @flies[id].feel_air(air)
   match @flies[id].errand {
     :unhatched => return
@@ -176,7 +177,7 @@ fn Swarm.think(
 }
 
 // Flying costs more than resting, and snow or frost costs most.
-fn Swarm.age(edit self, id: Int, edit ledger: Ledger, air: Air) {
+fn Swarm.tire(edit self, id: Int, edit ledger: Ledger, air: Air) {
   is_freezing = air.warmth_at(@flies[id].at) < 30
   strain = if is_freezing { 0.7 } else if @flies[id].wings.is_aloft { 0.1 } else { 0.04 }
   if @rng.chance(strain) { ledger.tire(id, 1) }

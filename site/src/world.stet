@@ -8,11 +8,10 @@ import ./ground { Ground }
 import ./herd { Herd }
 import ./season { Season }
 import ./swarm { Swarm }
+import ./tempo { step_seconds }
 import ./touch { Touch }
 import ./tracks { Tracks }
 import ./wings
-
-pub const step_seconds = 1.0 / 30.0
 
 // The air, the ground and the tracks change slowly, so they take turns, and each moves once in this
 // many steps.
@@ -129,7 +128,7 @@ pub fn World.step(edit self) {
   @time += step_seconds
   last = replace(edit @season, Season.at(@time))
   if @season.year != last.year { @book.finish_year(@ledger.census()) }
-  @herd.age(edit @ledger, edit @ground, @time)
+  @herd.pass_step(edit @ledger, edit @ground, @time)
   if @season.begins(:winter, last) { @herd.conceive(@ledger) }
   if @season.begins(:early_summer, last) {
     @herd.grow_up()

@@ -6,17 +6,17 @@ const most_deer = 140
 const breeding_energy = 7_000
 
 // A step passes for each deer, and those that have starved for long enough die.
-pub fn Herd.age(edit self, edit ledger: Ledger, edit ground: Ground, time: F64) {
+pub fn Herd.pass_step(edit self, edit ledger: Ledger, edit ground: Ground, time: F64) {
   proved require matches(@members, ledger.deer)
   claim @members.size == old @members.size and matches(@members, ledger.deer)
   claim ledger.flies == old ledger.flies
-  claim every id, was in old ledger.deer { body.has_aged(was, ledger.deer[id]) }
+  claim every id, was in old ledger.deer { body.has_passed_step(was, ledger.deer[id]) }
   claim every id, was in old @members { @members[id].activity == was.activity }
   claim count_living(@members) <= count_living(old @members)
 
   for id in 0..@members.size {
     if not @members[id].is_alive() { continue }
-    ledger.age(id)
+    ledger.pass_step(id)
     if ledger.deer[id].is_alive() { continue }
     edit deer = @members[id]
     deer.die(time)
