@@ -1,3 +1,23 @@
+// ## For any test that handles animals by hand
+
+// Sets a deer's energy, by a meal or an effort that the world didn't give it.
+pub fn set_energy(edit ledger: Ledger, id: Size, energy: Energy) {
+  has = ledger.deer[id].energy
+  _ = ledger.nourish(id, max(energy - has, 0), max(has - energy, 0))
+}
+
+// Each bite is by a fly that hatches for it and then dies, so the first fly's place has to be
+// empty.
+pub fn give_bites(edit ledger: Ledger, id: Size, times: u8) {
+  for _ in 0..times {
+    ledger.breed_in_marsh(1)
+    expect ledger.hatch(0) and ledger.bite(0, id) > 0
+    ledger.tire(0, fly_capacity)
+  }
+}
+
+// ## The ledger by itself
+
 // Two deer, and two places for flies, of which the first has hatched.
 fn small_world(first_deer: Energy) -> Ledger {
   var ledger = Ledger.new(2)

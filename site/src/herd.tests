@@ -1,9 +1,10 @@
 import ./deer { Activity }
+import ./energy { give_bites, set_energy }
 import ./herd/survey { pasture_radius }
 import ./season { Season }
 import ./snow
 
-// A herd in still weather, with no flies but the one that the test works by hand.
+// A herd in still weather, with no flies but those that the test works by hand.
 type Valley { herd: Herd, ledger: Ledger, ground: Ground, air: Air, steps: Int = 0 }
 
 fn Valley.new(pasture: Vec2) -> Valley {
@@ -22,16 +23,8 @@ fn Valley.run_for(edit self, seconds: u8) {
   for _ in 0..Int(seconds) * 30 { @step() }
 }
 
-fn Valley.bite(edit self, deer: Size, times: u8) {
-  for _ in 0..times {
-    @ledger.tire(0, energy.fly_capacity)
-    @ledger.breed_in_marsh(1)
-    expect @ledger.hatch(0) and @ledger.bite(0, deer) > 0
-  }
-}
-
 fn Valley.bite_all(edit self, times: u8) {
-  for id in 0..opening_count { @bite(id, times) }
+  for id in 0..opening_count { give_bites(edit @ledger, id, times) }
 }
 
 fn Valley.count(self, activity: Activity) -> Int {
@@ -69,7 +62,7 @@ test "a herd that's left in peace grazes, fattens and wears down its pasture" {
 
 test "only the deer that was bitten runs for the snow" {
   var valley = Valley.new(vec2(74, 44))
-  valley.bite(3, 24)
+  give_bites(edit valley.ledger, 3, 24)
   valley.run_for(12)
   expect valley.herd.members[3].activity == :cooling
     and valley.count(:foraging) == opening_count - 1
@@ -115,7 +108,7 @@ test "with nothing to eat, cooling costs less than grazing, and huddling more" {
 }
 
 // Takes all that a deer has, and lets 30 seconds pass in which nothing else happens.
-fn Valley.starve(edit self, id: Size) {
+fn Valley.kill(edit self, id: Size) {
   _ = @ledger.nourish(id, 0, body.full)
   for _ in 0..900 { @herd.pass_step(edit @ledger, edit @ground, 0.0) }
 }
@@ -138,7 +131,7 @@ test "a calf grazes beside its mother, and with the herd once she's dead" {
   set_time_limit(120s)
   var valley = Valley.new(vec2(84, 50))
   expect valley.seconds_beside(2, 1, 20) == 20
-  valley.starve(1)
+  valley.kill(1)
   expect valley.seconds_beside(2, 1, 60) == 0
   expect valley.herd.members[2].activity == :foraging and valley.ledger.deer[2].energy > 7_000
   expect (valley.herd.members[2].at - valley.herd.survey.pasture).length() < pasture_radius + 4
@@ -146,7 +139,7 @@ test "a calf grazes beside its mother, and with the herd once she's dead" {
 
 test "the dead neither crowd nor push the living" {
   var valley = Valley.new(vec2(84, 50))
-  valley.starve(1)
+  valley.kill(1)
   var moved = copy valley
   moved.herd.members[1].at = vec2(5, 5)
   valley.run_for(5)
@@ -156,21 +149,16 @@ test "the dead neither crowd nor push the living" {
 
 test "a bull leaves an antler where he dies, and a cow or a calf leaves none" {
   var valley = Valley.new(vec2(84, 50))
-  for id in [Size(1), 2, 77] { valley.starve(id) }
+  for id in [Size(1), 2, 77] { valley.kill(id) }
   expect valley.ground.antlers.map(antler => antler.at) == [valley.herd.members[77].at]
 }
 
 // ## Births
 
-fn Valley.set_energy(edit self, id: Size, energy: body.Energy) {
-  has = @ledger.deer[id].energy
-  _ = @ledger.nourish(id, max(energy - has, 0), max(has - energy, 0))
-}
-
 // Winter begins, with just these deer fat.
 fn Valley.conceive(edit self, fat: [Int]) {
   for id in @herd.living_ids() {
-    @set_energy(id, if fat.has(id) { 9_000 } else { 5_000 })
+    set_energy(edit @ledger, id, if fat.has(id) { 9_000 } else { 5_000 })
   }
 
   @herd.conceive(@ledger)
@@ -192,13 +180,13 @@ fn Valley.cows(self) -> List<Int> {
 test "a cow with 7,000 is in calf, and her calf takes half of what she has by summer" {
   var valley = Valley.new(vec2(84, 50))
   valley.conceive([0, 2])
-  valley.bite(3, 4)
-  valley.set_energy(1, 6_999)
-  valley.set_energy(3, 7_000)
+  give_bites(edit valley.ledger, 3, 4)
+  set_energy(edit valley.ledger, 1, 6_999)
+  set_energy(edit valley.ledger, 3, 7_000)
   valley.herd.conceive(valley.ledger)
   expect valley.in_calf() == [3]
 
-  valley.set_energy(3, 5_001)
+  set_energy(edit valley.ledger, 3, 5_001)
   valley.calve()
   (calf, newborn) = (valley.herd.members[84], valley.ledger.deer[84])
   expect valley.herd.members.size == 85 and calf.kind == :calf and calf.mother == 3
@@ -212,8 +200,8 @@ test "a cow with 7,000 is in calf, and her calf takes half of what she has by su
 test "calves grow up with what they had, and bear nothing that year" {
   var valley = Valley.new(vec2(84, 50))
   valley.conceive([2, 19])
-  valley.bite(2, 3)
-  valley.starve(5)
+  give_bites(edit valley.ledger, 2, 3)
+  valley.kill(5)
   bodies = valley.ledger.deer
   valley.calve()
   expect [2, 19, 5].map(id => valley.herd.members[id].kind) == [:cow, :bull, :calf]
@@ -228,7 +216,7 @@ test "calving stops at 140 deer, with the lowest numbers first" {
     valley.calve()
   }
 
-  valley.starve(0)
+  valley.kill(0)
   expect valley.herd.living().size == 138
   valley.conceive([1, 3, 4])
   valley.calve()
@@ -236,7 +224,7 @@ test "calving stops at 140 deer, with the lowest numbers first" {
   expect valley.ledger.deer[4].energy == 9_000 and valley.in_calf().is_empty()
 
   // Room that comes later is too late for her.
-  valley.starve(7)
+  valley.kill(7)
   valley.calve()
   expect valley.herd.living().size == 139
 }
@@ -244,7 +232,7 @@ test "calving stops at 140 deer, with the lowest numbers first" {
 test "a cow in calf that dies in the winter bears nothing" {
   var valley = Valley.new(vec2(84, 50))
   valley.conceive([1, 3])
-  valley.starve(1)
+  valley.kill(1)
   valley.calve()
   expect valley.herd.members[84..].map(calf => calf.mother) == [3]
 }
@@ -271,8 +259,8 @@ fn Valley.activities(self, ids: [Int]) -> List<Activity> {
 // Leaves these deer well fed, with a full sting.
 fn Valley.torment(edit self, ids: [Int]) {
   for id in ids {
-    @set_energy(id, body.full)
-    @bite(id, 20)
+    set_energy(edit @ledger, id, body.full)
+    give_bites(edit @ledger, id, 20)
   }
 }
 
@@ -309,7 +297,7 @@ test "a hungry calf whose mother stays on the snow feeds at its edge, as near to
   set_time_limit(120s)
   var valley = Valley.new(vec2(84, 50))
   valley.place(cow, each(vec2(66, 34), vec2(104, 30), vec2(110, 70)))
-  valley.set_energy(her_calf, 1_000)
+  set_energy(edit valley.ledger, her_calf, 1_000)
   valley.torment_for(60, [cow])
   expect valley.activities([cow, her_calf]) == [:cooling, :foraging]
   expect valley.ledger.deer[her_calf].energy > 3_000
@@ -326,7 +314,7 @@ test "a calf leaves its dead mother for the herd, and takes up with no other cow
   var valley = Valley.new(vec2(84, 50))
   valley.place(cow, vec2(20, 50))
   valley.place(her_calf, vec2(22, 50))
-  valley.starve(cow)
+  valley.kill(cow)
 
   // It does just what a deer that never had a mother would do in its place.
   var stranger = copy valley
@@ -404,7 +392,7 @@ test "a bitten calf doesn't drive its mother off her food" {
   var with_calf = 0, without = 0
   for mother in [1, 4, 8, 11, 15, 18, 50, 78] {
     var followed = Valley.new(vec2(84, 50))
-    followed.set_energy(mother, 1_500)
+    set_energy(edit followed.ledger, mother, 1_500)
     var alone = copy followed
     alone.herd.members[mother + 1].mother = none
     followed.torment_for(25, [mother + 1])
@@ -423,7 +411,7 @@ test "a calf picks its own snow once it has grown up, or its mother has died" {
     valley.calve()
     valley.part_and_torment(cow, her_calf)
   } else {
-    valley.starve(cow)
+    valley.kill(cow)
     valley.part_and_torment(3, her_calf)
   }
 
@@ -474,10 +462,10 @@ test "a starving cow or calf on rich grass stays and eats, and then goes back to
   var valley = Valley.new(vec2(84, 50))
   id = each(Size(3), her_calf)
   valley.place(id, vec2(142, 38))
-  valley.set_energy(id, 300)
+  set_energy(edit valley.ledger, id, 300)
   expect valley.recover(id, 5) <= 6
 
-  valley.set_energy(id, 5_000)
+  set_energy(edit valley.ledger, id, 5_000)
   valley.run_for(20)
   expect (valley.herd.members[id].at - valley.herd.survey.pasture).length() < pasture_radius + 6
 }
@@ -485,7 +473,7 @@ test "a starving cow or calf on rich grass stays and eats, and then goes back to
 test "a starving cow in the tarn walks out to the grass" {
   var valley = Valley.new(vec2(84, 50))
   valley.place(3, vec2(119, 42))
-  valley.set_energy(3, 300)
+  set_energy(edit valley.ledger, 3, 300)
   expect valley.recover(3, 15) < 12
 }
 
@@ -509,7 +497,7 @@ test "whatever the herd is doing, a starving deer feeds in time, and as near as 
     valley.place(id, vec2(3, 3) + vec2(F32(x % 154), F32(y % 94)))
   }
 
-  valley.set_energy(id, 700)
+  set_energy(edit valley.ledger, id, 700)
 
   // This goes by grass that's well above good, which a deer can't eat down in a mouthful or two.
   (squares, at) = (valley.ground.squares, valley.herd.members[id].at)
@@ -527,7 +515,7 @@ test "a starving cow that comes off the snow to a thin strip of grass doesn't di
   var valley = Valley.new(vec2(33, 19))
   valley.torment(valley.herd.living_ids().filter(id => id != 3))
   valley.run_for(1)
-  valley.set_energy(3, 700)
+  set_energy(edit valley.ledger, 3, 700)
   expect valley.recover(3, 30) < 20
 }
 
@@ -542,7 +530,7 @@ test "with no good grazing anywhere, a starving cow or calf goes where a hungry 
   id = each(Size(3), her_calf)
   goals = [body.Energy(500), 3_000].map(energy => {
     var valley = copy buried
-    valley.set_energy(id, energy)
+    set_energy(edit valley.ledger, id, energy)
     valley.herd.plan(id, valley.ledger.deer[id], valley.ground, valley.herd.living_ids())
     valley.herd.members[id].goal
   })

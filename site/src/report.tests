@@ -1,6 +1,8 @@
 import shading { vec2 }
 import ./deer { Activity }
+import ./energy { give_bites, set_energy }
 import ./herd
+import ./world { ledger_of, replace_deer, run_for, run_starving }
 
 fn report(stage: Stage, herd: HerdCount, hunting: Int) -> Report {
   flies = FlyCount { hunting, fed: 0, waiting: 0, chilled: 0 }
@@ -89,52 +91,52 @@ test "the headline tells of hunger once a fifth of the herd is starving, whateve
 
 test "the last deer starves under the headline of hunger, and then the herd is gone" {
   set_time_limit(120s)
-  var valley = World.new(1)
-  world.starve(edit valley, List.filled_by(83, id => Size(id)), 31)
-  expect Report.of(valley, none).deer == 1
-  expect not Report.of(valley, none).headline().starts_with("Hunger")
-  world.starve(edit valley, [83], 1)
-  expect Report.of(valley, none).headline() == "Hunger is thinning the herd."
-  world.starve(edit valley, [83], 30)
-  expect Report.of(valley, none).headline() == "The herd is gone. Reload to begin again."
+  var world = World.new(1)
+  run_starving(edit world, List.filled_by(83, id => Size(id)), 31)
+  expect Report.of(world, none).deer == 1
+  expect not Report.of(world, none).headline().starts_with("Hunger")
+  run_starving(edit world, [83], 1)
+  expect Report.of(world, none).headline() == "Hunger is thinning the herd."
+  run_starving(edit world, [83], 30)
+  expect Report.of(world, none).headline() == "The herd is gone. Reload to begin again."
 }
 
-fn card(valley: World, id: Int) -> List<Text> {
-  deer = Report.of(valley, id).followed else panic("no card")
+fn card(world: World, id: Int) -> List<Text> {
+  deer = Report.of(world, id).followed else panic("no card")
   deer.notes() + [deer.verdict()]
 }
 
 test "a card tells a deer that runs for the snow from one that waits on it" {
-  var valley = World.new(1)
-  world.run_for(edit valley, 12)
-  expect card(valley, 3) == ["The bites win. Running for the snow."]
-  expect card(valley, 0) == ["Waiting on the snow for the sting to fade."]
+  var world = World.new(1)
+  run_for(edit world, 12)
+  expect card(world, 3) == ["The bites win. Running for the snow."]
+  expect card(world, 0) == ["Waiting on the snow for the sting to fade."]
 }
 
 test "a starving deer is counted, and its card counts down its seconds" {
-  var valley = World.new(1)
-  world.starve(edit valley, [1, 5], 20)
-  summary = Report.of(valley, none)
+  var world = World.new(1)
+  run_starving(edit world, [1, 5], 20)
+  summary = Report.of(world, none)
   expect summary.deer == 84 and summary.starving == 2
-  expect card(valley, 1) == ["Starving: 10 s left", "Too hungry to care about bites."]
-  expect card(valley, 5)[..2] == ["Calf of Cow 5", "Starving: 10 s left"]
+  expect card(world, 1) == ["Starving: 10 s left", "Too hungry to care about bites."]
+  expect card(world, 5)[..2] == ["Calf of Cow 5", "Starving: 10 s left"]
 
-  world.set_energy(edit valley, 1, 1_001)
-  expect Report.of(valley, none).starving == 1 and card(valley, 1).size == 1
-  world.set_energy(edit valley, 1, 1_000)
-  expect card(valley, 1)[0] == "Starving: 30 s left"
+  set_energy(edit ledger_of(edit world), 1, 1_001)
+  expect Report.of(world, none).starving == 1 and card(world, 1).size == 1
+  set_energy(edit ledger_of(edit world), 1, 1_000)
+  expect card(world, 1)[0] == "Starving: 30 s left"
 }
 
 test "a card stays with its own deer through deaths, and the totals of energy never fall" {
   set_time_limit(120s)
-  var valley = World.new(1), last = Report.of(valley, 77)
+  var world = World.new(1), last = Report.of(world, 77)
   for starved in [1, 77] {
     for _ in 0..31 {
-      world.starve(edit valley, [Size(starved)], 1)
-      summary = Report.of(valley, 77)
+      run_starving(edit world, [Size(starved)], 1)
+      summary = Report.of(world, 77)
       expect summary.blood_lost == summary.blood_drunk and summary.blood_lost >= last.blood_lost
       expect summary.followed?.id == 77 and summary.followed?.kind == :bull
-      expect summary.followed?.body == valley.ledger.deer[77]
+      expect summary.followed?.body == world.ledger.deer[77]
       expect (summary.followed?.body.bites else -1) >= (last.followed?.body.bites else 0)
       herd_count = summary.herd
       expect herd_count.grazing + herd_count.huddling + herd_count.running() + herd_count.cooling
@@ -143,59 +145,59 @@ test "a card stays with its own deer through deaths, and the totals of energy ne
     }
 
     expect last.deer == (if starved == 1 { 83 } else { 82 }) and last.starving == 0
-    expect (card(valley, 77) == ["Starved in year 1."]) == (starved == 77)
+    expect (card(world, 77) == ["Starved in year 1."]) == (starved == 77)
   }
 
-  world.run_for(edit valley, 240)
-  expect valley.herd.members.size > 84 and card(valley, 77) == ["Starved in year 1."]
-  world.starve(edit valley, [0], 31)
-  expect card(valley, 0) == ["Starved in year 2."]
+  run_for(edit world, 240)
+  expect world.herd.members.size > 84 and card(world, 77) == ["Starved in year 1."]
+  run_starving(edit world, [0], 31)
+  expect card(world, 0) == ["Starved in year 2."]
 }
 
 test "a cow's card says that she's in calf from winter until she bears, and her calf's names her" {
   set_time_limit(120s)
-  var valley = World.new(1)
-  world.run_for(edit valley, 213)
-  world.set_energy(edit valley, 1, 9_000)
-  expect card(valley, 1).size == 1
+  var world = World.new(1)
+  run_for(edit world, 213)
+  set_energy(edit ledger_of(edit world), 1, 9_000)
+  expect card(world, 1).size == 1
   for seconds in [u16(1), 81] {
-    world.run_for(edit valley, seconds)
-    expect card(valley, 1)[0] == "In calf" and card(valley, 2)[0] == "Calf of Cow 2"
+    run_for(edit world, seconds)
+    expect card(world, 1)[0] == "In calf" and card(world, 2)[0] == "Calf of Cow 2"
   }
 
-  world.run_for(edit valley, 2)
-  expect card(valley, 1).size == 1 and card(valley, 84)[0] == "Calf of Cow 2"
-  expect card(valley, 2).size == 1 and Report.of(valley, 2).followed?.kind == :cow
+  run_for(edit world, 2)
+  expect card(world, 1).size == 1 and card(world, 84)[0] == "Calf of Cow 2"
+  expect card(world, 2).size == 1 and Report.of(world, 2).followed?.kind == :cow
 }
 
 // ## Deer on the move
 
 // The opening's deer are well fed and unbitten, and all want food. The first few are set running.
 fn with_runners(count: Int) -> World {
-  var valley = World.new(1)
+  var world = World.new(1)
   for id in 0..count {
-    world.replace_deer(edit valley, id, Deer { ..valley.herd.members[id], velocity: vec2(4, 0) })
+    replace_deer(edit world, id, Deer { ..world.herd.members[id], velocity: vec2(4, 0) })
   }
 
-  valley
+  world
 }
 
-fn in_quiet_summer(valley: World) -> Report {
+fn in_quiet_summer(world: World) -> Report {
   flies = FlyCount { hunting: 0, fed: 0, waiting: 0, chilled: 0 }
-  Report { ..Report.of(valley, none), stage: :high_summer, flies }
+  Report { ..Report.of(world, none), stage: :high_summer, flies }
 }
 
 test "deer that run for food aren't grazing, and once they're over half, the herd is moving on" {
-  var valley = with_runners(43)
-  expect in_quiet_summer(valley).herd.grazing == 41 and in_quiet_summer(valley).herd.running() == 43
-  expect in_quiet_summer(valley).headline() == "The herd moves on to fresh pasture."
-  expect card(valley, 0) == ["On the move, looking for food."]
-  expect card(valley, 43) == ["Grazing in peace."]
+  var world = with_runners(43)
+  expect in_quiet_summer(world).herd.grazing == 41 and in_quiet_summer(world).herd.running() == 43
+  expect in_quiet_summer(world).headline() == "The herd moves on to fresh pasture."
+  expect card(world, 0) == ["On the move, looking for food."]
+  expect card(world, 43) == ["Grazing in peace."]
 
-  world.set_energy(edit valley, 0, 500)
-  expect in_quiet_summer(valley).herd.grazing == 41 and in_quiet_summer(valley).herd.running() == 43
-  expect in_quiet_summer(valley).headline() == "The herd moves on to fresh pasture."
-  expect card(valley, 0).last() == "Too hungry to care about bites."
+  set_energy(edit ledger_of(edit world), 0, 500)
+  expect in_quiet_summer(world).herd.grazing == 41 and in_quiet_summer(world).herd.running() == 43
+  expect in_quiet_summer(world).headline() == "The herd moves on to fresh pasture."
+  expect card(world, 0).last() == "Too hungry to care about bites."
 
   half = in_quiet_summer(with_runners(42))
   expect half.herd.grazing == 42 and half.herd.running() == 42
@@ -227,24 +229,24 @@ test "whatever they do and however fast, only deer that can eat are said to be g
   doings: [(Activity, Speed); 12],
 ) {
   set_time_limit(120s)
-  var valley = World.new(1)
+  var world = World.new(1)
   for id in 0..84 {
     (activity, speed) = doings[id % 12]
     velocity = vec2(0, F32(speed) / 4)
-    world.replace_deer(edit valley, id, Deer { ..valley.herd.members[id], activity, velocity })
+    replace_deer(edit world, id, Deer { ..world.herd.members[id], activity, velocity })
   }
 
   var grazing = 0, hurrying = 0
-  for id, eats in herd.would_eat(valley.herd.members) {
-    wants_food = valley.herd.members[id].activity == :foraging
+  for id, eats in herd.would_eat(world.herd.members) {
+    wants_food = world.herd.members[id].activity == :foraging
     if wants_food and eats { grazing += 1 }
     if wants_food and not eats { hurrying += 1 }
-    verdict = portrait(valley, id).verdict()
+    verdict = portrait(world, id).verdict()
     expect (verdict == "Grazing in peace.") == (wants_food and eats)
     expect (verdict == "On the move, looking for food.") == (wants_food and not eats)
   }
 
-  summary = in_quiet_summer(valley)
+  summary = in_quiet_summer(world)
   expect summary.herd.grazing == grazing
   expect hurrying <= 42 or not summary.headline().ends_with("eats while it can.")
 }
@@ -255,34 +257,34 @@ const putting_up = "Still putting up with the bites, to eat."
 
 test "a card speaks of a bite for 10 seconds, and none does once the flies are dead" {
   set_time_limit(120s)
-  var valley = World.new(1)
-  world.run_for(edit valley, 260)
-  expect valley.herd.living_ids().all(id => card(valley, id).last() != putting_up)
+  var world = World.new(1)
+  run_for(edit world, 260)
+  expect world.herd.living_ids().all(id => card(world, id).last() != putting_up)
 
   // Bull 78 is stopped before each look, in case he's running for food. His sting fades as ever.
-  world.run_for(edit valley, 20)
-  world.set_energy(edit valley, 77, 9_000)
-  world.bite(edit valley, 77)
+  run_for(edit world, 20)
+  set_energy(edit ledger_of(edit world), 77, 9_000)
+  give_bites(edit ledger_of(edit world), 77, 1)
   for (seconds, verdict, sting) in [(u16(9), putting_up, 264), (2, "Grazing in peace.", 229)] {
-    world.run_for(edit valley, seconds)
-    world.replace_deer(edit valley, 77, Deer { ..valley.herd.members[77], velocity: vec2(0, 0) })
-    expect card(valley, 77) == [verdict] and valley.ledger.deer[77].sting == sting
+    run_for(edit world, seconds)
+    replace_deer(edit world, 77, Deer { ..world.herd.members[77], velocity: vec2(0, 0) })
+    expect card(world, 77) == [verdict] and world.ledger.deer[77].sting == sting
   }
 }
 
 // The model notes the step of each deer's last bite, from its count of them.
 test "at every step of a year, a grazing deer's card speaks of bites just if it had one lately" {
   set_time_limit(5m)
-  var valley = World.new(1), last_bites = Map<Int, Int>(), bothered = 0, eased = 0
+  var world = World.new(1), last_bites = Map<Int, Int>(), bothered = 0, eased = 0
   for step in 1..=360 * 30 {
-    before = valley.ledger.deer
-    valley.step()
-    for id in valley.herd.living_ids() {
-      (deer, now) = (valley.herd.members[id], valley.ledger.deer[id])
+    before = world.ledger.deer
+    world.step()
+    for id in world.herd.living_ids() {
+      (deer, now) = (world.herd.members[id], world.ledger.deer[id])
       if now.bites > (before.get(id)?.bites else 0) { last_bites[id] = step }
       is_eating = deer.activity == :foraging and deer.speed() <= 2 and now.energy > 1_000
       is_recent = last_bites.get(id) is some(last) and step - last < 10 * 30
-      verdict = portrait(valley, id).verdict()
+      verdict = portrait(world, id).verdict()
       expect (verdict == putting_up) == (is_eating and is_recent)
       expect (verdict == "Grazing in peace.") == (is_eating and not is_recent)
       if is_eating and is_recent { bothered += 1 }
@@ -298,30 +300,30 @@ test "at every step of a year, a grazing deer's card speaks of bites just if it 
 const keeping_close = "The bites win. Keeping close to its mother."
 
 test "a calf that huddles while its mother wants food is keeping close to her" {
-  var valley = World.new(1)
-  world.run_for(edit valley, 48)
-  expect valley.herd.members[37].activity == :huddling and valley.ledger.deer[36].urge == :graze
-  expect card(valley, 37) == ["Calf of Cow 37", keeping_close]
+  var world = World.new(1)
+  run_for(edit world, 48)
+  expect world.herd.members[37].activity == :huddling and world.ledger.deer[36].urge == :graze
+  expect card(world, 37) == ["Calf of Cow 37", keeping_close]
 }
 
 // A grown deer still has a mother, and a dead mother still has her last activity.
 test "just a huddling calf whose living mother wants food is keeping close, and it counts as huddling" {
-  var valley = World.new(1)
-  (mother, young) = (valley.herd.members[1], valley.herd.members[2])
+  var world = World.new(1)
+  (mother, young) = (world.herd.members[1], world.herd.members[2])
   for kind in Kind.all {
     for activity in Activity.all {
       for hers in Activity.all {
         for (died_at, speed) in [(some(101.0), F32(0)), (none, 0), (none, 4)] {
           velocity = vec2(speed, 0)
-          world.replace_deer(edit valley, 1, Deer { ..mother, activity: hers, died_at, velocity })
-          world.replace_deer(edit valley, 2, Deer { ..young, kind, activity })
+          replace_deer(edit world, 1, Deer { ..mother, activity: hers, died_at, velocity })
+          replace_deer(edit world, 2, Deer { ..young, kind, activity })
           is_by_her = kind == :calf and hers == :foraging and died_at is none
-          verdict = portrait(valley, 2).verdict()
+          verdict = portrait(world, 2).verdict()
           expect (verdict == keeping_close) == (activity == :huddling and is_by_her)
           expect (verdict == "The bites win. Pressing into the herd.")
             == (activity == :huddling and not is_by_her)
           if is_by_her {
-            expect (count_herd(valley.herd.living()).huddling == 1) == (activity == :huddling)
+            expect (count_herd(world.herd.living()).huddling == 1) == (activity == :huddling)
           }
         }
       }

@@ -2,6 +2,7 @@ import random
 import shading { Vec2, vec2 }
 import ./body
 import ./deer { Activity, Deer }
+import ./energy { set_energy }
 import ./field
 import ./fly { Fly }
 import ./season { Stage }
@@ -10,9 +11,31 @@ import ./touch { Tool }
 const pasture = vec2(90, 58)
 const great_drift = vec2(45, 25)
 
+// ## For any test that runs a world
+
 pub fn run_for(edit world: World, seconds: u16) {
   for _ in 0..Int(seconds) * 30 { world.step() }
 }
+
+// Runs the world, and keeps some deer at 500 energy for as long as they live.
+pub fn run_starving(edit world: World, ids: [Size], seconds: u8) {
+  for _ in 0..Int(seconds) * 30 {
+    for id in ids {
+      if world.ledger.deer[id].is_alive() { set_energy(edit world.ledger, id, 500) }
+    }
+
+    world.step()
+  }
+}
+
+// Other modules' tests could otherwise only read the ledger.
+pub fn ledger_of(world: World) -> edit Ledger { world.ledger }
+
+pub fn replace_deer(edit world: World, id: Int, deer: Deer) {
+  herd.replace_deer(edit world.herd, id, deer)
+}
+
+// ## The tools and the seasons
 
 fn hold(edit world: World, tool: Tool, at: Vec2, seconds: u8) {
   for _ in 0..Int(seconds) * 30 {
@@ -330,40 +353,12 @@ test "deer wade in a tarn, unless there's snow on it" {
 
 // ## Losses and births
 
-// Sets a deer's energy, by a meal or an effort that the world didn't give it.
-pub fn set_energy(edit world: World, id: Size, energy: body.Energy) {
-  has = world.ledger.deer[id].energy
-  _ = world.ledger.nourish(id, max(energy - has, 0), max(has - energy, 0))
-}
-
-// One bite, by a fly that hatches for it and then dies. The valley has to have no flies of its own.
-pub fn bite(edit world: World, id: Size) {
-  world.ledger.breed_in_marsh(1)
-  expect world.ledger.hatch(0) and world.ledger.bite(0, id) > 0
-  world.ledger.tire(0, energy.fly_capacity)
-}
-
-pub fn replace_deer(edit world: World, id: Int, deer: Deer) {
-  herd.replace_deer(edit world.herd, id, deer)
-}
-
-// Runs the world, and keeps some deer at 500 energy for as long as they live.
-pub fn starve(edit world: World, ids: [Size], seconds: u8) {
-  for _ in 0..Int(seconds) * 30 {
-    for id in ids {
-      if world.ledger.deer[id].is_alive() { set_energy(edit world, id, 500) }
-    }
-
-    world.step()
-  }
-}
-
 test "a deer that starves dies where it stands, and the rest go on without it" {
   set_time_limit(120s)
   var world = World.new(1)
-  starve(edit world, [1], 29)
+  run_starving(edit world, [1], 29)
   expect world.herd.living().size == 84
-  starve(edit world, [1], 2)
+  run_starving(edit world, [1], 2)
   expect world.herd.living_ids() == List.filled_by(84, id => id).filter(id => id != 1)
 
   (deer, remains) = (world.herd.members[1], world.ledger.deer[1])
@@ -375,7 +370,7 @@ test "a deer that starves dies where it stands, and the rest go on without it" {
 test "with no deer left, the seasons and the tools go on" {
   set_time_limit(120s)
   var world = World.new(1)
-  starve(edit world, List.filled_by(84, id => Size(id)), 31)
+  run_starving(edit world, List.filled_by(84, id => Size(id)), 31)
   expect world.herd.living().is_empty()
   total = bites(world)
   hold(edit world, :snow, pasture, 1)
@@ -419,6 +414,8 @@ test "cows are in calf from 213.2 seconds, and calves are born and grow up at 29
   expect changes == ["in calf at 213.2", "grown at 296.0", "born at 296.0"]
 }
 
+// ## The book of years
+
 // The model counts what happens to each deer in each step, under the year that the almanac shows.
 test "the book agrees at every step with a plain tally of bites, births and deaths" {
   set_time_limit(5m)
@@ -428,7 +425,7 @@ test "the book agrees at every step with a plain tally of bites, births and deat
     // Some deer starve in each summer, and one across the turn of the year.
     for (id, from) in [(Size(3), 20), (7, 240), (85, 400)] {
       is_due = step > from * 30 and world.ledger.deer[id].is_alive()
-      if is_due { set_energy(edit world, id, 500) }
+      if is_due { set_energy(edit world.ledger, id, 500) }
     }
 
     (was, ledger) = (world.herd.members, world.ledger)
@@ -452,6 +449,8 @@ test "the book agrees at every step with a plain tally of bites, births and deat
   expect tally.size == 3 and tally[0].died >= 1 and tally[1].died >= 2 and tally[1].born > 0
 }
 
+// ## Starving deer
+
 // It takes a deer up to half a second to notice the grass, and about as long again to slow down.
 test "untouched, no starving deer runs on over good grazing, in two years" {
   set_time_limit(5m)
@@ -471,6 +470,8 @@ test "untouched, no starving deer runs on over good grazing, in two years" {
 
   expect steps_eating > 1_000
 }
+
+// ## How near calves keep
 
 // How far each living calf is from its living mother, at each second of a year's summer. A starving
 // one goes for food wherever she is, so it's left out.

@@ -1,4 +1,5 @@
 import shading { vec2 }
+import ../world { run_for, run_starving }
 
 test "a deer is tapped where its trunk is drawn, whether it runs, wades or lies down" {
   set_time_limit(120s)
@@ -25,36 +26,36 @@ test "a deer is tapped where its trunk is drawn, whether it runs, wades or lies 
   expect seen.size == 3
 }
 
-fn body_of(valley: World, id: Int) -> Vec2 {
-  deer = valley.herd.members[id]
-  limbs.seen(figure.middle(deer, feet_of(deer, valley, 0)))
+fn body_of(world: World, id: Int) -> Vec2 {
+  deer = world.herd.members[id]
+  limbs.seen(figure.middle(deer, feet_of(deer, world, 0)))
 }
 
 test "a tap on a dead deer doesn't pick it, and one on any other picks that one" {
-  var valley = World.new(1)
-  world.starve(edit valley, [1, 77], 31)
+  var world = World.new(1)
+  run_starving(edit world, [1, 77], 31)
   for id in 0..84 {
-    picked = pick(Tap { at: body_of(valley, id), reach: 3 }, valley, 0)
+    picked = pick(Tap { at: body_of(world, id), reach: 3 }, world, 0)
     expect (picked == id) == (id != 1 and id != 77)
   }
 }
 
 // A deer's trunk, if it's drawn.
-fn trunk_of(valley: World, id: Int) -> Limb? {
-  deer = valley.herd.members[id]
-  solid_things(valley, 0, 0).first_where(limb => {
+fn trunk_of(world: World, id: Int) -> Limb? {
+  deer = world.herd.members[id]
+  solid_things(world, 0, 0).first_where(limb => {
     limb.to.radius > deer.kind.size * 0.5
       and (limb.from.at.xy().mix(limb.to.at.xy(), 0.57) - deer.at).length() < 0.02
   })
 }
 
 test "a dead deer lies down, and fades within 10 seconds" {
-  var valley = World.new(1)
-  world.starve(edit valley, [77], 30)
-  expect not valley.herd.members[77].is_alive()
+  var world = World.new(1)
+  run_starving(edit world, [77], 30)
+  expect not world.herd.members[77].is_alive()
   trunks = List.filled_by(11, _ => {
-    trunk = trunk_of(valley, 77)
-    world.run_for(edit valley, 1)
+    trunk = trunk_of(world, 77)
+    run_for(edit world, 1)
     trunk
   })
 

@@ -1,6 +1,6 @@
 // The book of years, as it lies over the valley.
 import test_tabs { BrowserTab, css, wait }
-import ../world { World }
+import ../world { World, run_for }
 import ./helpers {
   bites_so_far, click_at, followed, in_pixels, middle_of_trunk, open_paused_to_follow, open_valley,
   rows,
@@ -50,9 +50,9 @@ test "on a phone, the book shows a second year on top, and a card stays on a cal
   expect followed(tab) == "Cow 3" and tab.count(css(".note")) == 0
 
   // The world is the same on every run, so a second copy has the figures.
-  var valley = World.new(1)
-  world.run_for(edit valley, 297)
-  (first, second) = (valley.years()[0], valley.years()[1])
+  var world = World.new(1)
+  run_for(edit world, 297)
+  (first, second) = (world.years()[0], world.years()[1])
   expect at_turn == "2 0 0 0 {first.deer}"
   expect second.born > 0 and rows(tab)[0].ends_with(" {second.born} {second.died} {second.deer}")
   expect rows(tab)[1] == "1 {first.bites.with_commas()} 0 {first.died} {first.deer}"

@@ -2,7 +2,7 @@
 import test_tabs { BoundingBox, BrowserTab, css, wait }
 import ../report { Report }
 import ../season
-import ../world { World }
+import ../world { World, run_for }
 import ./helpers {
   click_at, followed, in_pixels, middle_of_trunk, open_paused_to_follow, open_valley, rows,
   skip_ahead,
@@ -79,7 +79,7 @@ fn is_easy_to_tap(world: World, id: Int) -> Bool {
 fn find_starving_calf(world: World) -> Int? {
   if not has_longest_headline(world) { return none }
   var later = copy world
-  for _ in 0..60 { later.step() }
+  run_for(edit later, 2)
   if not has_longest_headline(later) { return none }
   later.herd.living_ids().first_where(id => {
     later.herd.members[id].kind == :calf
@@ -93,11 +93,11 @@ fn find_starving_calf(world: World) -> Int? {
 fn follow_starving_calf(tab: BrowserTab) -> Int {
   var world = World.new(1)
   while world.season.year < 5 {
-    for _ in 0..30 { world.step() }
+    run_for(edit world, 1)
     id = find_starving_calf(world) else continue
 
     // The page's clock is only about the copy's, so it's stopped halfway through the two seconds.
-    for _ in 0..30 { world.step() }
+    run_for(edit world, 1)
     tab.press("f")
     wait(250ms * (world.time - season.opening_time).round().to_int_clamped())
     tab.press("p")
