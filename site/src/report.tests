@@ -101,14 +101,20 @@ test "the last deer starves under the headline of hunger, and then the herd is g
   expect Report.of(world, none).headline() == "The herd is gone. Reload to begin again."
 }
 
+// The page's world, this long after the opening. README.md's example uses it too.
+fn untouched(seconds: u16) -> World {
+  var world = World.new(1)
+  run_for(edit world, seconds)
+  world
+}
+
 fn card(world: World, id: Int) -> List<Text> {
   deer = Report.of(world, id).followed else panic("no card")
   deer.notes() + [deer.verdict()]
 }
 
 test "a card tells a deer that runs for the snow from one that waits on it" {
-  var world = World.new(1)
-  run_for(edit world, 12)
+  world = untouched(12)
   expect card(world, 3) == ["The bites win. Running for the snow."]
   expect card(world, 0) == ["Waiting on the snow for the sting to fade."]
 }
@@ -156,8 +162,7 @@ test "a card stays with its own deer through deaths, and the totals of energy ne
 
 test "a cow's card says that she's in calf from winter until she bears, and her calf's names her" {
   set_time_limit(120s)
-  var world = World.new(1)
-  run_for(edit world, 213)
+  var world = untouched(213)
   set_energy(edit ledger_of(edit world), 1, 9_000)
   expect card(world, 1).size == 1
   for seconds in [u16(1), 81] {
@@ -257,8 +262,7 @@ const putting_up = "Still putting up with the bites, to eat."
 
 test "a card speaks of a bite for 10 seconds, and none does once the flies are dead" {
   set_time_limit(120s)
-  var world = World.new(1)
-  run_for(edit world, 260)
+  var world = untouched(260)
   expect world.herd.living_ids().all(id => card(world, id).last() != putting_up)
 
   // Bull 78 is stopped before each look, in case he's running for food. His sting fades as ever.
@@ -300,8 +304,7 @@ test "at every step of a year, a grazing deer's card speaks of bites just if it 
 const keeping_close = "The bites win. Keeping close to its mother."
 
 test "a calf that huddles while its mother wants food is keeping close to her" {
-  var world = World.new(1)
-  run_for(edit world, 48)
+  world = untouched(48)
   expect world.herd.members[37].activity == :huddling and world.ledger.deer[36].urge == :graze
   expect card(world, 37) == ["Calf of Cow 37", keeping_close]
 }
