@@ -1,6 +1,6 @@
-// The first minute that README.md walks a new viewer through.
+// The first minute that README.md walks a new viewer through. page_tests/ has the other page tests.
 import test_tabs { css, wait }
-import ./helpers {
+import ./page_tests/helpers {
   click_at, copy_that_shows, date_line, drag, followed, in_pixels, middle_of_trunk, open_valley,
   opening_date, pixel,
 }
